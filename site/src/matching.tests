@@ -1,0 +1,22 @@
+const corkscrew: List<Cell> = [Cell(0, 0, 0), Cell(1, 0, 0), Cell(1, 1, 0), Cell(1, 1, 1)]
+
+test "a corkscrew is handed, wherever it lies and in whatever order its rooms come" {
+  expect is_handed(corkscrew)
+  expect is_handed(corkscrew.reversed().map(room => room.plus(Cell(7, -3, 2))))
+}
+
+test "a flat shape isn't handed, since it can be flipped over" {
+  expect not is_handed([Cell(0, 0, 0), Cell(1, 0, 0), Cell(2, 0, 0), Cell(2, 1, 0)])
+  expect not is_handed([Cell(4, 4, 4)])
+  expect not is_handed([])
+}
+
+test "a tripod isn't handed, though its mirror lies across the grid" {
+  expect not is_handed([Cell(0, 0, 0), Cell(1, 0, 0), Cell(0, 1, 0), Cell(0, 0, 1)])
+}
+
+test "a shape with a center of symmetry isn't handed, though it has no mirror plane" {
+  arm = [Cell(1, 0, 0), Cell(1, 1, 0), Cell(1, 1, 1)]
+  center = Cell(0, 0, 0)
+  expect not is_handed(arm.flat_map(room => [room, center.minus(room)]) + [center])
+}
