@@ -1,0 +1,74 @@
+test "homes have from five rooms to ten, with a tunnel to each room but the first" {
+  family = homes(7)
+  expect family.map(home => home.rooms.size) == [5, 6, 7, 8, 9, 10]
+  expect family.map(home => home.tunnels().size) == [4, 5, 6, 7, 8, 9]
+  expect family == homes(7) and family != homes(8)
+}
+
+test "rooms that are repeated, cut off, in a loop or flat don't make a burrow" {
+  start = corkscrew().rooms
+  expect Burrow.of(start + [Cell(-1, 0, 0)]) is not none
+  expect Burrow.of(start + [Cell(0, 0, 0)]) is none
+  expect Burrow.of(start + [Cell(5, 5, 5)]) is none
+  expect Burrow.of(start + [Cell(0, 1, 0)]) is none
+  expect Burrow.of(start[..3]) is none
+}
+
+test "a room that would cancel the twist is refused" {
+  expect Burrow.of(corkscrew().rooms + [Cell(1, 1, -1)]) is none
+}
+
+fn squared_distance(a: Cell, b: Cell) -> Int {
+  (a.x - b.x).pow(2) + (a.y - b.y).pow(2) + (a.z - b.z).pow(2)
+}
+
+// The signed volume that the first four rooms span. A mirror changes its sign, and no turn does.
+fn twist(rooms: [Cell]) -> Int {
+  (a, b, c) = (rooms[1].minus(rooms[0]), rooms[2].minus(rooms[0]), rooms[3].minus(rooms[0]))
+  a.x * (b.y * c.z - b.z * c.y) - a.y * (b.x * c.z - b.z * c.x) + a.z * (b.x * c.y - b.y * c.x)
+}
+
+// A second opinion that knows nothing of the 24 turns. It looks for a way to send the rooms to each
+// other that keeps every distance and reverses the twist.
+fn is_own_mirror_image(rooms: [Cell], images: List<Cell> = []) -> Bool {
+  if images.size == rooms.size { return twist(images) == -twist(rooms) }
+  distances = rooms[..images.size].map(room => squared_distance(room, rooms[images.size]))
+  rooms.any(next => {
+    images.map(image => squared_distance(image, next)) == distances
+      and is_own_mirror_image(rooms, images + [next])
+  })
+}
+
+expect is_own_mirror_image(corkscrew().rooms + [Cell(1, 1, -1)])
+
+test "no home is its own mirror image at any angle, and each has a side passage" (seed: u32) {
+  for home in homes(seed) {
+    expect not is_own_mirror_image(home.rooms)
+    expect home.rooms.any(room => home.rooms.count(other => other.touches(room)) == 3)
+  }
+}
+
+fn Burrow.with_room(self, site: Cell) -> Burrow? {
+  larger = try Burrow.of(@rooms + [site])
+  if larger.is_shapely() { larger } else { none }
+}
+
+test "every home that any family could inherit has somewhere to dig" {
+  set_time_limit(120s)
+  var inherited: List<Burrow> = [corkscrew()]
+  for _ in 1..generation_count {
+    var dug = Map<List<Cell>, Burrow>()
+    for home in inherited {
+      for larger in home.building_sites().filter_map(site => home.with_room(site)) {
+        dug[larger.rooms.sorted_by(room => (room.x, room.y, room.z))] = larger
+      }
+    }
+
+    inherited = dug.values()
+    expect inherited.all(
+      home => home.building_sites().any(site => home.with_room(site) is not none)
+    )
+  }
+
+  expect inherited[0].rooms.size == room_count(generation_count - 1)
+}
