@@ -1,7 +1,7 @@
 // Burrows, and how a family digs one over its generations.
 import random { Rng }
 import ./grid { Cell, Move }
-import ./matching { is_handed, undoes_mirror }
+import ./matching { is_handed, lays_on, mirror_image }
 
 pub const generation_count = 6
 const first_room_count = 5
@@ -16,7 +16,7 @@ pub fn room_count(generation: Generation) -> Int { first_room_count + generation
 // The rooms are in the order that they were dug, and a tunnel joins every two that touch.
 pub type Burrow { pub readonly rooms: List<Cell> }
   // No burrow can be turned into its own mirror image.
-  claim every move: Move { not undoes_mirror(move, @rooms) }
+  claim every move: Move { not lays_on(move, mirror_image(@rooms), @rooms) }
   // Each room opens off just one older room, so a burrow is in one piece and has no loops.
   claim every i in 1..@rooms.size { opens_off(@rooms[i], @rooms[..i]) }
 
@@ -33,6 +33,12 @@ pub fn Burrow.of(rooms: [Cell]) -> Burrow? {
 
   if not is_handed(rooms) { return none }
   Burrow { rooms }
+}
+
+pub fn Burrow.mirrored(self) -> Burrow {
+  claim result.rooms == mirror_image(@rooms)
+
+  Burrow.of(mirror_image(@rooms)) else panic("a burrow's mirror image is a burrow")
 }
 
 // The two ends are positions in a burrow's list of rooms.

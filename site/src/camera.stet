@@ -1,8 +1,8 @@
 // Where the parts of a hanging cast appear. Lengths are in steps of the grid, measured from the
 // middle of the cast, with y up and z toward the eye.
 import vectors { Vec3, vec3 }
-import extra/space { Quat }
-import ./grid { Cell }
+import extra/space { Mat3, Quat }
+import ./grid { Cell, Turn }
 
 pub type Point = Vec3<F64>
 pub type Pose = Quat<F64>
@@ -34,6 +34,16 @@ pub fn project(point: Point) -> Point {
 
 pub fn rotation(axis: Point, degrees: F64) -> Pose {
   Quat.from_rotation_vector(axis.normalize_or_zero() * degrees.to_radians())
+}
+
+pub fn pose_of(turn: Turn) -> Pose {
+  axes = Mat3 {
+    x: point_of(turn.apply(Cell(1, 0, 0))),
+    y: point_of(turn.apply(Cell(0, 1, 0))),
+    z: point_of(turn.apply(Cell(0, 0, 1))),
+  }
+
+  Quat.from_mat3(axes) else panic("every turn is a rotation")
 }
 
 // The least turn that takes one pose to the other, from 0 to 180.

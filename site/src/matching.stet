@@ -1,20 +1,37 @@
 // Whether one set of rooms can be laid on another, and how near it can come if it can't.
 import ./grid { Cell, Move }
 
-// Whether the move puts the mirror image of every room onto a room.
-pub fn undoes_mirror(move: Move, rooms: [Cell]) -> Bool {
-  rooms.all(room => rooms.has(move.apply(room.mirrored())))
+pub fn mirror_image(rooms: [Cell]) -> List<Cell> { rooms.map(room => room.mirrored()) }
+
+// Whether the move puts every room of `moved` onto a room of `fixed`.
+pub fn lays_on(move: Move, moved: [Cell], fixed: [Cell]) -> Bool {
+  moved.all(room => fixed.has(move.apply(room)))
 }
 
 // A shape is handed, as a glove is, if no turn and no slide can lay its mirror image on it.
 pub fn is_handed(rooms: [Cell]) -> Bool {
   claim if result {
-    every move: Move { not undoes_mirror(move, rooms) }
+    every move: Move { not lays_on(move, mirror_image(rooms), rooms) }
   }
 
-  // The first room has to land on some room, so only those slides need to be tried.
-  first = rooms.first() else return false
+  // The twin's first room has to land on some room, so only those slides need to be tried.
+  twin = mirror_image(rooms)
+  first = twin.first() else return false
   not rooms.any(target => {
-    grid.turns.any(turn => undoes_mirror(Move.carrying(turn, first.mirrored(), target), rooms))
+    grid.turns.any(turn => lays_on(Move.carrying(turn, first, target), twin, rooms))
   })
+}
+
+// The moves that lay the most of `moved` onto `fixed`.
+pub fn closest_fits(moved: [Cell], fixed: [Cell]) -> List<Move> {
+  // A move gets one vote from each room that it carries onto a room.
+  var votes = Map<Move, Int>()
+  for turn in grid.turns {
+    for from in moved {
+      for to in fixed { votes.get_or_insert(Move.carrying(turn, from, to), 0) += 1 }
+    }
+  }
+
+  most = votes.values().max()
+  votes.keys().filter(move => votes.get(move) == most)
 }

@@ -20,3 +20,16 @@ test "a shape with a center of symmetry isn't handed, though it has no mirror pl
   center = Cell(0, 0, 0)
   expect not is_handed(arm.flat_map(room => [room, center.minus(room)]) + [center])
 }
+
+test "a corkscrew fits itself in two ways, since it's the same from either end" {
+  fits = closest_fits(corkscrew, corkscrew)
+  landings = fits.map(fit => corkscrew.map(room => fit.apply(room)))
+  expect landings == [corkscrew, corkscrew.reversed()]
+}
+
+test "at best, three rooms of a corkscrew lie on its mirror image" {
+  twin = mirror_image(corkscrew)
+  fits = closest_fits(twin, corkscrew)
+  expect fits.size > 0
+  expect fits.all(fit => twin.count(room => corkscrew.has(fit.apply(room))) == 3)
+}
