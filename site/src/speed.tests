@@ -1,0 +1,58 @@
+// Someone who needs a second to see and press, and turns 50 degrees a second.
+fn steady_answers() -> List<Answer> {
+  List.filled_by(8, i => Answer { degrees: 20 * (i + 1), ms: 1400 + 400 * i, is_correct: true })
+}
+
+fn speed_of(answers: [Answer]) -> Int? {
+  :measured(found) = reading(answers) else return none
+  degrees_per_second(found.line)
+}
+
+test "the speed leaves out the time that's the same at every angle" {
+  expect speed_of(steady_answers()) == 50
+  expect speed_of(steady_answers().reversed()) == 50
+}
+
+test "a wrong answer's time doesn't move the speed" (degrees: Degrees, ms: Milliseconds) {
+  expect speed_of(steady_answers() + [Answer { degrees, ms, is_correct: false }]) == 50
+}
+
+test "there's no speed before eight answers" {
+  expect reading(steady_answers()[..each(0..8)]) is :too_few
+}
+
+test "seven right of eight earns a speed, and six doesn't" {
+  var answers = steady_answers()
+  answers[2].is_correct = false
+  expect speed_of(answers) == 50
+  answers[5].is_correct = false
+  expect reading(answers) is :near_chance
+}
+
+test "times that are flat, falling, scattered or all at one angle give no speed" {
+  steady = steady_answers()
+  expect reading(steady.map(it => Answer { ..it, ms: 2001 })) is :no_rise
+  expect reading(steady.map(it => Answer { ..it, ms: 9000 - it.ms })) is :no_rise
+  expect reading(steady.map(it => Answer { ..it, ms: 9000 - it.degrees % 40 * 300 })) is :no_rise
+  expect reading(steady.map(it => Answer { ..it, degrees: 60 })) is :no_rise
+}
+
+test "a speed is never negative or endless" (times: [Milliseconds; 8]) {
+  answers = List.filled_by(8, i => Answer { ..steady_answers()[i], ms: times[i] })
+  if speed_of(answers) is some(found) { expect 0 < found < Int.max_value() }
+}
+
+test "at any length of game, a coin gets past the test of chance at most one time in twenty" {
+  // Each row of Pascal's triangle counts the ways to get each score.
+  var ways: List<Int> = [1]
+  for total in 1..=48 {
+    ways =
+      List.filled_by(total + 1, score => (ways.get(score - 1) else 0) + (ways.get(score) else 0))
+    var passes = 0
+    for score, count in ways {
+      if not is_near_chance(score, total) { passes += count }
+    }
+
+    expect 20 * passes <= ways.sum()
+  }
+}
