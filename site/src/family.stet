@@ -1,0 +1,61 @@
+// One whole game: a family of badgers, and the player's answers about its homes. This is what's
+// saved.
+import json { Json }
+import random
+
+import ./burrow { Burrow, Generation, generation_count }
+import ./pair { Degrees, Kind, Pair }
+import ./speed { Answer }
+
+// Each generation asks about each of these angles once, so that its speed compares with the
+// others'.
+const angles: List<Degrees> = [20, 40, 60, 80, 100, 120, 140, 160]
+
+pub const pairs_per_generation = angles.size
+pub const pair_count = generation_count * pairs_per_generation
+
+// `pairs_dealt` also counts the pairs that were put away unanswered.
+pub type Family {
+  pub readonly seed: u32,
+  pub readonly answers: List<Answer> = [],
+  pairs_dealt: u32 = 0,
+}
+  claim @answers.size <= pair_count
+
+pub Family is Json
+
+pub fn Family.new(seed: u32) -> Family { Family { seed } }
+
+pub fn Family.is_finished(self) -> Bool { @answers.size == pair_count }
+
+// The generation that the next pair belongs to, or the last one if there are no more.
+pub fn Family.generation(self) -> Generation {
+  min(@answers.size / pairs_per_generation + 1, generation_count)
+}
+
+pub fn Family.is_between_generations(self) -> Bool { @answers.size % pairs_per_generation == 0 }
+
+pub fn Family.home(self, generation: Generation) -> Burrow { burrow.homes(@seed)[generation - 1] }
+
+pub fn Family.answers_in(self, generation: Generation) -> List<Answer> {
+  end = generation * pairs_per_generation
+  @answers[min(end - pairs_per_generation, @answers.size)..min(end, @answers.size)]
+}
+
+// Every call deals a fresh pair, so there's nothing to gain by pausing or reloading to think. A
+// coin picks its kind, since with equal shares of each the last few could be known by counting.
+pub fn Family.deal(edit self) -> Pair {
+  var rng = random.stream(@seed, generation_count + 1 + Int(@pairs_dealt))
+  @pairs_dealt = @pairs_dealt +% 1
+  kind = if rng.chance(0.5) { Kind.same } else { Kind.mirror }
+  pair.deal(@home(@generation()), kind, @next_angle(), edit rng)
+}
+
+fn Family.next_angle(self) -> Degrees {
+  var rng = random.stream(@seed, @generation())
+  rng.sample(angles, angles.size)[@answers.size % pairs_per_generation]
+}
+
+pub fn Family.record(edit self, answer: Answer) {
+  if not @is_finished() { @answers.push(answer) }
+}
