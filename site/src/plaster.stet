@@ -87,7 +87,7 @@ fn lumpiness(point: Point) -> F64 {
   (x, y, z) = (point.x.abs(), point.y, point.z)
   broad = (5.1 * x + 2.3 * y).sin() * (4.7 * z - 3.1 * y + 1.0).sin()
   fine = (11.0 * y + 5.0 * z).sin() * (12.0 * x - 7.0 * z).cos()
-  1.0 + lump_height * (0.68 * broad + 0.32 * fine)
+  1.0 + lump_height * (0.6 * broad + 0.4 * fine)
 }
 
 fn stitch(rows: [List<Point>], room: Int) -> List<Facet> {

@@ -1,0 +1,13 @@
+.stage {
+  position: relative;
+  aspect-ratio: 16 / 9.4;
+  background: #241812;
+  overflow: hidden;
+}
+
+canvas {
+  position: absolute;
+  inset: 0;
+  width: 100%;
+  height: 100%;
+}
