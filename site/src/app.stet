@@ -1,15 +1,58 @@
-import ./family { Family }
+// A game of mental rotation, played with plaster casts of badger burrows.
+import icons { Icon }
+import widgets/shortcuts { Command }
+
+import ./game
+import ./prompt { Prompt }
 import ./stage { Stage }
 import ./staging { Cast }
 
-fn sample() -> List<Cast> {
-  var badgers = Family(3)
-  staging.side_by_side(badgers.deal())
+type Shortcut = same | mirror | pause | go_on
+
+const commands: List<Command<Shortcut>> = [
+  Command { id: Shortcut.same, label: "Same", keys: "s" },
+  Command { id: Shortcut.mirror, label: "Mirror", keys: "m" },
+  Command { id: Shortcut.pause, label: "Pause", keys: "escape" },
+  Command { id: Shortcut.go_on, label: "Go on", keys: "space" },
+]
+
+var listener = shortcuts.Listener()
+
+fn press_key(event: KeyEvent) {
+  // Space belongs to whichever control has the focus.
+  if event.key == " " and not event.target_is_self { return }
+  shortcut = @listener.press(event, commands) else return
+
+  // A key that's held down from the last pair mustn't answer this one.
+  if event.repeat { return }
+  match shortcut {
+    :same => game.answer(:same, event.time_stamp)
+    :mirror => game.answer(:mirror, event.time_stamp)
+    :pause => game.pause()
+    :go_on => game.go_on()
+  }
+}
+
+live casts: List<Cast> = match game.phase {
+  :asking(pair) | :settling(pair, _) => staging.side_by_side(pair)
+  else => []
 }
 
 view Page() {
-  <main class="flow">
-    <h1>"Same Burrow or Mirror"</h1>
-    <Stage casts={sample()} label="Two casts"/>
+  <main class="dark" on.keydown={press_key(event)}>
+    <header>
+      <h1>"Same Burrow " <em>"or"</em> " Mirror"</h1>
+      <button
+        class="ghost"
+        disabled={game.phase is :resting | :settling(_, _)}
+        on.click={game.pause()}
+      >
+        <Icon name={icons.pause}/>"Pause"
+      </button>
+    </header>
+    <section class="dig" aria-label="The casts">
+      <Stage casts={@casts} label="Two casts"/>
+      <Prompt/>
+    </section>
   </main>
 }

@@ -29,8 +29,10 @@ pub fn Family.new(seed: u32) -> Family { Family { seed } }
 pub fn Family.is_finished(self) -> Bool { @answers.size == pair_count }
 
 // The generation that the next pair belongs to, or the last one if there are no more.
-pub fn Family.generation(self) -> Generation {
-  min(@answers.size / pairs_per_generation + 1, generation_count)
+pub fn Family.generation(self) -> Generation { generation_after(@answers.size) }
+
+pub fn generation_after(answer_count: Size) -> Generation {
+  min(answer_count / pairs_per_generation + 1, generation_count)
 }
 
 pub fn Family.is_between_generations(self) -> Bool { @answers.size % pairs_per_generation == 0 }

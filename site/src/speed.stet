@@ -15,6 +15,8 @@ pub type Milliseconds = Int where 0 <= it <= longest_answer_ms
 pub data Answer { degrees: Degrees, ms: Milliseconds, is_correct: Bool }
 pub Answer is Json
 
+pub fn Answer.seconds(self) -> F64 { F64(@ms) / 1000.0 }
+
 // With `no_rise`, the times don't clearly grow with the angle, so there's no slope to invert.
 pub type Reading = too_few | near_chance | no_rise | measured(Trend)
 

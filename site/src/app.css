@@ -1,0 +1,21 @@
+main {
+  display: grid;
+  /* The stage narrows in a short window, so that the answer buttons stay in view. */
+  grid-template-columns: minmax(0, max(34rem, (100dvh - 19.5rem) * 1.7)) minmax(22rem, 25rem);
+  justify-content: center;
+  align-items: start;
+  gap: 0.75rem 1.25rem;
+  padding: 0.9rem 1.25rem 1.25rem;
+}
+
+header { grid-column: 1 / -1; display: flex; flex-wrap: wrap; align-items: center; gap: 0 0.25rem }
+
+h1 { margin: 0 auto 0 0; font-size: 1.75rem }
+h1 em { color: var(--honey); font-weight: 400 }
+
+.dig { overflow: hidden; border: 1px solid #3b2b20; border-radius: 14px; background: #211711 }
+
+@media (max-width: 60rem) {
+  main { grid-template-columns: minmax(0, max(22rem, (100dvh - 14rem) * 1.7)); padding-inline: 0.5rem }
+  h1 { font-size: 1.3rem }
+}

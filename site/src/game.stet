@@ -1,0 +1,86 @@
+// The state of play: which pair is up, and how long the player has been looking at it.
+import storage
+
+import ./burrow { Generation }
+import ./family { Family }
+import ./pair { Kind, Pair }
+import ./speed { Answer, Milliseconds }
+
+// The stage is empty for this long before each pair, so that both casts appear at once.
+const empty_time = 500ms
+
+// Nobody can have seen the casts this soon, so a quicker press is a slip of the finger.
+const quickest_answer_ms = 200
+
+pub type Phase = resting | hanging_up | asking(Pair) | settling(Pair, Answer)
+
+pub var phase = Phase.resting
+
+// When the pair first showed, on the clock that frames and events share.
+var shown_at: F64? = none
+
+var first_family = new_family()
+
+// If another tab plays on, the pair that's up here may belong to a generation that has passed.
+live saved = storage.slot("family", @first_family, on.outside_change: rest())
+
+pub live badgers = @saved.value
+
+// While a generation's last pair is settled, the family has already moved on, and the page hasn't.
+pub live generation: Generation = if @phase is :settling(_, _) {
+  family.generation_after(max(@badgers.answers.size - 1, 0))
+} else {
+  @badgers.generation()
+}
+
+fn new_family() -> Family { Family(u32(Random.below(1 << 32))) }
+
+pub fn go_on() {
+  if @phase is :hanging_up | :asking(_) { return }
+  has_ended_generation = @phase is :settling(_, _) and @badgers.is_between_generations()
+  if has_ended_generation or @badgers.is_finished() { rest() } else { ask() }
+}
+
+action ask() {
+  restart if running
+
+  @phase = :hanging_up
+  @shown_at = none
+  await sleep(empty_time)
+  @phase = :asking(@saved.change(it => it.deal()))
+  @shown_at = await Window.next_frame()
+
+  // Someone who takes this long has probably walked away.
+  await sleep(speed.longest_answer_ms * 1ms)
+  @phase = :resting
+}
+
+// `time` is the time stamp of the press.
+pub fn answer(said: Kind, time: F64) {
+  :asking(asked) = @phase else return
+  elapsed = (time - (@shown_at else return)).round().to_int_clamped()
+  if elapsed < quickest_answer_ms { return }
+  ms = Milliseconds.of(elapsed) else return rest()
+
+  ask.stop()
+  given = Answer { degrees: asked.degrees(), ms, is_correct: said == asked.kind }
+  @saved.change(it => it.record(given))
+  @phase = :settling(asked, given)
+}
+
+// Puts away a pair that hasn't been answered, since its time would no longer mean anything.
+pub fn pause() {
+  if @phase is :hanging_up | :asking(_) { rest() }
+}
+
+fn rest() {
+  ask.stop()
+  @phase = :resting
+}
+
+task pause_when_hidden {
+  loop {
+    await Window.wait_for(["visibilitychange"])
+    if not Window.is_visible() { pause() }
+  }
+}

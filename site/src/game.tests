@@ -1,0 +1,122 @@
+import test_tabs { css, open_tab, wait }
+
+import ./playing { Player, steady_answers }
+
+with test_tabs
+
+const question = "Same burrow, or mirror image?"
+
+test "each button and key is judged against the pair, and timed from when it appeared" {
+  set_time_limit(120s)
+  player = Player()
+  var verdicts = Set<Text>(), kinds = List<Kind>()
+  for round in 0..8 {
+    dealt = player.call_pair()
+    wait(1s + 300ms * round)
+
+    // Each kind of pair gets each answer in turn.
+    kinds.push(dealt.kind)
+    said = if kinds.count(it => it == dealt.kind) % 2 == 0 { Kind.same } else { Kind.mirror }
+    if round < 4 {
+      player.tab.click(if said == :same { "Same" } else { "Mirror" })
+    } else {
+      player.tab.press(if said == :same { "s" } else { "m" })
+    }
+
+    given = player.saved().answers[round]
+    expect given.is_correct == (said == dealt.kind) and given.degrees == dealt.degrees()
+
+    // The clock starts at the next frame, and these tests have one every 100 ms.
+    expect 0 <= 1000 + 300 * round - given.ms <= 100
+    expect player.heading() == verdict(said, dealt.kind)
+    lined_up = if dealt.kind == :same { "all 5" } else { "only 4 of the 5" }
+    took = (F64(given.ms) / 1000.0).to_fixed(1)
+    expect player.tab.texts(css(".prompt p"))
+      == ["You took {took} s. After a turn of {given.degrees}°, {lined_up} rooms line up."]
+    verdicts.add(player.heading())
+  }
+
+  expect verdicts.size == 4
+  player.tab.click("Next")
+  expect player.heading() == "Generation 2 has dug a new room"
+}
+
+table verdict(said: Kind, truth: Kind) -> Str {
+  :same   | :same   => "Yes, it's the same burrow"
+  :mirror | :same   => "No, it's the same burrow"
+  :mirror | :mirror => "Yes, they're mirror images"
+  :same   | :mirror => "No, they're mirror images"
+}
+
+test "presses that are early, held down or repeated don't count" {
+  player = Player()
+  player.tab.key_down("s")
+  player.tab.click("Start")
+  player.tab.press("m")
+  wait(650ms)
+  player.tab.press("m")
+  wait(1s)
+  player.tab.key_repeat("s")
+  player.tab.key_up("s")
+  player.tab.press("space")
+  expect player.heading() == question and player.saved().answers.is_empty()
+  player.tab.press("m")
+  player.tab.press("s")
+  expect player.saved().answers.size == 1
+}
+
+type Interruption = button | escape | hidden | walked_away | reload | other_tab
+
+test "an interrupted pair is put away, and the next is timed afresh" {
+  set_time_limit(120s)
+  player = Player(answers: steady_answers(1))
+  player.call_pair()
+  wait(1s)
+  match each(Interruption.all) {
+    :button => player.tab.click("Pause")
+    :escape => player.tab.press("escape")
+    :hidden => {
+      player.tab.hide()
+      player.tab.show()
+    }
+    :walked_away => wait(45s)
+    :reload => player.tab.reload()
+    :other_tab => {
+      other = open_tab("/")
+      other.click("Carry on")
+      wait(600ms)
+      other.close()
+    }
+  }
+
+  player.tab.press("s")
+  expect player.heading() == "Paused" and player.saved().answers.size == 1
+  player.call_pair()
+  wait(2s)
+  player.tab.press("s")
+  expect 1900 <= player.saved().answers[1].ms <= 2000
+}
+
+test "a pause before the casts appear keeps them away" {
+  player = Player(answers: steady_answers(1))
+  player.tab.click("Carry on")
+  player.tab.press("escape")
+  wait(1s)
+  expect player.heading() == "Paused"
+}
+
+test "the game can be played when its save is damaged, or there's no room to save" {
+  player = Player()
+  if each(true, false) {
+    player.tab.store(:local, "family", `{"seed": 1, "answers": [{"degrees": 999}]}`)
+  } else {
+    player.tab.set_storage_full(true)
+  }
+
+  player.tab.click("Start")
+  wait(1s)
+  player.tab.click("Same")
+  player.tab.click("Next")
+  player.tab.press("escape")
+  expect player.heading() == "Paused"
+}

@@ -1,0 +1,37 @@
+.prompt {
+  display: grid;
+  gap: 0.5rem;
+  padding: 1rem 1.25rem 1.25rem;
+  text-align: center;
+}
+
+/* The words get room for their longest case, so that the buttons never move. */
+.words { min-height: 5.25rem }
+
+h2 { margin: 0 0 0.25rem; font-size: 1.4rem }
+h2.right { color: var(--moss) }
+h2.wrong { color: var(--rust) }
+
+p { max-width: 36rem; margin: 0 auto; color: var(--muted-foreground); text-wrap: balance }
+
+.buttons { display: flex; justify-content: center; gap: 0.75rem }
+
+button {
+  flex: 0 1 13rem;
+  gap: 0.75rem;
+  min-height: 3.25rem;
+  font-size: 1.1rem;
+  font-weight: 600;
+  touch-action: manipulation;
+}
+
+button :global(kbd) { border-color: currentColor; background: none; color: inherit; opacity: 0.8 }
+
+@media (hover: none) {
+  button :global(kbd.shortcut) { display: none }
+}
+
+@media (max-width: 40rem) {
+  .words { min-height: 7.5rem }
+  h2 { font-size: 1.2rem }
+}

@@ -1,0 +1,94 @@
+// The words and buttons under the stage.
+import widgets/shortcuts { KeyCaps }
+
+import ./burrow
+import ./family
+import ./game
+import ./pair { Pair }
+import ./speed { Answer }
+
+pub view Prompt() {
+  <div class="prompt">
+    <div class="words" role="status">
+      match game.phase {
+        :resting => <RestingWords/>
+        :hanging_up | :asking(_) => {
+          <h2>"Same burrow, or mirror image?"</h2>
+          <p>"Turn one cast in your mind. Be right first, and quick second."</p>
+        }
+        :settling(pair, answer) => <Verdict pair={pair} answer={answer}/>
+      }
+    </div>
+    <div class="buttons">
+      match game.phase {
+        :resting => <RestingButtons/>
+        :hanging_up | :asking(_) => <AnswerButtons/>
+        :settling(_, _) => <GoOn label="Next"/>
+      }
+    </div>
+  </div>
+}
+
+view RestingWords() {
+  if game.badgers.answers.is_empty() {
+    <h2>"How fast can your mind turn a burrow?"</h2>
+    <p>
+      "Say whether two plaster casts are the same burrow turned around, or mirror images. "
+      "There are {family.pair_count} pairs, and your place is kept."
+    </p>
+  } else if game.badgers.is_finished() {
+    <h2>"The family has finished digging"</h2>
+  } else if game.badgers.is_between_generations() {
+    <h2>"Generation {game.generation} has dug a new room"</h2>
+    <p>"The home has {burrow.room_count(game.generation)} rooms now."</p>
+  } else {
+    <h2>"Paused"</h2>
+    <p>"The clock has stopped. You'll get a fresh pair when you carry on."</p>
+  }
+}
+
+view RestingButtons() {
+  if game.badgers.answers.is_empty() {
+    <GoOn label="Start"/>
+  } else if not game.badgers.is_finished() {
+    <GoOn label="Carry on"/>
+  }
+}
+
+view GoOn(label: Str) {
+  <button class="primary" aria-label={label} autofocus on.click={game.go_on()}>
+    {label} <KeyCaps keys="space"/>
+  </button>
+}
+
+view AnswerButtons() {
+  live is_early = game.phase is :hanging_up
+
+  <button aria-label="Same" disabled={@is_early} on.click={game.answer(:same, event.time_stamp)}>
+    "Same" <KeyCaps keys="s"/>
+  </button>
+  <button
+    aria-label="Mirror"
+    disabled={@is_early}
+    on.click={game.answer(:mirror, event.time_stamp)}
+  >
+    "Mirror" <KeyCaps keys="m"/>
+  </button>
+}
+
+view Verdict(pair: Pair, answer: Answer) {
+  live matches = pair.right_matches()
+
+  <h2 class={if answer.is_correct { "right" } else { "wrong" }}>
+    if answer.is_correct { "Yes, " } else { "No, " }
+    if pair.kind == :same { "it's the same burrow" } else { "they're mirror images" }
+  </h2>
+  <p>
+    "You took {answer.seconds().to_fixed(1)} s. After a turn of {answer.degrees}°, "
+    if pair.kind == :same {
+      "all {@matches.size} rooms line up."
+    } else {
+      "only {@matches.count(it => it)} of the {@matches.size} rooms line up."
+    }
+  </p>
+}
