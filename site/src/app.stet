@@ -5,7 +5,7 @@ import widgets/shortcuts { Command }
 import ./game
 import ./prompt { Prompt }
 import ./stage { Stage }
-import ./staging { Cast }
+import ./staging { Scene }
 
 type Shortcut = same | mirror | pause | go_on
 
@@ -33,9 +33,11 @@ fn press_key(event: KeyEvent) {
   }
 }
 
-live casts: List<Cast> = match game.phase {
-  :asking(pair) | :settling(pair, _) => staging.side_by_side(pair)
-  else => []
+live scene: Scene = match game.phase {
+  :asking(pair) => :question(pair)
+  :settling(pair, _) => :settling(pair)
+  :resting if game.badgers.is_between_generations() => :showcase(game.badgers.home(game.generation))
+  :resting | :hanging_up => :empty
 }
 
 view Page() {
@@ -51,7 +53,7 @@ view Page() {
       </button>
     </header>
     <section class="dig" aria-label="The casts">
-      <Stage casts={@casts} label="Two casts"/>
+      <Stage scene={@scene}/>
       <Prompt/>
     </section>
   </main>

@@ -2,6 +2,7 @@
 import random { Rng }
 import ./grid { Cell, Move }
 import ./matching { is_handed, lays_on, mirror_image }
+import ./sight
 
 pub const generation_count = 6
 const first_room_count = 5
@@ -64,14 +65,9 @@ pub fn homes(seed: Int) -> List<Burrow> {
   claim every i in 1..result.size { adds_a_room(result[i - 1], result[i]) }
 
   var rng = random.new(seed)
-  var home = corkscrew()
-  var dug = List<Burrow>()
-  for _ in 0..generation_count {
-    home = home.extended(edit rng)
-    dug.push(home)
-  }
-
-  dug
+  last = corkscrew().grown_to(room_count(generation_count), edit rng)
+    else panic("some way of digging works")
+  List.filled_by(generation_count, i => last.as_it_was(first_room_count + i))
 }
 
 spec fn adds_a_room(before: Burrow, after: Burrow) -> Bool {
@@ -84,16 +80,29 @@ fn corkscrew() -> Burrow {
   Burrow.of(rooms) else panic("a corkscrew is a burrow")
 }
 
-fn Burrow.extended(self, edit rng: Rng) -> Burrow {
-  claim adds_a_room(self, result)
+fn Burrow.as_it_was(self, size: Int) -> Burrow {
+  claim result.rooms == @rooms[..size]
 
+  Burrow.of(@rooms[..size]) else panic("a home is a burrow at every stage")
+}
+
+// This backs out of dead ends and tries every site, so if it succeeds for one seed, it does for
+// all.
+fn Burrow.grown_to(self, size: Int, edit rng: Rng) -> Burrow? {
+  if @rooms.size == size { return self }
   var sites = @building_sites()
   rng.shuffle(edit sites)
   for site in sites {
-    if Burrow.of(copy @rooms + [site]) is some(larger) and larger.is_shapely() { return larger }
+    larger = @with_room(site) else continue
+    if larger.grown_to(size, edit rng) is some(grown) { return grown }
   }
 
-  panic("every home has somewhere to dig")
+  none
+}
+
+fn Burrow.with_room(self, site: Cell) -> Burrow? {
+  larger = try Burrow.of(copy @rooms + [site])
+  if larger.is_shapely() and sight.is_easy_to_see(larger) { larger } else { none }
 }
 
 fn Burrow.building_sites(self) -> List<Cell> {

@@ -48,27 +48,6 @@ test "no home is its own mirror image at any angle, and each has a side passage"
   }
 }
 
-fn Burrow.with_room(self, site: Cell) -> Burrow? {
-  larger = try Burrow.of(@rooms + [site])
-  if larger.is_shapely() { larger } else { none }
-}
-
-test "every home that any family could inherit has somewhere to dig" {
-  set_time_limit(120s)
-  var inherited: List<Burrow> = [corkscrew()]
-  for _ in 1..generation_count {
-    var dug = Map<List<Cell>, Burrow>()
-    for home in inherited {
-      for larger in home.building_sites().filter_map(site => home.with_room(site)) {
-        dug[larger.rooms.sorted_by(room => (room.x, room.y, room.z))] = larger
-      }
-    }
-
-    inherited = dug.values()
-    expect inherited.all(
-      home => home.building_sites().any(site => home.with_room(site) is not none)
-    )
-  }
-
-  expect inherited[0].rooms.size == room_count(generation_count - 1)
+test "a family that digs into a dead end backs out of it" {
+  expect homes(each(18, 179784593)).all(home => sight.is_easy_to_see(home))
 }

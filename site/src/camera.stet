@@ -1,5 +1,6 @@
 // Where the parts of a hanging cast appear. Lengths are in steps of the grid, measured from the
 // middle of the cast, with y up and z toward the eye.
+import random { Rng }
 import vectors { Vec3, vec3 }
 import extra/space { Mat3, Quat }
 import ./grid { Cell, Turn }
@@ -49,4 +50,9 @@ pub fn pose_of(turn: Turn) -> Pose {
 // The least turn that takes one pose to the other, from 0 to 180.
 pub fn degrees_between(a: Pose, b: Pose) -> F64 {
   b.times(a.inverse()).to_rotation_vector().length().to_degrees()
+}
+
+pub fn random_pose(edit rng: Rng) -> Pose {
+  parts = [rng.normal(), rng.normal(), rng.normal(), rng.normal()]
+  Quat { parts }.normalize() else Quat.identity()
 }

@@ -1,7 +1,6 @@
 // The two casts that the player compares.
 import random { Rng }
 import vectors { vec3 }
-import extra/space { Quat }
 
 import ./burrow { Burrow }
 import ./camera { Point, Pose }
@@ -51,7 +50,8 @@ pub fn Pair.left_matches(self) -> List<Bool> {
 }
 
 const candidate_count = 20
-const most_attempts = 100_000
+const attempts_per_angle = 5000
+const most_attempts = 36 * attempts_per_angle
 
 // Hangs two casts about `degrees` apart. A burrow that fits in several ways may have a shortcut, so
 // this tries a few pairs and keeps the one whose true angle is nearest.
@@ -64,7 +64,7 @@ pub fn deal(home: Burrow, kind: Kind, degrees: Degrees, edit rng: Rng) -> Pair {
   for _ in 0..candidate_count {
     (left, right) = clear_views(home, twin, fits, degrees, edit rng)
     pair = Pair { kind, left, right, fit: nearest_fit(fits, left.pose, right.pose) }
-    if pair.degrees() == degrees { return pair }
+    if pair.degrees() >= degrees { return pair }
 
     // A shortcut can only make the angle smaller.
     if pair.degrees() > (best?.degrees() else -1) { best = pair }
@@ -82,11 +82,14 @@ fn clear_views(
 ) -> (ClearView, ClearView) {
   claim result.0.burrow == home and result.1.burrow == twin
 
-  for _ in 0..most_attempts {
-    pose = random_pose(edit rng)
+  for attempt in 0..most_attempts {
+    // A cast and its mirror image may have no clear views this close together, so the angle widens
+    // if none turn up.
+    angle = degrees + 5 * (attempt / attempts_per_angle)
+    pose = camera.random_pose(edit rng)
     left = ClearView.of(home, pose) else continue
     settled = pose_after(fits[rng.below(fits.size)], pose)
-    turned = camera.rotation(random_axis(edit rng), F64(degrees)).times(settled)
+    turned = camera.rotation(random_axis(edit rng), F64(angle)).times(settled)
     if ClearView.of(twin, turned) is some(right) { return (left, right) }
   }
 
@@ -99,8 +102,3 @@ fn nearest_fit(fits: [Move], left: Pose, right: Pose) -> Move {
 }
 
 fn random_axis(edit rng: Rng) -> Point { vec3(rng.normal(), rng.normal(), rng.normal()) }
-
-fn random_pose(edit rng: Rng) -> Pose {
-  parts = [rng.normal(), rng.normal(), rng.normal(), rng.normal()]
-  Quat { parts }.normalize() else Quat.identity()
-}

@@ -1,4 +1,5 @@
 import ./burrow { Generation }
+import ./grid { Cell }
 
 fn dealt(seed: Int, generation: Generation, kind: Kind, degrees: Degrees) -> Pair {
   var rng = random.new(seed)
@@ -14,7 +15,12 @@ test "every room lines up just when the casts are the same" (
   pair = dealt(seed, generation, kind, degrees)
   expect pair.right_matches().has(false) == (kind == :mirror)
   expect pair.left_matches().count(it => it) == pair.right_matches().count(it => it)
-  expect pair.degrees() <= degrees
+
+  // No fit that's as good is a shorter turn away.
+  for fit in matching.closest_fits(pair.right.burrow.rooms, pair.left.burrow.rooms) {
+    turn = camera.degrees_between(pair.right.pose, pose_after(fit, pair.left.pose))
+    expect F64(pair.degrees()) <= turn.round()
+  }
 }
 
 test "a burrow that fits itself in only one way hangs at just the angle that was asked for" {
@@ -32,5 +38,15 @@ test "a burrow that fits itself in only one way hangs at just the angle that was
 test "mirror pairs spread over the angles too" {
   degrees = each(20, 80, 140)
   angles = List.filled_by(30, seed => dealt(seed, seed % 6 + 1, :mirror, degrees).degrees())
-  expect angles.sum() / 30 >= degrees - 10
+  expect degrees - 10 <= angles.sum() / 30 <= degrees
+}
+
+test "a crowded mirror pair is dealt even if it has no clear views at the angle that's asked for" {
+  rooms = [
+    Cell(0, 0, 0), Cell(1, 0, 0), Cell(1, 1, 0), Cell(1, 1, 1), Cell(1, 0, -1), Cell(0, -1, 0),
+    Cell(1, 2, 0), Cell(2, 1, 1), Cell(1, 0, -2), Cell(0, 2, 0),
+  ]
+  var rng = random.new(25)
+  crowded = Burrow.of(rooms) else panic("these rooms are a burrow")
+  expect 0 < deal(crowded, :mirror, 0, edit rng).degrees() <= 20
 }

@@ -40,7 +40,9 @@ view RestingWords() {
     <h2>"The family has finished digging"</h2>
   } else if game.badgers.is_between_generations() {
     <h2>"Generation {game.generation} has dug a new room"</h2>
-    <p>"The home has {burrow.room_count(game.generation)} rooms now."</p>
+    <p>
+      "It's the golden one, and it brings the home to {burrow.room_count(game.generation)} rooms."
+    </p>
   } else {
     <h2>"Paused"</h2>
     <p>"The clock has stopped. You'll get a fresh pair when you carry on."</p>

@@ -1,8 +1,10 @@
 // Rejects the views of a cast that hide a room.
 //
 // All of a cast's plaster lies within a ball round each room and a smaller ball round the neck of
-// each tunnel. A view is clear if no ball's outline, whether in front or behind, reaches the patch
-// in the middle of any other room. So several parts can't hide a room between them either.
+// each tunnel. A view is clear if no ball's outline reaches the patch in the middle of a room
+// that's behind it. So several parts can't hide a room between them either.
+import random
+
 import ./burrow { Burrow }
 import ./camera { Point, Pose }
 
@@ -16,7 +18,7 @@ const patch_radius = 40
 // Perspective stretches a ball's outline a little toward the edge of the picture.
 const stretch_allowance = 1.06
 
-type Disc { x: Int, y: Int, radius: Size }
+type Disc { x: Int, y: Int, nearness: Int, radius: Size }
 
 spec fn covers(disc: Disc, x: Int, y: Int) -> Bool {
   (x - disc.x) * (x - disc.x) + (y - disc.y) * (y - disc.y) < disc.radius * disc.radius
@@ -34,7 +36,9 @@ pub type ClearView { pub readonly burrow: Burrow, pub readonly pose: Pose, outli
   claim @burrow.rooms.size <= @outlines.size
   claim every room in 0..@burrow.rooms.size {
     every other in 0..@outlines.size {
-      other == room or leaves_patch_bare(@outlines[other], @outlines[room])
+      if other != room and @outlines[other].nearness >= @outlines[room].nearness {
+        leaves_patch_bare(@outlines[other], @outlines[room])
+      }
     }
   }
 
@@ -44,11 +48,24 @@ pub fn ClearView.of(burrow: Burrow, pose: Pose) -> ClearView? {
   outlines = outlines_of(burrow, pose)
   for room in 0..burrow.rooms.size {
     for other in 0..outlines.size {
-      if other != room and not stays_clear(outlines[other], outlines[room]) { return none }
+      if other == room or outlines[other].nearness < outlines[room].nearness { continue }
+      if not stays_clear(outlines[other], outlines[room]) { return none }
     }
   }
 
   ClearView { burrow, pose, outlines }
+}
+
+// Some burrows are so crowded that nearly every view hides a room. This asks for 8 clear views
+// among the same 200 poses.
+pub fn is_easy_to_see(burrow: Burrow) -> Bool {
+  var rng = random.new(0), found = 0
+  for _ in 0..200 {
+    if ClearView.of(burrow, camera.random_pose(edit rng)) is not none { found += 1 }
+    if found == 8 { return true }
+  }
+
+  false
 }
 
 fn stays_clear(other: Disc, room: Disc) -> Bool {
@@ -68,7 +85,7 @@ fn outlines_of(burrow: Burrow, pose: Pose) -> List<Disc> {
 fn outline(center: Point, radius: F64) -> Disc {
   spot = camera.project(center) * units_per_step
   size = radius * camera.magnification(center) * stretch_allowance * units_per_step
-  Disc { x: whole(spot.x), y: whole(spot.y), radius: whole(size) }
+  Disc { x: whole(spot.x), y: whole(spot.y), nearness: whole(spot.z), radius: whole(size) }
 }
 
 fn whole(length: F64) -> Int { length.round().to_int() else panic("a cast reaches the eye") }

@@ -26,7 +26,7 @@ test "a view that spreads the rooms out is kept" {
 }
 
 test "an outline may touch a room's patch, but not overlap it" {
-  room = Disc { x: 0, y: 0, radius: 360 }
-  expect stays_clear(Disc { x: 340, y: -440, radius: 500 }, room)
-  expect not stays_clear(Disc { x: 340, y: -440, radius: 501 }, room)
+  room = Disc { x: 0, y: 0, nearness: 0, radius: 360 }
+  expect stays_clear(Disc { x: 340, y: -440, nearness: 0, radius: 500 }, room)
+  expect not stays_clear(Disc { x: 340, y: -440, nearness: 0, radius: 501 }, room)
 }

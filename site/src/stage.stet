@@ -5,21 +5,33 @@ import ./burrow { Burrow }
 import ./cast_picture
 import ./framing { Frame }
 import ./plaster
-import ./staging { Cast }
+import ./staging { Scene }
 
-pub view Stage(casts: List<Cast>, label: Str) {
+pub view Stage(scene: Scene) {
   var frame = Frame { width: 0.0, height: 0.0 }
+  var seconds = 0.0
+
+  live casts = scene.casts_at(@seconds)
 
   // Molding is slow, so it's done only when the burrows change, and not each time that they move.
-  live burrows: List<Burrow> = casts.map(cast => cast.burrow)
+  live burrows: List<Burrow> = @casts.map(cast => cast.burrow)
   live meshes = @burrows.map(plaster.mold)
 
+  task keep_time {
+    restart on scene
+
+    @seconds = 0.0
+    if scene is :showcase(_) and Window.matches_media("(prefers-reduced-motion: reduce)") { return }
+    start = await Window.next_frame()
+    while @seconds < scene.length() { @seconds = (await Window.next_frame() - start) / 1000.0 }
+  }
+
   task paint_casts {
-    restart on casts, @frame
+    restart on @casts, @frame
 
     await next_draw()
     pen = fresh_pen(document.element("canvas#casts"), @frame) else return
-    cast_picture.paint(pen, @frame, casts, @meshes)
+    cast_picture.paint(pen, @frame, @casts, @meshes)
   }
 
   fn watch_size(stage: HTMLElement) {
@@ -29,8 +41,17 @@ pub view Stage(casts: List<Cast>, label: Str) {
   }
 
   <div class="stage" on.mount={watch_size(element)}>
-    <canvas id="casts" role="img" aria-label={label}></canvas>
+    <canvas id="casts" role="img" aria-label={describe(scene)}></canvas>
   </div>
+}
+
+fn describe(scene: Scene) -> Text {
+  match scene {
+    :empty => "No casts are hanging"
+    :question(pair) => "Two casts of {pair.left.burrow.rooms.size} rooms, side by side"
+    :settling(_) => "The right cast turns onto the left one"
+    :showcase(home) => "A cast of a home with {home.rooms.size} rooms"
+  }
 }
 
 // Wipes the canvas, and gives it one pixel for each of the screen's. The pen works in CSS pixels.

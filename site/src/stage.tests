@@ -1,22 +1,71 @@
-import test_tabs { css, wait }
+import test_tabs { TestColor, css, wait }
 
-import ./playing { Player }
+import ./pair { Kind, Pair }
+import ./playing { Player, steady_answers }
 
 with test_tabs
 
-fn frame_of(player: Player) -> Frame {
-  box = player.tab.bounding_box(css("#casts"))
-  Frame { width: box.width, height: box.height }
+type Paint = nothing | plaster | green | blue | orange | gold
+
+fn paint_of(color: TestColor) -> Paint {
+  if color.a == 0 { return :nothing }
+  if color.b > color.r { return :blue }
+  if color.g > color.r { return :green }
+  if 2 * color.b > color.r { return :plaster }
+  if 5 * color.g > 3 * color.r { :gold } else { :orange }
 }
 
-test "there's plaster wherever a room should be" {
-  player = Player()
-  pair = player.call_pair()
-  wait(100ms)
-  frame = frame_of(player)
-  for spot in staging.side_by_side(pair).flat_map(cast => frame.room_spots(cast)) {
-    expect player.tab.color_at(css("#casts"), spot.x, spot.y).r > 140
+// What the canvas shows where each room should be, this far into the scene.
+fn paints(player: Player, scene: Scene, seconds: F64 = 0.0) -> List<Paint> {
+  box = player.tab.bounding_box(css("#casts"))
+  frame = Frame { width: box.width, height: box.height }
+  spots = scene.casts_at(seconds).flat_map(cast => frame.room_spots(cast))
+  spots.map(spot => paint_of(player.tab.color_at(css("#casts"), spot.x, spot.y)))
+}
+
+test "a question shows every room at any size of window, until it's paused" {
+  player = Player(answers: steady_answers(41))
+  question = Scene.question(player.call_pair())
+  expect paints(player, question) == List.filled(20, Paint.plaster)
+  player.tab.resize(390, 800, pixel_ratio: 3.0)
+  wait(200ms)
+  expect paints(player, question) == List.filled(20, Paint.plaster)
+  player.tab.press("escape")
+  expect paints(player, question) == List.filled(20, Paint.nothing)
+}
+
+// Answers a pair of this kind, and waits until the casts are still.
+fn settle(player: Player, kind: Kind) -> Pair {
+  var dealt = player.call_pair()
+  while dealt.kind != kind {
+    player.tab.press("escape")
+    dealt = player.call_pair()
   }
 
-  expect player.tab.color_at(css("#casts"), frame.width / 2.0, frame.height / 2.0).a == 0
+  wait(1s)
+  player.tab.press("s")
+  wait(3s)
+  dealt
+}
+
+test "the same burrow ends as one green cast" {
+  player = Player()
+  dealt = settle(player, :same)
+  expect paints(player, :settling(dealt), seconds: 3.0) == List.filled(10, Paint.green)
+}
+
+test "mirror images end with a blue room and an orange one left over" {
+  player = Player()
+  shown = paints(player, :settling(settle(player, :mirror)), seconds: 3.0)
+  expect shown[..5].has(:blue) and shown[5..].has(:orange)
+  expect not shown.has(:green) and not shown.has(:nothing)
+}
+
+test "a new generation's room is golden, and its home holds still for those who ask" {
+  player = Player(answers: steady_answers(8))
+  player.tab.set_reduced_motion(true)
+  player.tab.reload()
+  wait(3s)
+  shown = paints(player, :showcase(player.saved().home(2)))
+  expect shown == List.filled(5, Paint.plaster) + [:gold]
 }

@@ -9,6 +9,10 @@ import ./pair { Pair }
 pub type Color = Vec3<F64>
 
 const bare_plaster = vec3(252.0, 244.0, 226.0)
+const moss = vec3(184.0, 230.0, 150.0)
+const slate = vec3(120.0, 195.0, 255.0)
+const rust = vec3(255.0, 140.0, 98.0)
+const honey = vec3(255.0, 200.0, 84.0)
 
 // `place` is how far across the stage the cast hangs, from 0 to 1. `shift` moves it off its pivot.
 pub data Cast {
@@ -23,9 +27,83 @@ fn bare_cast(burrow: Burrow, pose: Pose, place: F64) -> Cast {
   Cast { burrow, pose, place, colors: List.filled(burrow.rooms.size, bare_plaster) }
 }
 
-pub fn side_by_side(pair: Pair) -> List<Cast> {
+pub type Scene = empty | question(Pair) | settling(Pair) | showcase(Burrow)
+
+// What hangs on the stage this many seconds into the scene.
+pub fn Scene.casts_at(self, seconds: F64) -> List<Cast> {
+  match self {
+    :empty => []
+    :question(pair) => side_by_side(pair)
+    :settling(pair) => settling(pair, seconds)
+    :showcase(home) => [showcase(home, seconds)]
+  }
+}
+
+// How many seconds go by before the scene is still.
+pub fn Scene.length(self) -> F64 {
+  match self {
+    :empty | :question(_) => 0.0
+    :settling(pair) => turn_seconds(pair) + slide_seconds + tint_seconds
+    :showcase(_) => F64.infinity()
+  }
+}
+
+fn side_by_side(pair: Pair) -> List<Cast> {
   [
     bare_cast(pair.left.burrow, pair.left.pose, 0.25),
     bare_cast(pair.right.burrow, pair.right.pose, 0.75),
   ]
+}
+
+const slide_seconds = 0.75
+const tint_seconds = 0.25
+
+fn turn_seconds(pair: Pair) -> F64 { 0.5 + F64(pair.degrees()) / 150.0 }
+
+// The right cast turns, the two slide together, and then color shows which rooms have lined up.
+fn settling(pair: Pair, seconds: F64) -> List<Cast> {
+  turned = ease(seconds / turn_seconds(pair))
+  slid = ease((seconds - turn_seconds(pair)) / slide_seconds)
+  tinted = ease((seconds - turn_seconds(pair) - slide_seconds) / tint_seconds)
+  lined_up = if pair.kind == :same { moss } else { bare_plaster }
+  left = Cast {
+    burrow: pair.left.burrow,
+    pose: pair.left.pose,
+    place: 0.25 + 0.25 * slid,
+    colors: tints(pair.left_matches(), lined_up, slate, tinted),
+  }
+
+  right = Cast {
+    burrow: pair.right.burrow,
+    pose: pair.right.pose.slerp(pair.settled_pose(), turned),
+    place: 0.75 - 0.25 * slid,
+    colors: tints(pair.right_matches(), lined_up, rust, tinted),
+    shift: pivot_gap(pair) * slid,
+  }
+
+  [left, right]
+}
+
+// Mirror images share some rooms and not others, so their middles don't end up in the same place.
+fn pivot_gap(pair: Pair) -> Point {
+  landings = pair.right.burrow.rooms.map(room => pair.fit.apply(room))
+  pair.left.pose.rotate(camera.middle(landings) - camera.middle(pair.left.burrow.rooms))
+}
+
+fn tints(matches: [Bool], lined_up: Color, left_over: Color, amount: F64) -> List<Color> {
+  matches.map(is_match => bare_plaster.mix(if is_match { lined_up } else { left_over }, amount))
+}
+
+// Goes smoothly from 0 to 1 as `progress` does, and holds still before and after.
+fn ease(progress: F64) -> F64 {
+  t = progress.clamp(0.0, 1.0)
+  t * t * (3.0 - 2.0 * t)
+}
+
+// A home turns slowly on its twine, with its newest room picked out.
+fn showcase(home: Burrow, seconds: F64) -> Cast {
+  spin = camera.rotation(vec3(0.0, 1.0, 0.0), 35.0 + 25.0 * seconds)
+  var cast = bare_cast(home, camera.rotation(vec3(1.0, 0.0, 0.0), 25.0).times(spin), 0.5)
+  cast.colors[home.rooms.size - 1] = honey
+  cast
 }

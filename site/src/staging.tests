@@ -1,0 +1,48 @@
+import random
+
+import ./burrow { Generation }
+import ./framing { Frame }
+import ./pair { Degrees, Kind }
+import ./plaster
+
+data Deal { seed: u32, generation: Generation, kind: Kind, degrees: Degrees }
+
+fn Deal.pair(self) -> Pair {
+  var rng = random.new(@seed)
+  pair.deal(burrow.homes(@seed)[@generation - 1], @kind, @degrees, edit rng)
+}
+
+const wide = Frame { width: 850.0, height: 500.0 }
+const narrow = Frame { width: 370.0, height: 300.0 }
+
+test "settling starts from the question, and ends with just the matched rooms together" (
+  deal: Deal,
+) {
+  dealt = deal.pair()
+  scene = Scene.settling(dealt)
+  asked = Scene.question(dealt).casts_at(0.0).flat_map(cast => wide.room_spots(cast))
+  for i, spot in scene.casts_at(0.0).flat_map(cast => wide.room_spots(cast)) {
+    expect (spot - asked[i]).length() < 0.001
+  }
+
+  [left, right] = scene.casts_at(scene.length()) else panic("a pair has two casts")
+  landed = wide.room_spots(right).map(spot => {
+    wide.room_spots(left).any(other => (other - spot).length() < 0.001)
+  })
+
+  expect landed == dealt.right_matches()
+  expect right.colors.map(color => (color - rust).length() > 1.0) == landed
+}
+
+test "each cast of a question stays in its own half, so nothing else can hide a room" (deal: Deal) {
+  set_time_limit(120s)
+  for cast in Scene.question(deal.pair()).casts_at(0.0) {
+    facets = plaster.mold(cast.burrow).filter_map(facet => facet.seen(cast.pose, cast.shift))
+    for frame in [wide, narrow] {
+      (origin, scale) = (frame.origin_of(cast), frame.scale_for(cast))
+      spots = facets.map(facet => framing.pixel_of(facet.center, origin, scale))
+      expect spots.all(spot => (spot.x - origin.x).abs() < frame.width / 4.0)
+      expect spots.all(spot => frame.ground() < spot.y < frame.height)
+    }
+  }
+}
