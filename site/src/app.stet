@@ -3,7 +3,9 @@ import icons { Icon }
 import widgets/shortcuts { Command }
 
 import ./game
+import ./progress { Progress }
 import ./prompt { Prompt }
+import ./scenery { Scenery }
 import ./stage { Stage }
 import ./staging { Scene }
 
@@ -53,7 +55,8 @@ view Page() {
       </button>
     </header>
     <section class="dig" aria-label="The casts">
-      <Stage scene={@scene}/>
+      <Stage scene={@scene}><Scenery generation={game.generation}/></Stage>
+      <Progress generation={game.generation} answers={game.badgers.answers_in(game.generation)}/>
       <Prompt/>
     </section>
   </main>

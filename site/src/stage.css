@@ -1,6 +1,6 @@
 .stage {
   position: relative;
-  aspect-ratio: 16 / 9.4;
+  aspect-ratio: 1000 / 590;
   background: #241812;
   overflow: hidden;
 }

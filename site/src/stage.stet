@@ -7,7 +7,8 @@ import ./framing { Frame }
 import ./plaster
 import ./staging { Scene }
 
-pub view Stage(scene: Scene) {
+// `children` is drawn behind the casts.
+pub view Stage(scene: Scene, children: view()) {
   var frame = Frame { width: 0.0, height: 0.0 }
   var seconds = 0.0
 
@@ -41,6 +42,7 @@ pub view Stage(scene: Scene) {
   }
 
   <div class="stage" on.mount={watch_size(element)}>
+    children()
     <canvas id="casts" role="img" aria-label={describe(scene)}></canvas>
   </div>
 }
