@@ -2,11 +2,22 @@
 
 @palette { color: #e9b44c; gray: warm }
 
-:root {
+:root, .dark {
   --font-heading: "Iowan Old Style", "Palatino Linotype", Palatino, Georgia, serif;
+  --font-size: 15px;
+  --background: #150e0a;
+  --card: #211711;
+  --border: #3b2b20;
+  --secondary: #443126;
   --honey: #e9b44c;
   --moss: #a9d98a;
   --rust: #ff9370;
 }
 
-body { background: #150e0a }
+/* The generations go from cool to warm as their homes grow. */
+.generation-1 { color: #7db8f5 }
+.generation-2 { color: #62d3c4 }
+.generation-3 { color: #a9d98a }
+.generation-4 { color: #f0d264 }
+.generation-5 { color: #ffa15e }
+.generation-6 { color: #f77d9b }

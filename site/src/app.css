@@ -13,7 +13,7 @@ header { grid-column: 1 / -1; display: flex; flex-wrap: wrap; align-items: cente
 h1 { margin: 0 auto 0 0; font-size: 1.75rem }
 h1 em { color: var(--honey); font-weight: 400 }
 
-.dig { overflow: hidden; border: 1px solid #3b2b20; border-radius: 14px; background: #211711 }
+.dig { overflow: hidden; border: 1px solid var(--border); border-radius: 14px; background: var(--card) }
 
 @media (max-width: 60rem) {
   main { grid-template-columns: minmax(0, max(22rem, (100dvh - 14rem) * 1.7)); padding-inline: 0.5rem }

@@ -3,6 +3,7 @@ import icons { Icon }
 import widgets/shortcuts { Command }
 
 import ./game
+import ./notebook { Notebook }
 import ./progress { Progress }
 import ./prompt { Prompt }
 import ./scenery { Scenery }
@@ -59,5 +60,6 @@ view Page() {
       <Progress generation={game.generation} answers={game.badgers.answers_in(game.generation)}/>
       <Prompt/>
     </section>
+    <Notebook key={game.badgers.seed} badgers={game.badgers}/>
   </main>
 }

@@ -21,7 +21,7 @@ li {
   height: 1.3em;
   margin: 0;
   border-radius: 50%;
-  background: #3b2b20;
+  background: var(--border);
   color: #19110c;
 }
 

@@ -1,0 +1,94 @@
+// The graph of answer time against turning angle.
+import ./burrow { Generation }
+import ./family { Family }
+import ./speed { Answer }
+
+// The edges of the plot, in a drawing that's 360 by 250.
+const left = 36.0
+const right = 342.0
+const top = 10.0
+const bottom = 210.0
+
+// The time axis has four steps, each a whole number of seconds.
+const time_steps = 4
+
+fn seconds_per_step(answers: [Answer]) -> Int {
+  slowest = answers.map(answer => answer.ms).max() else 0
+  max(slowest.ceil_div(1000 * time_steps), 1)
+}
+
+fn x_of(degrees: Int) -> F64 { left + (right - left) * F64(degrees) / 180.0 }
+
+fn y_of(ms: F64, step: Int) -> F64 { bottom - (bottom - top) * ms / F64(1000 * step * time_steps) }
+
+// Shows the `chosen` generation, or all of them with a line through the lot.
+pub view Graph(badgers: Family, chosen: Generation?) {
+  live step = seconds_per_step(badgers.answers)
+
+  <svg
+    class="graph"
+    viewBox="0 0 360 250"
+    role="img"
+    aria-label="Answer time against turning angle"
+  >
+    <Axes step={@step}/>
+    <clipPath id="plot">
+      <rect x={left} y={top} width={right - left} height={bottom - top}/>
+    </clipPath>
+    for generation in 1..=burrow.generation_count {
+      if chosen is none or chosen == generation {
+        answers = badgers.answers_in(generation)
+        <g class="generation-{generation}" class.among-all={chosen is none}>
+          <TrendLine answers={answers} step={@step}/>
+          for i, answer in answers key i { <Mark answer={answer} step={@step}/> }
+        </g>
+      }
+    }
+    if chosen is none {
+      <g class="overall"><TrendLine answers={badgers.answers} step={@step}/></g>
+    }
+  </svg>
+}
+
+view Axes(step: Int) {
+  for i in 0..=time_steps {
+    y = y_of(F64(1000 * step * i), step)
+    <line class="rule" x1={left} x2={right} y1={y} y2={y}/>
+    <text class="time" x={left - 7.0} y={y + 4.0} text-anchor="end">"{step * i} s"</text>
+  }
+  for i in 0..=4 {
+    <text x={x_of(45 * i)} y={bottom + 16.0} text-anchor="middle">"{45 * i}°"</text>
+  }
+  <text x={x_of(90)} y={bottom + 35.0} text-anchor="middle">
+    "Answer time by turning angle: ● right, × wrong"
+  </text>
+}
+
+view Mark(answer: Answer, step: Int) {
+  live x = x_of(answer.degrees)
+  live y = y_of(F64(answer.ms), step)
+
+  if answer.is_correct {
+    <circle cx={@x} cy={@y} r="3.6">
+      <title>"{answer.degrees}° in {answer.seconds().to_fixed(1)} s"</title>
+    </circle>
+  } else {
+    <path class="miss" transform="translate({@x} {@y})" d="M-3-3L3 3M3-3L-3 3"/>
+  }
+}
+
+// There's a line only when there's a speed, and it spans the angles that it was fitted to.
+view TrendLine(answers: [Answer], step: Int) {
+  if speed.reading(answers) is :measured(found) {
+    angles = answers.filter(answer => answer.is_correct).map(answer => answer.degrees)
+    (from, to) = (angles.min() else 0, angles.max() else 0)
+    <line
+      class="trend"
+      clip-path="url(#plot)"
+      x1={x_of(from)}
+      y1={y_of(found.line.at(F64(from)), step)}
+      x2={x_of(to)}
+      y2={y_of(found.line.at(F64(to)), step)}
+    />
+  }
+}

@@ -1,0 +1,31 @@
+.notebook {
+  --background: var(--card);
+  display: grid;
+  grid-template-columns: minmax(0, 1fr);
+  align-content: space-between;
+  align-self: stretch;
+  gap: 0.5rem;
+  padding: 1rem 1.1rem;
+  border: 1px solid var(--border);
+  border-radius: 14px;
+  background: var(--card);
+}
+
+h2, p { margin: 0 }
+
+h2 {
+  color: var(--muted-foreground);
+  font-size: 0.75rem;
+  letter-spacing: 0.09em;
+  text-transform: uppercase;
+}
+
+.speed { font: 600 2.5rem / 1.25 var(--font-heading) }
+.speed.measured { color: var(--honey) }
+.reason { min-height: 2lh; color: var(--muted-foreground) }
+.swatch { width: 0.6rem; height: 0.6rem; border-radius: 50%; background: currentColor }
+
+.notebook :global(:is(td, th)) { height: 2.25rem; padding-block: 0 }
+
+button { width: 7rem; justify-content: start; vertical-align: middle }
+button[aria-pressed="true"] { box-shadow: 0 0 0 2px var(--honey) inset }

@@ -1,0 +1,101 @@
+// The player's results: a speed, the graph that it comes from, and a row for each generation.
+import fields
+import extra/data_table
+
+import ./burrow { Generation }
+import ./family { Family }
+import ./graph { Graph }
+import ./speed { Answer, Reading }
+
+pub view Notebook(badgers: Family) {
+  var chosen: Generation? = none
+
+  <section class="notebook" aria-label="Your results">
+    if @chosen is some(chosen) {
+      <Summary
+        title="Your speed with {burrow.room_count(chosen)} rooms"
+        answers={badgers.answers_in(chosen)}
+      />
+    } else {
+      <Summary title="Your speed of mental rotation" answers={badgers.answers}/>
+    }
+    <Graph badgers={badgers} chosen={@chosen}/>
+    <Generations badgers={badgers} chosen={edit @chosen}/>
+  </section>
+}
+
+view Summary(title: Str, answers: [Answer]) {
+  live reading = speed.reading(answers)
+
+  <div>
+    <h2>{title}</h2>
+    <p class="speed" class.measured={@reading is :measured(_)}>{headline(@reading)}</p>
+    <p class="reason">{explain(@reading, answers)}</p>
+  </div>
+}
+
+fn headline(reading: Reading) -> Text {
+  match reading {
+    :too_few => "Not yet"
+    :near_chance => "Near chance"
+    :no_rise => "No clear slope"
+    :measured(found) => {
+      hedge = if speed.is_rough(found) { "Roughly " } else { "" }
+      "{hedge}{speed.degrees_per_second(found.line).with_commas()}°/s"
+    }
+  }
+}
+
+fn explain(reading: Reading, answers: [Answer]) -> Text {
+  match reading {
+    :too_few => {
+      missing = (speed.fewest_answers - answers.size).with_noun("more answer", "more answers")
+      "Wider turns take longer, and the slope gives your speed. The first reading needs {missing}."
+    }
+    :near_chance =>
+      "With {score(answers)} right, you could be guessing, so there's no speed to report."
+    :no_rise => "You have {score(answers)} right, but the wider turns haven't clearly taken longer."
+    :measured(found) => "Each degree adds {found.line.slope.to_fixed(1)} ms, going by the {score(answers)} that you got right."
+  }
+}
+
+fn score(answers: [Answer]) -> Text { "{speed.correct_count(answers)} of {answers.size}" }
+
+pub data Row { generation: Generation, score: Text = "–", speed: Text = "–" }
+pub Row is fields.Fields
+
+fn row_for(badgers: Family, generation: Generation) -> Row {
+  answers = badgers.answers_in(generation)
+  if answers.is_empty() { return Row { generation } }
+  Row { generation, score: score(answers), speed: headline(speed.reading(answers)) }
+}
+
+// A row's button singles out its generation, and a second press brings the others back.
+view Generations(badgers: Family, edit chosen: Generation?) {
+  live columns = [
+    data_table.column("home", "Home", has_data: false),
+    data_table.column("score", "Right", sortable: false, numeric: true),
+    data_table.column("speed", "Speed", sortable: false, numeric: true),
+  ]
+  live rows = List.filled_by(burrow.generation_count, i => row_for(badgers, i + 1))
+  live table = data_table.table(@rows, row => "{row.generation}", @columns)
+
+  <data_table.Table table={@table} label="Generations" cards={false}>
+    view cell(row, field) {
+      if field == "home" {
+        is_chosen = @chosen == row.generation
+        <button
+          class="small"
+          aria-pressed={is_chosen}
+          disabled={badgers.answers_in(row.generation).is_empty()}
+          on.click={@chosen = if is_chosen { none } else { row.generation }}
+        >
+          <span class="swatch generation-{row.generation}"></span>
+          "{burrow.room_count(row.generation)} rooms"
+        </button>
+      } else {
+        {@table.cell_text(row, field)}
+      }
+    }
+  </data_table.Table>
+}

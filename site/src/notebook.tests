@@ -1,0 +1,71 @@
+import test_tabs { BrowserTab, css }
+
+import ./playing { Player, steady_answers }
+
+with test_tabs
+
+// The speed, and the sentence under it.
+fn summary(tab: BrowserTab) -> List<Text> { tab.texts(css(".speed, .reason")) }
+
+// The graph puts 0° at x = 36 with 1.7 to a degree, and 0 s at y = 210 with the top at y = 10.
+fn coordinates(tab: BrowserTab, selector: Str, names: Str) -> List<Int?> {
+  names.words()
+    .list()
+    .map(name => (try (try tab.attribute(css(selector), name)).to_float()).round().to_int())
+}
+
+test "before any answers, there's no speed and nothing is plotted" {
+  tab = Player().tab
+  expect summary(tab)[0] == "Not yet" and summary(tab)[1].ends_with("needs 8 more answers.")
+  expect tab.count(css(".graph circle, .graph .trend")) == 0
+  expect tab.is_disabled("5 rooms")
+}
+
+test "the speed, the graph and the table agree with sums done by hand" {
+  // The second generation takes 40 ms a degree, so the two together take 30.
+  slower = steady_answers(8).map(it => Answer { ..it, ms: 1000 + 40 * it.degrees })
+  miss = Answer { degrees: 100, ms: 800, is_correct: false }
+  tab = Player(answers: steady_answers(8) + slower + [miss]).tab
+  expect summary(tab)
+    == ["33°/s", "Each degree adds 30.0 ms, going by the 16 of 17 that you got right."]
+  expect tab.texts(css("tbody tr")) == [
+    "5 rooms 8 of 8 50°/s",
+    "6 rooms 8 of 8 25°/s",
+    "7 rooms 0 of 1 Not yet",
+    "8 rooms – –",
+    "9 rooms – –",
+    "10 rooms – –",
+  ]
+  expect tab.texts(css(".graph .time")) == ["0 s", "2 s", "4 s", "6 s", "8 s"]
+  expect tab.count(css(".graph circle")) == 16
+  expect coordinates(tab, ".generation-2 circle:last-of-type", "cx cy") == [308, 25]
+  expect tab.attribute(css(".generation-3 .miss"), "transform") == "translate(206 190)"
+  expect coordinates(tab, ".overall .trend", "x1 y1 x2 y2") == [70, 170, 308, 65]
+  expect coordinates(tab, ".generation-1 .trend", "x1 y1 x2 y2") == [70, 175, 308, 105]
+
+  tab.click("6 rooms")
+  expect summary(tab)[0] == "25°/s" and tab.count(css(".graph circle")) == 8
+  expect coordinates(tab, ".trend", "x1 y1 x2 y2") == [70, 165, 308, 25]
+
+  // Space works the button that has the focus, and doesn't start the clock.
+  tab.press("space")
+  expect summary(tab)[0] == "33°/s" and tab.is_visible("Carry on")
+}
+
+test "a score near chance gets no speed and no line, however neat its times" {
+  tab = Player(answers: steady_answers(8)
+    .map(it => Answer { ..it, is_correct: it.degrees > 60 })).tab
+  expect summary(tab)
+    == ["Near chance", "With 5 of 8 right, you could be guessing, so there's no speed to report."]
+  expect tab.count(css(".graph circle")) == 5 and tab.count(css(".graph .miss")) == 3
+  expect tab.count(css(".graph .trend")) == 0 and not tab.has_text(css("main"), "°/s")
+}
+
+test "flat times get no speed, and scattered ones get a rough one" {
+  flat = steady_answers(8).map(it => Answer { ..it, ms: 3000 })
+  expect headline(speed.reading(flat)) == "No clear slope"
+  var scattered = steady_answers(8)
+  scattered[3].ms += 3000
+  scattered[4].ms += 3000
+  expect headline(speed.reading(scattered)) == "Roughly 50°/s"
+}
