@@ -5,7 +5,7 @@ import random
 
 import ./burrow { Burrow, Generation, generation_count }
 import ./pair { Degrees, Kind, Pair }
-import ./speed { Answer }
+import ./speed { Answer, Reading }
 
 // Each generation asks about each of these angles once, so that its speed compares with the
 // others'.
@@ -42,6 +42,18 @@ pub fn Family.home(self, generation: Generation) -> Burrow { burrow.homes(@seed)
 pub fn Family.answers_in(self, generation: Generation) -> List<Answer> {
   end = generation * pairs_per_generation
   @answers[min(end - pairs_per_generation, @answers.size)..min(end, @answers.size)]
+}
+
+// Someone who only guesses will have one lucky generation in about one game in five. So no
+// generation has a speed while the game as a whole is near chance.
+pub fn Family.reading_in(self, generation: Generation) -> Reading {
+  claim if speed.reading(@answers) is :near_chance { result is not :measured(_) }
+  claim if speed.reading(@answers) is not :near_chance {
+    identical(result, speed.reading(@answers_in(generation)))
+  }
+
+  own = speed.reading(@answers_in(generation))
+  if own is not :too_few and speed.reading(@answers) is :near_chance { :near_chance } else { own }
 }
 
 // Every call deals a fresh pair, so there's nothing to gain by pausing or reloading to think. A

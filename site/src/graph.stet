@@ -1,7 +1,7 @@
 // The graph of answer time against turning angle.
 import ./burrow { Generation }
 import ./family { Family }
-import ./speed { Answer }
+import ./speed { Answer, Reading }
 
 // The edges of the plot, in a drawing that's 360 by 250.
 const left = 36.0
@@ -39,13 +39,15 @@ pub view Graph(badgers: Family, chosen: Generation?) {
       if chosen is none or chosen == generation {
         answers = badgers.answers_in(generation)
         <g class="generation-{generation}" class.among-all={chosen is none}>
-          <TrendLine answers={answers} step={@step}/>
+          <TrendLine reading={badgers.reading_in(generation)} answers={answers} step={@step}/>
           for i, answer in answers key i { <Mark answer={answer} step={@step}/> }
         </g>
       }
     }
     if chosen is none {
-      <g class="overall"><TrendLine answers={badgers.answers} step={@step}/></g>
+      <g class="overall">
+        <TrendLine reading={speed.reading(badgers.answers)} answers={badgers.answers} step={@step}/>
+      </g>
     }
   </svg>
 }
@@ -78,8 +80,8 @@ view Mark(answer: Answer, step: Int) {
 }
 
 // There's a line only when there's a speed, and it spans the angles that it was fitted to.
-view TrendLine(answers: [Answer], step: Int) {
-  if speed.reading(answers) is :measured(found) {
+view TrendLine(reading: Reading, answers: [Answer], step: Int) {
+  if reading is :measured(found) {
     angles = answers.filter(answer => answer.is_correct).map(answer => answer.degrees)
     (from, to) = (angles.min() else 0, angles.max() else 0)
     <line

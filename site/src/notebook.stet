@@ -14,23 +14,26 @@ pub view Notebook(badgers: Family) {
     if @chosen is some(chosen) {
       <Summary
         title="Your speed with {burrow.room_count(chosen)} rooms"
-        answers={badgers.answers_in(chosen)}
+        reading={badgers.reading_in(chosen)}
+        reason={explain_generation(badgers, chosen)}
       />
     } else {
-      <Summary title="Your speed of mental rotation" answers={badgers.answers}/>
+      <Summary
+        title="Your speed of mental rotation"
+        reading={speed.reading(badgers.answers)}
+        reason={explain(badgers.answers)}
+      />
     }
     <Graph badgers={badgers} chosen={@chosen}/>
     <Generations badgers={badgers} chosen={edit @chosen}/>
   </section>
 }
 
-view Summary(title: Str, answers: [Answer]) {
-  live reading = speed.reading(answers)
-
+view Summary(title: Str, reading: Reading, reason: Str) {
   <div>
     <h2>{title}</h2>
-    <p class="speed" class.measured={@reading is :measured(_)}>{headline(@reading)}</p>
-    <p class="reason">{explain(@reading, answers)}</p>
+    <p class="speed" class.measured={reading is :measured(_)}>{headline(reading)}</p>
+    <p class="reason">{reason}</p>
   </div>
 }
 
@@ -46,8 +49,8 @@ fn headline(reading: Reading) -> Text {
   }
 }
 
-fn explain(reading: Reading, answers: [Answer]) -> Text {
-  match reading {
+fn explain(answers: [Answer]) -> Text {
+  match speed.reading(answers) {
     :too_few => {
       missing = (speed.fewest_answers - answers.size).with_noun("more answer", "more answers")
       "Wider turns take longer, and the slope gives your speed. The first reading needs {missing}."
@@ -59,6 +62,14 @@ fn explain(reading: Reading, answers: [Answer]) -> Text {
   }
 }
 
+fn explain_generation(badgers: Family, generation: Generation) -> Text {
+  if speed.reading(badgers.answers) is :near_chance {
+    "With {score(badgers.answers)} right in the whole game, there's no speed to report for any home."
+  } else {
+    explain(badgers.answers_in(generation))
+  }
+}
+
 fn score(answers: [Answer]) -> Text { "{speed.correct_count(answers)} of {answers.size}" }
 
 pub data Row { generation: Generation, score: Text = "–", speed: Text = "–" }
@@ -67,7 +78,7 @@ pub Row is fields.Fields
 fn row_for(badgers: Family, generation: Generation) -> Row {
   answers = badgers.answers_in(generation)
   if answers.is_empty() { return Row { generation } }
-  Row { generation, score: score(answers), speed: headline(speed.reading(answers)) }
+  Row { generation, score: score(answers), speed: headline(badgers.reading_in(generation)) }
 }
 
 // A row's button singles out its generation, and a second press brings the others back.

@@ -69,3 +69,11 @@ test "flat times get no speed, and scattered ones get a rough one" {
   scattered[4].ms += 3000
   expect headline(speed.reading(scattered)) == "Roughly 50°/s"
 }
+
+test "one lucky generation gets no speed while the whole game is near chance" {
+  guesses = steady_answers(24).map(it => Answer { ..it, is_correct: it.degrees > 80 })
+  tab = Player(answers: steady_answers(8) + guesses).tab
+  expect tab.count(css(".graph .trend")) == 0 and not tab.has_text(css("main"), "°/s")
+  tab.click("5 rooms")
+  expect summary(tab)[0] == "Near chance" and summary(tab)[1].starts_with("With 20 of 32 right")
+}
