@@ -1,5 +1,6 @@
 // A game of mental rotation, played with plaster casts of badger burrows.
 import icons { Icon }
+import widgets/dialog
 import widgets/shortcuts { Command }
 
 import ./game
@@ -45,21 +46,35 @@ live scene: Scene = match game.phase {
 
 view Page() {
   <main class="dark" on.keydown={press_key(event)}>
-    <header>
-      <h1>"Same Burrow " <em>"or"</em> " Mirror"</h1>
-      <button
-        class="ghost"
-        disabled={game.phase is :resting | :settling(_, _)}
-        on.click={game.pause()}
-      >
-        <Icon name={icons.pause}/>"Pause"
-      </button>
-    </header>
+    <Header/>
     <section class="dig" aria-label="The casts">
       <Stage scene={@scene}><Scenery generation={game.generation}/></Stage>
       <Progress generation={game.generation} answers={game.badgers.answers_in(game.generation)}/>
       <Prompt/>
     </section>
     <Notebook key={game.badgers.seed} badgers={game.badgers}/>
+    <dialog.ConfirmDialog/>
   </main>
+}
+
+view Header() {
+  <header>
+    <h1>"Same Burrow " <em>"or"</em> " Mirror"</h1>
+    <button
+      class="ghost"
+      aria-label="Pause"
+      disabled={game.phase is :resting | :settling(_, _)}
+      on.click={game.pause()}
+    >
+      <Icon name={icons.pause}/><span class="wide-only">"Pause"</span>
+    </button>
+    <button
+      class="ghost"
+      aria-label="New family"
+      disabled={game.badgers.answers.is_empty()}
+      on.click={game.start_over()}
+    >
+      <Icon name={icons.rotate_ccw}/><span class="wide-only">"New family"</span>
+    </button>
+  </header>
 }

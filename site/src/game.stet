@@ -1,5 +1,6 @@
 // The state of play: which pair is up, and how long the player has been looking at it.
 import storage
+import widgets/dialog
 
 import ./burrow { Generation }
 import ./family { Family }
@@ -71,6 +72,22 @@ pub fn answer(said: Kind, time: F64) {
 // Puts away a pair that hasn't been answered, since its time would no longer mean anything.
 pub fn pause() {
   if @phase is :hanging_up | :asking(_) { rest() }
+}
+
+pub action start_over() {
+  skip if running
+
+  pause()
+  is_sure = await dialog.confirm(
+    "Start a new family?",
+    detail: "You'll get new burrows, and your answers so far will be forgotten.",
+    accept: "Forget and start over",
+    is_destructive: true,
+  )
+  if is_sure {
+    rest()
+    @saved.set(new_family())
+  }
 }
 
 fn rest() {

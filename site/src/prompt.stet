@@ -38,6 +38,7 @@ view RestingWords() {
     </p>
   } else if game.badgers.is_finished() {
     <h2>"The family has finished digging"</h2>
+    <p>{final_result(game.badgers.answers)}</p>
   } else if game.badgers.is_between_generations() {
     <h2>"Generation {game.generation} has dug a new room"</h2>
     <p>
@@ -52,13 +53,45 @@ view RestingWords() {
 view RestingButtons() {
   if game.badgers.answers.is_empty() {
     <GoOn label="Start"/>
-  } else if not game.badgers.is_finished() {
+  } else if game.badgers.is_finished() {
+    <CopyResult/>
+    <button on.click={game.start_over()}>"Play again"</button>
+  } else {
     <GoOn label="Carry on"/>
   }
 }
 
+fn final_result(answers: [Answer]) -> Text {
+  score = "{speed.correct_count(answers)} of {answers.size} right"
+  match speed.reading(answers) {
+    :measured(found) => {
+      hedge = if speed.is_rough(found) { "roughly " } else { "" }
+      "{score}, turning burrows at {hedge}{speed.degrees_per_second(found.line).with_commas()} degrees a second."
+    }
+    :near_chance => "{score}, which is too near chance to give a speed."
+    :no_rise | :too_few => "{score}, but with no clear slope to give a speed."
+  }
+}
+
+view CopyResult() {
+  var label = "Copy my result"
+
+  fn copy_result() {
+    text = "Same Burrow or Mirror: {final_result(game.badgers.answers)}"
+    @label = if await Clipboard.write(text) { "Copied" } else { "Couldn't copy" }
+  }
+
+  <button class="primary" aria-live="polite" on.click={await copy_result()}>{@label}</button>
+}
+
+// This takes the place of the answer buttons, so it ignores the second half of a double click.
 view GoOn(label: Str) {
-  <button class="primary" aria-label={label} autofocus on.click={game.go_on()}>
+  <button
+    class="primary"
+    aria-label={label}
+    autofocus
+    on.click={if event.click_count < 2 { game.go_on() }}
+  >
     {label} <KeyCaps keys="space"/>
   </button>
 }

@@ -1,0 +1,55 @@
+import test_tabs { css, wait }
+
+import ./playing { Player, steady_answers }
+
+with test_tabs
+
+test "a whole game at 100 degrees a second ends by saying so" {
+  set_time_limit(120s)
+  player = Player()
+  tab = player.tab
+  for number in 1..=48 {
+    dealt = player.call_pair()
+    wait(500ms + 10ms * dealt.degrees())
+    is_slip = number % 16 == 0
+    tab.press(if (dealt.kind == :same) != is_slip { "s" } else { "m" })
+    if number % 8 == 0 { tab.press("space") }
+  }
+
+  outcome = "45 of 48 right, turning burrows at 100 degrees a second."
+  expect player.heading() == "The family has finished digging" and tab.is_visible(outcome)
+  tab.press("space")
+  wait(1s)
+  tab.click("Copy my result")
+  expect tab.copied() == "Same Burrow or Mirror: {outcome}"
+}
+
+test "a game of guesses ends with no speed" {
+  guesses = steady_answers(48).map(it => Answer { ..it, is_correct: it.degrees > 80 })
+  expect Player(answers: guesses).tab
+    .is_visible("24 of 48 right, which is too near chance to give a speed.")
+}
+
+test "starting over stops the clock, and asks before it forgets anything" {
+  player = Player(answers: steady_answers(9))
+  tab = player.tab
+  player.call_pair()
+  tab.click("6 rooms")
+  tab.click("New family")
+  tab.click("Cancel")
+  before = player.saved()
+  expect player.heading() == "Paused" and before.answers.size == 9
+  tab.click("New family")
+  tab.click("Forget and start over")
+  expect player.saved().answers.is_empty() and player.saved().seed != before.seed
+  expect tab.is_visible("Start") and tab.count(css("[aria-pressed=true]")) == 0
+}
+
+test "a double click on an answer doesn't skip the settling" {
+  player = Player()
+  player.call_pair()
+  wait(1s)
+  player.tab.point_at("Mirror", 20.0, 20.0)
+  player.tab.double_click("Mirror")
+  expect player.tab.is_visible("Next") and player.saved().answers.size == 1
+}
