@@ -5,10 +5,10 @@
 :root, .dark {
   --font-heading: "Iowan Old Style", "Palatino Linotype", Palatino, Georgia, serif;
   --font-size: 15px;
-  --background: #150e0a;
-  --card: #211711;
+  --background: light-dark(#faf5ec, #150e0a);
+  --card: light-dark(#ffffff, #211711);
   --border: #3b2b20;
-  --secondary: #443126;
+  --secondary: light-dark(#eee4d4, #443126);
   --honey: #e9b44c;
   --moss: #a9d98a;
   --rust: #ff9370;

@@ -84,14 +84,8 @@ view CopyResult() {
   <button class="primary" aria-live="polite" on.click={await copy_result()}>{@label}</button>
 }
 
-// This takes the place of the answer buttons, so it ignores the second half of a double click.
 view GoOn(label: Str) {
-  <button
-    class="primary"
-    aria-label={label}
-    autofocus
-    on.click={if event.click_count < 2 { game.go_on() }}
-  >
+  <button class="primary" aria-label={label} autofocus on.click={game.go_on()}>
     {label} <KeyCaps keys="space"/>
   </button>
 }
