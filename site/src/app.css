@@ -15,6 +15,14 @@ h1 em { color: var(--honey); font-weight: 400 }
 
 .dig { overflow: hidden; border: 1px solid var(--border); border-radius: 14px; background: var(--card) }
 
+.caption {
+  position: absolute;
+  inset: auto clamp(0.5rem, 2vw, 1rem) 0.4rem;
+  margin: 0;
+  color: #cdb89c;
+  font-size: clamp(0.7rem, 2.6vw, 0.9rem);
+}
+
 @media (max-width: 60rem) {
   main { grid-template-columns: minmax(0, max(22rem, (100dvh - 14rem) * 1.7)); padding-inline: 0.5rem }
   h1 { font-size: 1.3rem }

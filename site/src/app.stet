@@ -44,11 +44,21 @@ live scene: Scene = match game.phase {
   :resting | :hanging_up => :empty
 }
 
+live caption: Text = match @scene {
+  :settling(pair) if pair.kind == :mirror =>
+    "Blue and orange rooms have no match. Drag to look around."
+  :settling(_) | :showcase(_) => "Drag to look around."
+  :empty | :question(_) => ""
+}
+
 view Page() {
   <main class="dark" on.keydown={press_key(event)}>
     <Header/>
     <section class="dig" aria-label="The casts">
-      <Stage scene={@scene}><Scenery generation={game.generation}/></Stage>
+      <Stage scene={@scene} on.keydown.space.prevent={game.go_on()}>
+        <Scenery generation={game.generation}/>
+        <p class="caption">{@caption}</p>
+      </Stage>
       <Progress generation={game.generation} answers={game.badgers.answers_in(game.generation)}/>
       <Prompt/>
     </section>

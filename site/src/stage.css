@@ -11,3 +11,8 @@ canvas {
   width: 100%;
   height: 100%;
 }
+
+canvas:focus-visible { outline: 1px solid var(--honey); outline-offset: -1px; border-radius: 13px 13px 0 0 }
+
+.can-handle { cursor: grab; touch-action: none }
+.can-handle:active { cursor: grabbing }

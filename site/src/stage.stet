@@ -1,27 +1,38 @@
 // The canvas that the casts hang in.
 import browser
+import vectors { vec3 }
+import extra/gestures { Motion }
+import extra/space { Quat }
 
 import ./burrow { Burrow }
+import ./camera { Pose }
 import ./cast_picture
 import ./framing { Frame }
 import ./plaster
 import ./staging { Scene }
 
+const degrees_per_pixel = 0.5
+
 // `children` is drawn behind the casts.
-pub view Stage(scene: Scene, children: view()) {
+pub view Stage(scene: Scene, children: view(), ...canvas) {
   var frame = Frame { width: 0.0, height: 0.0 }
   var seconds = 0.0
+  var pointers = gestures.Pointers()
+  var hand_turn: Pose = Quat.identity()
 
-  live casts = scene.casts_at(@seconds)
+  // A question can only be turned in the mind.
+  live can_handle = scene is :settling(_) | :showcase(_)
+  live casts = scene.casts_at(@seconds).map(cast => cast.handled(@hand_turn))
 
   // Molding is slow, so it's done only when the burrows change, and not each time that they move.
   live burrows: List<Burrow> = @casts.map(cast => cast.burrow)
   live meshes = @burrows.map(plaster.mold)
 
-  task keep_time {
+  task play_scene {
     restart on scene
 
     @seconds = 0.0
+    @hand_turn = Quat.identity()
     if scene is :showcase(_) and Window.matches_media("(prefers-reduced-motion: reduce)") { return }
     start = await Window.next_frame()
     while @seconds < scene.length() { @seconds = (await Window.next_frame() - start) / 1000.0 }
@@ -35,6 +46,20 @@ pub view Stage(scene: Scene, children: view()) {
     cast_picture.paint(pen, @frame, @casts, @meshes)
   }
 
+  fn turn_by_hand(motion: Motion) {
+    if not @can_handle { return }
+    axis = vec3(motion.dy, motion.dx, 0.0)
+    @hand_turn = camera.rotation(axis, axis.length() * degrees_per_pixel).times(@hand_turn)
+  }
+
+  fn press_key(event: KeyEvent) {
+    motion = gestures.key(event, @frame.width, @frame.height) else return
+    event.prevent_default()
+
+    // The arrows are given as for scrolling, which moves a picture the other way.
+    turn_by_hand(Motion { ..motion, dx: -motion.dx, dy: -motion.dy })
+  }
+
   fn watch_size(stage: HTMLElement) {
     ResizeObserver(_ => {
       @frame = Frame { width: F64(stage.client_width), height: F64(stage.client_height) }
@@ -43,7 +68,19 @@ pub view Stage(scene: Scene, children: view()) {
 
   <div class="stage" on.mount={watch_size(element)}>
     children()
-    <canvas id="casts" role="img" aria-label={describe(scene)}></canvas>
+    <canvas
+      id="casts"
+      role="img"
+      aria-label={describe(scene)}
+      tabindex="0"
+      class.can-handle={@can_handle}
+      on.keydown={press_key(event)}
+      on.pointerdown={@pointers.press(event)}
+      on.pointermove={if @pointers.move(event) is some(motion) { turn_by_hand(motion) }}
+      on.pointerup={@pointers.lift(event)}
+      on.pointercancel={@pointers.cancel(event)}
+      ...
+    ></canvas>
   </div>
 }
 

@@ -69,3 +69,22 @@ test "a new generation's room is golden, and its home holds still for those who 
   shown = paints(player, :showcase(player.saved().home(2)))
   expect shown == List.filled(5, Paint.plaster) + [:gold]
 }
+
+test "settled casts turn by hand, but a drag that runs on can't turn the next question" {
+  player = Player()
+  (tab, canvas) = (player.tab, css("#casts"))
+  settled = Scene.settling(settle(player, :same))
+  tab.point_at(canvas, 100.0, 200.0)
+  tab.pointer_down()
+  if each(true, false) {
+    tab.point_at(canvas, 280.0, 200.0)
+  } else {
+    for _ in 0..3 { tab.press("right") }
+  }
+
+  expect paints(player, settled, seconds: 3.0).has(:nothing)
+  question = Scene.question(player.call_pair())
+  tab.point_at(canvas, 460.0, 300.0)
+  tab.press("up")
+  expect paints(player, question) == List.filled(10, Paint.plaster)
+}

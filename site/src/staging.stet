@@ -27,6 +27,11 @@ fn bare_cast(burrow: Burrow, pose: Pose, place: F64) -> Cast {
   Cast { burrow, pose, place, colors: List.filled(burrow.rooms.size, bare_plaster) }
 }
 
+// The cast after the player has turned the whole scene by hand.
+pub fn Cast.handled(self, turn: Pose) -> Cast {
+  Cast { ..self, pose: turn.times(@pose), shift: turn.rotate(@shift) }
+}
+
 pub type Scene = empty | question(Pair) | settling(Pair) | showcase(Burrow)
 
 // What hangs on the stage this many seconds into the scene.
