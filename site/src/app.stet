@@ -3,6 +3,7 @@ import icons { Icon }
 import widgets/dialog
 import widgets/shortcuts { Command }
 
+import ./example
 import ./game
 import ./notebook { Notebook }
 import ./progress { Progress }
@@ -40,6 +41,7 @@ fn press_key(event: KeyEvent) {
 live scene: Scene = match game.phase {
   :asking(pair) => :question(pair)
   :settling(pair, _) => :settling(pair)
+  :resting if example.is_playing => example.scene
   :resting if game.badgers.is_between_generations() => :showcase(game.badgers.home(game.generation))
   :resting | :hanging_up => :empty
 }
@@ -57,7 +59,9 @@ view Page() {
     <section class="dig" aria-label="The casts">
       <Stage scene={@scene} on.keydown.space.prevent={game.go_on()}>
         <Scenery generation={game.generation}/>
-        <p class="caption">{@caption}</p>
+        <p class="caption">
+          if example.is_playing { {example.caption} } else { {@caption} }
+        </p>
       </Stage>
       <Progress generation={game.generation} answers={game.badgers.answers_in(game.generation)}/>
       <Prompt/>
