@@ -19,7 +19,7 @@ pub live caption: Text = match @scene {
 task play {
   run while @is_playing
 
-  home = burrow.homes(4)[1]
+  home = burrow.homes(4)[0]
   var rng = random.new(2)
   loop {
     for kind in Kind.all {

@@ -5,7 +5,7 @@ test "the first screen shows one example of each kind, and they can't be answere
   tab.set_frame_rate(2)
   wait(1s)
   tab.press("s")
-  expect tab.name_of(css("#casts")) == "Two casts of 6 rooms, side by side"
+  expect tab.name_of(css("#casts")) == "Two casts of 5 rooms, side by side"
   wait(3s)
   expect tab.is_visible("Example: the same burrow. Every room lines up.")
   wait(7s)

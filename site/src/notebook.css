@@ -1,5 +1,4 @@
 .notebook {
-  --background: var(--card);
   display: grid;
   grid-template-columns: minmax(0, 1fr);
   align-content: space-between;
@@ -25,6 +24,7 @@ h2 {
 .reason { min-height: 2lh; color: var(--muted-foreground) }
 .swatch { width: 0.6rem; height: 0.6rem; border-radius: 50%; background: currentColor }
 
+.notebook :global(:is(thead, tr, td, th)) { --row-background: var(--card); background: var(--card) }
 .notebook :global(:is(td, th)) { height: 2.25rem; padding-block: 0 }
 
 button { width: 7rem; justify-content: start; vertical-align: middle }
