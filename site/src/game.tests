@@ -120,3 +120,12 @@ test "the game can be played when its save is damaged, or there's no room to sav
   player.tab.press("escape")
   expect player.heading() == "Paused"
 }
+
+test "a verdict stays up for as long as the player likes" {
+  player = Player()
+  dealt = player.call_pair()
+  wait(1s)
+  player.tab.press("s")
+  wait(2m)
+  expect player.heading() == verdict(:same, dealt.kind)
+}

@@ -46,3 +46,11 @@ test "each cast of a question stays in its own half, so nothing else can hide a 
     }
   }
 }
+
+test "the right cast turns by the shortest way, and before it slides" {
+  dealt = Deal { seed: 3, generation: 6, kind: :same, degrees: 120 }.pair()
+  halfway = settling(dealt, turn_seconds(dealt) / 2.0)[1]
+  expect halfway.place == 0.75
+  expect camera.degrees_between(dealt.right.pose, halfway.pose).is_near(60.0, 0.001)
+  expect camera.degrees_between(halfway.pose, dealt.settled_pose()).is_near(60.0, 0.001)
+}
