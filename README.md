@@ -25,7 +25,7 @@ It's written in Stet, whose pages are experimental. It has been tried only in Ch
 
 ## The rules, and how each is kept
 
-The proofs are about calls that return. That digging and dealing always find something is only tested.
+The proofs are about calls that return. That digging and dealing always find something is only tested. So are the few small helpers that the claims share with the code, such as reflecting a cell and telling whether two cells touch.
 
 **No burrow can be turned into its own mirror image.** It's proved of every `Burrow` that none of the grid's 24 turns, with any slide, lays its mirror image on it, and that those turns leave out no rotation of the grid. It's also proved that a "same" pair has one burrow twice, and that a "mirror" pair has a burrow and its reflection, which no such move can match. That no other angle would do it is tested, by a second method that uses only distances and handedness.
 
