@@ -8,7 +8,7 @@
   --background: light-dark(#faf5ec, #150e0a);
   --card: light-dark(#ffffff, #211711);
   --border: #3b2b20;
-  --secondary: light-dark(#f6efe3, #443126);
+  --secondary: light-dark(#f6efe3, #38281e);
   --honey: #e9b44c;
   --moss: #a9d98a;
   --rust: #ff9370;
