@@ -4,6 +4,7 @@
 // turning. So the speed is the inverse of the slope of time against angle.
 import json { Json }
 
+import ./chance { could_be_guessing, is_near_chance }
 import ./pair { Degrees }
 import ./trend { Line, Trend }
 
@@ -25,6 +26,8 @@ pub fn correct_count(answers: [Answer]) -> Int { answers.count(answer => answer.
 pub fn reading(answers: [Answer]) -> Reading {
   spec right = answers.filter(answer => answer.is_correct)
   claim (result is :too_few) == (answers.size < 8)
+  claim (result is :near_chance)
+    == (answers.size >= 8 and could_be_guessing(right.size, answers.size))
 
   // There's no speed for anyone under 70%, and nobody who gets seven in eight is called a guesser.
   claim if answers.size >= 8 and 10 * right.size < 7 * answers.size { result is :near_chance }
@@ -41,13 +44,6 @@ pub fn reading(answers: [Answer]) -> Reading {
 }
 
 fn point_of(answer: Answer) -> (Int, Int) { (answer.degrees, answer.ms) }
-
-// A score is near chance if it's under 70%, or if a coin would do as well one time in twenty. The
-// second is the normal approximation with a continuity correction, where 2.71 is 1.645 squared.
-fn is_near_chance(correct: Int, total: Int) -> Bool {
-  lead = correct - (total - correct) - 1
-  10 * correct < 7 * total or 100 * lead * lead < 271 * total
-}
 
 pub fn degrees_per_second(line: Line) -> Int { (1000.0 / line.slope).round().to_int_clamped() }
 

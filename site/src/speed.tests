@@ -42,17 +42,8 @@ test "a speed is never negative or endless" (times: [Milliseconds; 8]) {
   if speed_of(answers) is some(found) { expect 0 < found < Int.max_value() }
 }
 
-test "at any length of game, a coin gets past the test of chance at most one time in twenty" {
-  // Each row of Pascal's triangle counts the ways to get each score.
-  var ways: List<Int> = [1]
-  for total in 1..=48 {
-    ways =
-      List.filled_by(total + 1, score => (ways.get(score - 1) else 0) + (ways.get(score) else 0))
-    var passes = 0
-    for score, count in ways {
-      if not is_near_chance(score, total) { passes += count }
-    }
-
-    expect 20 * passes <= ways.sum()
-  }
+test "a whole game earns a speed with 34 right, which is just over 70%, and not with 33" {
+  right = each(0..=48)
+  answers = List.filled_by(48, i => Answer { ..steady_answers()[i % 8], is_correct: i < right })
+  if right >= 34 { expect speed_of(answers) == 50 } else { expect reading(answers) is :near_chance }
 }
