@@ -44,7 +44,7 @@ fn headline(reading: Reading) -> Text {
     :no_rise => "No clear slope"
     :measured(found) => {
       hedge = if speed.is_rough(found) { "Roughly " } else { "" }
-      "{hedge}{speed.degrees_per_second(found.line).with_commas()}°/s"
+      "{hedge}{speed.degrees_per_second(found).with_commas()}°/s"
     }
   }
 }

@@ -66,7 +66,7 @@ fn final_result(answers: [Answer]) -> Text {
   match speed.reading(answers) {
     :measured(found) => {
       hedge = if speed.is_rough(found) { "roughly " } else { "" }
-      "{score}, turning burrows at {hedge}{speed.degrees_per_second(found.line).with_commas()} degrees a second."
+      "{score}, turning burrows at {hedge}{speed.degrees_per_second(found).with_commas()} degrees a second."
     }
     :near_chance => "{score}, which is too near chance to give a speed."
     :no_rise | :too_few => "{score}, but with no clear slope to give a speed."

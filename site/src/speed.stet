@@ -6,7 +6,7 @@ import json { Json }
 
 import ./chance { could_be_guessing, is_near_chance }
 import ./pair { Degrees }
-import ./trend { Line, Trend }
+import ./trend { Trend }
 
 pub const fewest_answers = 8
 pub const longest_answer_ms = 45_000
@@ -25,6 +25,7 @@ pub fn correct_count(answers: [Answer]) -> Int { answers.count(answer => answer.
 
 pub fn reading(answers: [Answer]) -> Reading {
   spec right = answers.filter(answer => answer.is_correct)
+  spec points = right.map(answer => (Int(answer.degrees), Int(answer.ms)))
   claim (result is :too_few) == (answers.size < 8)
   claim (result is :near_chance)
     == (answers.size >= 8 and could_be_guessing(right.size, answers.size))
@@ -34,18 +35,40 @@ pub fn reading(answers: [Answer]) -> Reading {
   claim if 8 * right.size >= 7 * answers.size { result is not :near_chance }
 
   // Only correct answers count toward the speed.
-  claim if result is :measured(found) { identical(trend.fit(right.map(point_of)), some(found)) }
+  claim if result is :measured(found) { identical(trend.fit(points), some(found)) }
+  claim if result is :measured(found) { found.is_of(points) and found.xx > 0 and found.xy > 0 }
+
+  // Everyone else gets a speed just when their slope is greater than its standard error.
+  claim if result is not :too_few | :near_chance {
+    (result is :measured(_))
+      == (trend.can_be_fitted(points) and trend.xy(points) > 0 and trend.lead_over(1, points) > 0)
+  }
 
   if answers.size < fewest_answers { return :too_few }
   correct = answers.filter(answer => answer.is_correct)
   if is_near_chance(correct.size, answers.size) { return :near_chance }
   found = trend.fit(correct.map(point_of)) else return :no_rise
-  if found.line.slope > found.slope_error { :measured(found) } else { :no_rise }
+  if found.xy > 0 and found.slope_squared() > found.error_squared() {
+    :measured(found)
+  } else {
+    :no_rise
+  }
 }
 
 fn point_of(answer: Answer) -> (Int, Int) { (answer.degrees, answer.ms) }
 
-pub fn degrees_per_second(line: Line) -> Int { (1000.0 / line.slope).round().to_int_clamped() }
+// The slope is xy / xx milliseconds a degree, and this is its inverse to the nearest whole number.
+pub fn degrees_per_second(found: Trend) -> Int {
+  require found.xx > 0 and found.xy > 0
+  claim 2 * (result * found.xy - 1000 * found.xx).abs() <= found.xy
+
+  (1000 * found.xx + found.xy / 2) / found.xy
+}
 
 // A speed is rough if its standard error is over a third of it.
-pub fn is_rough(found: Trend) -> Bool { 3.0 * found.slope_error > found.line.slope }
+pub fn is_rough(found: Trend) -> Bool { 9 * found.error_squared() > found.slope_squared() }
+
+pub proof fn a_rough_slope_is_under_three_errors(found: Trend, points: [(Int, Int)]) {
+  require found.is_of(points)
+  claim is_rough(found) == (trend.lead_over(3, points) < 0)
+}

@@ -5,7 +5,7 @@ fn steady_answers() -> List<Answer> {
 
 fn speed_of(answers: [Answer]) -> Int? {
   :measured(found) = reading(answers) else return none
-  degrees_per_second(found.line)
+  degrees_per_second(found)
 }
 
 test "the speed leaves out the time that's the same at every angle" {
@@ -46,4 +46,44 @@ test "a whole game earns a speed with 34 right, which is just over 70%, and not 
   right = each(0..=48)
   answers = List.filled_by(48, i => Answer { ..steady_answers()[i % 8], is_correct: i < right })
   if right >= 34 { expect speed_of(answers) == 50 } else { expect reading(answers) is :near_chance }
+}
+
+// Eight times on a line of 20 ms a degree, and a scatter that leaves the line where it is. The
+// slope's standard error is then the scatter over the root of 12,600, which is 112.25.
+fn scattered_by(ms: Int) -> List<Answer> {
+  signs = [1, -1, -1, 1, 1, -1, -1, 1]
+  List.filled_by(8, i => Answer { ..steady_answers()[i], ms: 5000 + 400 * i + ms * signs[i] })
+}
+
+test "there's a speed while the slope is over one standard error, and it's rough under three" {
+  expect reading(scattered_by(748)) is :measured(firm) and not is_rough(firm)
+  expect reading(scattered_by(749)) is :measured(rough) and is_rough(rough)
+  expect speed_of(scattered_by(2244)) == 50
+  expect reading(scattered_by(2245)) is :no_rise
+}
+
+test "a slope that just equals its standard error gives no speed, however it rounds" {
+  // One slow answer that's a standard deviation above the mean angle makes an exact tie.
+  slow_ms = 2000 + 100 * each(1..=20)
+  answers = steady_answers().map(it => Answer {
+    ..it,
+    ms: if it.degrees == 120 { slow_ms } else { 2000 },
+    is_correct: it.degrees < 160,
+  })
+
+  expect reading(answers) is :no_rise
+}
+
+test "the speed is rounded to the nearest degree a second" {
+  (ms_a_degree, rounded) = each((3, 333), (6, 167), (16, 63), (250, 4))
+  expect speed_of(steady_answers().map(it => Answer { ..it, ms: ms_a_degree * it.degrees }))
+    == rounded
+}
+
+test "the slowest and widest answers that a game can hold still get their speed" {
+  extremes =
+    List.filled_by(48, i => Answer { degrees: i % 2 * 180, ms: i % 2 * 45_000, is_correct: true })
+  expect reading(extremes) is :measured(found)
+    and degrees_per_second(found) == 4
+    and not is_rough(found)
 }

@@ -4,29 +4,74 @@ pub data Line { intercept: F64, slope: F64 }
 
 pub fn Line.at(self, x: F64) -> F64 { @intercept + @slope * x }
 
-// `slope_error` is the standard error of the line's slope.
-pub data Trend { line: Line, slope_error: F64 }
+// `xx`, `xy` and `yy` are the variances and the covariance, times the square of the count. They're
+// whole numbers, so rounding never decides how a slope compares with zero or with its error.
+pub data Trend { line: Line, count: Int, xx: Int, xy: Int, yy: Int }
 
-// Returns none unless there are three points, and they aren't all at the same x.
-pub fn fit(points: [(Int, Int)]) -> Trend? {
-  xx = spread(points.map(((x, _)) => (x, x)))
-  if points.size < 3 or xx == 0.0 { return none }
-  xy = spread(points)
-  yy = spread(points.map(((_, y)) => (y, y)))
-
-  count = F64(points.size)
-  slope = xy / xx
-  intercept =
-    (F64(points.sum(point => point.1)) - slope * F64(points.sum(point => point.0))) / count
-
-  // Rounding can leave a perfect fit just below zero.
-  unexplained = max(yy - slope * xy, 0.0)
-  Trend { line: Line { intercept, slope }, slope_error: (unexplained / (count - 2.0) / xx).sqrt() }
+pub spec fn xx(points: [(Int, Int)]) -> Int {
+  points.size * points.sum(p => p.0 * p.0) - points.sum(p => p.0) * points.sum(p => p.0)
 }
 
-// The covariance, times the square of the count. It's worked out in whole numbers, so a flat line
-// has a slope of exactly zero.
-fn spread(points: [(Int, Int)]) -> F64 {
-  products = points.sum(((a, b)) => a * b)
-  F64(points.size * products - points.sum(point => point.0) * points.sum(point => point.1))
+pub spec fn xy(points: [(Int, Int)]) -> Int {
+  points.size * points.sum(p => p.0 * p.1) - points.sum(p => p.0) * points.sum(p => p.1)
+}
+
+pub spec fn yy(points: [(Int, Int)]) -> Int {
+  points.size * points.sum(p => p.1 * p.1) - points.sum(p => p.1) * points.sum(p => p.1)
+}
+
+pub spec fn can_be_fitted(points: [(Int, Int)]) -> Bool {
+  points.size >= 3 and any point in points { point.0 != points[0].0 }
+}
+
+// The slope is xy / xx, and its standard error is the root of (xx yy - xy²) / (count - 2), over xx.
+// This has the sign of the slope's size less that many errors.
+pub spec fn lead_over(errors: Int, points: [(Int, Int)]) -> Int {
+  (points.size - 2) * xy(points) * xy(points)
+    - errors * errors * (xx(points) * yy(points) - xy(points) * xy(points))
+}
+
+pub spec fn Trend.is_of(self, points: [(Int, Int)]) -> Bool {
+  @count == points.size and @xx == xx(points) and @xy == xy(points) and @yy == yy(points)
+}
+
+pub fn fit(points: [(Int, Int)]) -> Trend? {
+  claim (result is not none) == can_be_fitted(points)
+  claim if result is some(found) { found.is_of(points) and found.xx > 0 }
+
+  proof only_one_column_has_no_spread(points)
+  count = points.size
+  (sum_x, sum_y) = (points.sum(p => p.0), points.sum(p => p.1))
+  xx = count * points.sum(p => p.0 * p.0) - sum_x * sum_x
+  if count < 3 or xx == 0 { return none }
+  xy = count * points.sum(p => p.0 * p.1) - sum_x * sum_y
+  yy = count * points.sum(p => p.1 * p.1) - sum_y * sum_y
+
+  slope = F64(xy) / F64(xx)
+  intercept = (F64(sum_y) - slope * F64(sum_x)) / F64(count)
+  Trend { line: Line { intercept, slope }, count, xx, xy, yy }
+}
+
+// The square of the slope, and the square of its standard error, in the same units.
+pub fn Trend.slope_squared(self) -> i128 { i128(@xy) * @xy * (@count - 2) }
+
+pub fn Trend.error_squared(self) -> i128 { i128(@xx) * @yy - i128(@xy) * @xy }
+
+proof fn only_one_column_has_no_spread(points: [(Int, Int)]) {
+  claim xx(points) >= 0
+  claim (xx(points) == 0) == every point in points { point.0 == points[0].0 }
+
+  last = points.last() else return
+  rest = points[..points.size - 1]
+  only_one_column_has_no_spread(rest)
+  squared_gaps(rest, last.0)
+}
+
+// This is what a point at `x` adds to xx.
+proof fn squared_gaps(points: [(Int, Int)], x: Int) {
+  spec total = points.sum(p => p.0 * p.0) - 2 * x * points.sum(p => p.0) + points.size * x * x
+  claim total >= 0
+  claim (total == 0) == every point in points { point.0 == x }
+
+  if points.size > 0 { squared_gaps(points[..points.size - 1], x) }
 }
