@@ -22,11 +22,16 @@ pub type Burrow { pub readonly rooms: List<Cell> }
   claim every i in 1..@rooms.size { opens_off(@rooms[i], @rooms[..i]) }
 
 fn opens_off(room: Cell, older: [Cell]) -> Bool {
+  claim result
+    == ((every other in older { other != room }) and older.count(other => other.touches(room)) == 1)
+
   not older.has(room) and older.count(other => other.touches(room)) == 1
 }
 
 pub fn Burrow.of(rooms: [Cell]) -> Burrow? {
   claim if result is some(burrow) { burrow.rooms == rooms }
+  claim (result is not none)
+    == ((every i in 1..rooms.size { opens_off(rooms[i], rooms[..i]) }) and is_handed(rooms))
 
   for i in 1..rooms.size {
     if not opens_off(rooms[i], rooms[..i]) { return none }
@@ -46,6 +51,17 @@ pub fn Burrow.mirrored(self) -> Burrow {
 pub data Tunnel { from: Int, to: Int }
 
 pub fn Burrow.tunnels(self) -> List<Tunnel> {
+  // There's a tunnel between every two rooms that touch, and nowhere else.
+  claim every to in 0..@rooms.size {
+    every from in 0..to {
+      if @rooms[from].touches(@rooms[to]) { result.has(Tunnel { from, to }) }
+    }
+  }
+
+  claim every tunnel in result {
+    0 <= tunnel.from < tunnel.to < @rooms.size and @rooms[tunnel.from].touches(@rooms[tunnel.to])
+  }
+
   var tunnels = List<Tunnel>()
   for to, room in @rooms {
     if @rooms[..to].find_where(older => older.touches(room)) is some(from) {
@@ -61,7 +77,7 @@ pub fn homes(seed: Int) -> List<Burrow> {
   claim result.size == generation_count
 
   // Each generation keeps every room that it inherits, and adds one.
-  claim every i in 0..result.size { result[i].rooms.size == first_room_count + i }
+  claim every i in 0..result.size { result[i].rooms.size == 5 + i }
   claim every i in 1..result.size { adds_a_room(result[i - 1], result[i]) }
 
   var rng = random.new(seed)

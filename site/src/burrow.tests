@@ -51,3 +51,25 @@ test "no home is its own mirror image at any angle, and each has a side passage"
 test "a family that digs into a dead end backs out of it" {
   expect homes(each(18, 179784593)).all(home => sight.is_easy_to_see(home))
 }
+
+// Every way to dig this many more rooms, whether or not the result is handed.
+fn diggings(rooms: List<Cell>, more: Int) -> List<List<Cell>> {
+  if more == 0 { return [rooms] }
+  sites = rooms.flat_map(room => grid.steps.map(step => room.plus(step)))
+  sites.filter(site => opens_off(site, rooms)).flat_map(site => diggings(rooms + [site], more - 1))
+}
+
+test "the 24 turns and the second opinion agree on every small burrow" {
+  shapes = diggings(corkscrew().rooms, each(1..=3))
+  expect shapes.any(rooms => is_own_mirror_image(rooms))
+  for rooms in shapes {
+    expect (Burrow.of(rooms) is none) == is_own_mirror_image(rooms)
+  }
+}
+
+test "a home is a compact chain, with at most two forks and no crossroads" (seed: u32) {
+  rooms = homes(seed)[5].rooms
+  doors = rooms.map(room => rooms.count(other => squared_distance(room, other) == 1))
+  expect doors.max() == 3 and doors.count(count => count == 3) <= 2
+  expect rooms.all(a => rooms.all(b => a.x - b.x <= 3 and a.y - b.y <= 3 and a.z - b.z <= 3))
+}

@@ -11,6 +11,8 @@ pub fn Cell.minus(self, other: Cell) -> Cell { Cell(@x - other.x, @y - other.y, 
 pub fn Cell.mirrored(self) -> Cell { Cell(-@x, @y, @z) }
 
 pub fn Cell.touches(self, other: Cell) -> Bool {
+  claim result == (squared_distance(self, other) == 1)
+
   (@x - other.x).abs() + (@y - other.y).abs() + (@z - other.z).abs() == 1
 }
 
@@ -52,11 +54,46 @@ fn spun(cell: Cell, spin: Spin) -> Cell {
 // A turn, and then a slide.
 pub data Move { turn: Turn, shift: Cell }
 
-pub fn Move.apply(self, cell: Cell) -> Cell { @turn.apply(cell).plus(@shift) }
+pub fn Move.apply(self, cell: Cell) -> Cell {
+  spec turned = @turn.apply(cell)
+  claim (result.x, result.y, result.z)
+    == (turned.x + @shift.x, turned.y + @shift.y, turned.z + @shift.z)
+
+  @turn.apply(cell).plus(@shift)
+}
 
 // The one move with this turn that carries `from` to `to`.
 pub fn Move.carrying(turn: Turn, from: Cell, to: Cell) -> Move {
   Move { turn, shift: to.minus(turn.apply(from)) }
+}
+
+spec fn squared_distance(a: Cell, b: Cell) -> Int {
+  (a.x - b.x) * (a.x - b.x) + (a.y - b.y) * (a.y - b.y) + (a.z - b.z) * (a.z - b.z)
+}
+
+// The signed volume that three cells span with the origin. Its sign tells left from right.
+spec fn volume(a: Cell, b: Cell, c: Cell) -> Int {
+  a.x * (b.y * c.z - b.z * c.y) - a.y * (b.x * c.z - b.z * c.x) + a.z * (b.x * c.y - b.y * c.x)
+}
+
+spec fn can_be_negated(cell: Cell) -> Bool { min(cell.x, min(cell.y, cell.z)) > Int.min_value() }
+
+// The claims about burrows call `mirrored` and `apply` just as the code does, so these say what
+// those have to be.
+pub proof fn a_mirror_swaps_left_and_right(a: Cell, b: Cell, c: Cell) {
+  require can_be_negated(a) and can_be_negated(b) and can_be_negated(c)
+  claim squared_distance(a.mirrored(), b.mirrored()) == squared_distance(a, b)
+  claim volume(a.mirrored(), b.mirrored(), c.mirrored()) == -volume(a, b, c)
+}
+
+pub proof fn a_turn_keeps_shape_and_hand(turn: Turn, a: Cell, b: Cell, c: Cell) {
+  require can_be_negated(a) and can_be_negated(b) and can_be_negated(c)
+  claim squared_distance(turn.apply(a), turn.apply(b)) == squared_distance(a, b)
+  claim volume(turn.apply(a), turn.apply(b), turn.apply(c)) == volume(a, b, c)
+}
+
+pub proof fn the_steps_reach_just_the_cells_that_touch(cell: Cell) {
+  claim steps.has(cell) == (squared_distance(cell, Cell(0, 0, 0)) == 1)
 }
 
 // No rotation of the grid is left out. Wherever one sends the x and y axes, so long as they stay at

@@ -1,10 +1,18 @@
 // Whether one set of rooms can be laid on another, and how near it can come if it can't.
 import ./grid { Cell, Move }
 
-pub fn mirror_image(rooms: [Cell]) -> List<Cell> { rooms.map(room => room.mirrored()) }
+pub fn mirror_image(rooms: [Cell]) -> List<Cell> {
+  claim result.size == rooms.size and every i, room in rooms { result[i] == room.mirrored() }
+
+  rooms.map(room => room.mirrored())
+}
 
 // Whether the move puts every room of `moved` onto a room of `fixed`.
 pub fn lays_on(move: Move, moved: [Cell], fixed: [Cell]) -> Bool {
+  claim result == every room in moved {
+    any other in fixed { move.apply(room) == other }
+  }
+
   moved.all(room => fixed.has(move.apply(room)))
 }
 
