@@ -26,34 +26,67 @@ spec fn covers(disc: Disc, x: Int, y: Int) -> Bool {
 
 // The patch is a square, which reaches `patch_radius` each way from the room's center.
 spec fn leaves_patch_bare(other: Disc, room: Disc) -> Bool {
+  opaque
+
   every x in room.x - patch_radius..=room.x + patch_radius {
     every y in room.y - patch_radius..=room.y + patch_radius { not covers(other, x, y) }
   }
 }
 
-// A burrow in a pose that shows every room. The rooms' outlines come first, and then the necks'.
-pub type ClearView { pub readonly burrow: Burrow, pub readonly pose: Pose, outlines: List<Disc> }
-  claim @burrow.rooms.size <= @outlines.size
+spec fn spares(other: Disc, room: Disc) -> Bool {
+  other.nearness < room.nearness or leaves_patch_bare(other, room)
+}
+
+spec fn center_of(burrow: Burrow, pose: Pose, room: Int) -> Point {
+  pose.rotate(camera.point_of(burrow.rooms[room]) - camera.middle(burrow.rooms))
+}
+
+spec fn room_outline(burrow: Burrow, pose: Pose, room: Int) -> Disc {
+  outline(center_of(burrow, pose, room), room_radius)
+}
+
+spec fn neck_outline(burrow: Burrow, pose: Pose, from: Int, to: Int) -> Disc {
+  outline(center_of(burrow, pose, from).mix(center_of(burrow, pose, to), 0.5), neck_radius)
+}
+
+// A burrow in a pose that shows every room.
+pub type ClearView { pub readonly burrow: Burrow, pub readonly pose: Pose }
+  // No room is hidden by another room.
   claim every room in 0..@burrow.rooms.size {
-    every other in 0..@outlines.size {
-      if other != room and @outlines[other].nearness >= @outlines[room].nearness {
-        leaves_patch_bare(@outlines[other], @outlines[room])
+    every other in 0..@burrow.rooms.size {
+      other == room
+        or spares(room_outline(@burrow, @pose, other), room_outline(@burrow, @pose, room))
+    }
+  }
+  // Nor is one hidden by the tunnel between any two rooms that touch.
+  claim every room in 0..@burrow.rooms.size {
+    every to in 0..@burrow.rooms.size {
+      every from in 0..to {
+        if @burrow.rooms[from].touches(@burrow.rooms[to]) {
+          spares(neck_outline(@burrow, @pose, from, to), room_outline(@burrow, @pose, room))
+        }
       }
     }
   }
 
 pub fn ClearView.of(burrow: Burrow, pose: Pose) -> ClearView? {
-  claim if result is some(clear) { clear.burrow == burrow }
+  claim if result is some(clear) { clear.burrow == burrow and identical(clear.pose, pose) }
 
   outlines = outlines_of(burrow, pose)
   for room in 0..burrow.rooms.size {
+    invariant every done in 0..room {
+      every other in 0..outlines.size { other == done or spares(outlines[other], outlines[done]) }
+    }
+
     for other in 0..outlines.size {
+      invariant every done in 0..other { done == room or spares(outlines[done], outlines[room]) }
+
       if other == room or outlines[other].nearness < outlines[room].nearness { continue }
       if not stays_clear(outlines[other], outlines[room]) { return none }
     }
   }
 
-  ClearView { burrow, pose, outlines }
+  ClearView { burrow, pose }
 }
 
 // Some burrows are so crowded that nearly every view hides a room. This asks for 8 clear views
@@ -76,7 +109,20 @@ fn stays_clear(other: Disc, room: Disc) -> Bool {
   across * across + down * down >= other.radius * other.radius
 }
 
+// The rooms' outlines come first, and then the necks'.
 fn outlines_of(burrow: Burrow, pose: Pose) -> List<Disc> {
+  claim result.size >= burrow.rooms.size
+  claim every room in 0..burrow.rooms.size { result[room] == room_outline(burrow, pose, room) }
+  claim every to in 0..burrow.rooms.size {
+    every from in 0..to {
+      if burrow.rooms[from].touches(burrow.rooms[to]) {
+        any i in burrow.rooms.size..result.size {
+          result[i] == neck_outline(burrow, pose, from, to)
+        }
+      }
+    }
+  }
+
   rooms = camera.centers(burrow.rooms, pose)
   necks = burrow.tunnels().map(tunnel => rooms[tunnel.from].mix(rooms[tunnel.to], 0.5))
   rooms.map(room => outline(room, room_radius)) + necks.map(neck => outline(neck, neck_radius))
