@@ -4,6 +4,7 @@ import json { Json }
 import random
 
 import ./burrow { Burrow, Generation, generation_count }
+import ./chance
 import ./pair { Degrees, Kind, Pair }
 import ./speed { Answer, Reading }
 
@@ -29,7 +30,15 @@ pub fn Family.new(seed: u32) -> Family { Family { seed } }
 pub fn Family.is_finished(self) -> Bool { @answers.size == pair_count }
 
 // The generation that the next pair belongs to, or the last one if there are no more.
-pub fn Family.generation(self) -> Generation { generation_after(@answers.size) }
+pub fn Family.generation(self) -> Generation {
+  claim if @answers.size < 48 {
+    8 * (result - 1) <= @answers.size < 8 * result
+  } else {
+    result == 6
+  }
+
+  generation_after(@answers.size)
+}
 
 pub fn generation_after(answer_count: Size) -> Generation {
   min(answer_count / pairs_per_generation + 1, generation_count)
@@ -37,9 +46,17 @@ pub fn generation_after(answer_count: Size) -> Generation {
 
 pub fn Family.is_between_generations(self) -> Bool { @answers.size % pairs_per_generation == 0 }
 
-pub fn Family.home(self, generation: Generation) -> Burrow { burrow.homes(@seed)[generation - 1] }
+pub fn Family.home(self, generation: Generation) -> Burrow {
+  claim result == burrow.homes(@seed)[generation - 1] and result.rooms.size == 4 + generation
+
+  burrow.homes(@seed)[generation - 1]
+}
 
 pub fn Family.answers_in(self, generation: Generation) -> List<Answer> {
+  spec earlier = 8 * (generation - 1)
+  claim result.size == min(max(@answers.size - earlier, 0), 8)
+  claim every i, answer in result { answer == @answers[earlier + i] }
+
   end = generation * pairs_per_generation
   @answers[min(end - pairs_per_generation, @answers.size)..min(end, @answers.size)]
 }
@@ -48,6 +65,10 @@ pub fn Family.answers_in(self, generation: Generation) -> List<Answer> {
 // generation has a speed while the game as a whole is near chance.
 pub fn Family.reading_in(self, generation: Generation) -> Reading {
   claim if speed.reading(@answers) is :near_chance { result is not :measured(_) }
+  claim if result is :measured(_) {
+    not chance.could_be_guessing(@answers.count(answer => answer.is_correct), @answers.size)
+  }
+
   claim if speed.reading(@answers) is not :near_chance {
     identical(result, speed.reading(@answers_in(generation)))
   }
@@ -59,6 +80,9 @@ pub fn Family.reading_in(self, generation: Generation) -> Reading {
 // Every call deals a fresh pair, so there's nothing to gain by pausing or reloading to think. A
 // coin picks its kind, since with equal shares of each the last few could be known by counting.
 pub fn Family.deal(edit self) -> Pair {
+  claim result.left.burrow == @home(@generation())
+  claim @seed == old @seed and @answers == old @answers and @pairs_dealt != old @pairs_dealt
+
   var rng = random.stream(@seed, generation_count + 1 + Int(@pairs_dealt))
   @pairs_dealt = @pairs_dealt +% 1
   kind = if rng.chance(0.5) { Kind.same } else { Kind.mirror }
@@ -71,5 +95,8 @@ fn Family.next_angle(self) -> Degrees {
 }
 
 pub fn Family.record(edit self, answer: Answer) {
+  claim @answers == if old @answers.size < 48 { old @answers + [answer] } else { old @answers }
+  claim @seed == old @seed and @pairs_dealt == old @pairs_dealt
+
   if not @is_finished() { @answers.push(answer) }
 }

@@ -32,3 +32,24 @@ test "a pair that's put away doesn't come back, and about half of all pairs are 
   expect Set.of(pairs.map(it => it.left.pose.parts[0].bits())).size == 200
   expect 80 <= pairs.count(it => it.kind == :mirror) <= 120
 }
+
+test "a save reads back as it was, unless it has more answers than a game" {
+  var family = Family(5)
+  for _ in 0..48 { family.answer() }
+  _ = family.deal()
+  saved = json.encode(family)
+  expect json.try_decode<Family>(saved) == family
+  one_more = saved.replace("[", `[{"degrees":20,"ms":1000,"is_correct":true},`)
+  expect json.try_decode<Family>(one_more) is none
+}
+
+test "pairs are dealt at the angle that's due" {
+  var family = Family(3)
+  for _ in 0..40 { family.answer() }
+  for _ in 0..8 {
+    var dealt = family.deal()
+    while dealt.kind != :same { dealt = family.deal() }
+    expect dealt.degrees() == family.next_angle()
+    family.answer()
+  }
+}

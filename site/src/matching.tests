@@ -33,3 +33,37 @@ test "at best, three rooms of a corkscrew lie on its mirror image" {
   expect fits.size > 0
   expect fits.all(fit => twin.count(room => corkscrew.has(fit.apply(room))) == 3)
 }
+
+type Near = Int where 0 <= it <= 2
+type Places = List<(Near, Near, Near)> where 1 <= it.size <= 6
+
+fn shape(places: Places) -> List<Cell> {
+  var rooms = List<Cell>()
+  for (x, y, z) in places {
+    if not rooms.has(Cell(x, y, z)) { rooms.push(Cell(x, y, z)) }
+  }
+
+  rooms
+}
+
+test "the closest fits are those that a search of every turn and slide finds" (
+  a: Places,
+  b: Places,
+) {
+  set_time_limit(120s)
+  (moved, fixed) = (shape(a), shape(b))
+  var best = List<Move>(), most = 0
+  for turn in grid.turns {
+    // Any longer slide would part the two shapes altogether.
+    for i in 0..7 * 7 * 7 {
+      move = Move { turn, shift: Cell(i % 7 - 2, i / 7 % 7 - 2, i / 49 - 2) }
+      landed = moved.count(room => fixed.has(move.apply(room)))
+      if landed > most { best.clear() }
+      if landed >= most { best.push(move) }
+      most = max(most, landed)
+    }
+  }
+
+  found = Set.of(closest_fits(moved, fixed))
+  expect found.size == best.size and best.all(move => found.has(move))
+}

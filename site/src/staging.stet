@@ -4,6 +4,7 @@ import vectors { Vec3, vec3 }
 import ./burrow { Burrow }
 import ./camera { Point, Pose }
 import ./pair { Pair }
+import ./sight { ClearView }
 
 // Red, green and blue, from 0 to 255.
 pub type Color = Vec3<F64>
@@ -27,6 +28,11 @@ fn bare_cast(burrow: Burrow, pose: Pose, place: F64) -> Cast {
   Cast { burrow, pose, place, colors: List.filled(burrow.rooms.size, bare_plaster) }
 }
 
+spec fn Cast.shows(self, clear: ClearView) -> Bool {
+  @burrow == clear.burrow and identical(@pose, clear.pose) and identical(@shift, vec3(0.0, 0.0, 0.0))
+    and every color in @colors { identical(color, bare_plaster) }
+}
+
 // The cast after the player has turned the whole scene by hand.
 pub fn Cast.handled(self, turn: Pose) -> Cast {
   Cast { ..self, pose: turn.times(@pose), shift: turn.rotate(@shift) }
@@ -36,6 +42,11 @@ pub type Scene = empty | question(Pair) | settling(Pair) | showcase(Burrow)
 
 // What hangs on the stage this many seconds into the scene.
 pub fn Scene.casts_at(self, seconds: F64) -> List<Cast> {
+  // A question hangs just the two views that were found clear, with no color to give it away.
+  claim if self is :question(pair) {
+    result.size == 2 and result[0].shows(pair.left) and result[1].shows(pair.right)
+  }
+
   match self {
     :empty => []
     :question(pair) => side_by_side(pair)
