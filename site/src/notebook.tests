@@ -1,6 +1,6 @@
 import test_tabs { BrowserTab, css }
 
-import ./playing { Player, steady_answers }
+import ./playing { Player, scattered_answers, steady_answers }
 
 with test_tabs
 
@@ -76,4 +76,51 @@ test "one lucky generation gets no speed while the whole game is near chance" {
   expect tab.count(css(".graph .trend")) == 0 and not tab.has_text(css("main"), "°/s")
   tab.click("5 rooms")
   expect summary(tab)[0] == "Near chance" and summary(tab)[1].starts_with("With 20 of 32 right")
+}
+
+test "each generation's row, sentence and line tell of its own reading" {
+  flat = steady_answers(8).map(it => Answer { ..it, ms: 3000 })
+  guessed = steady_answers(8).map(it => Answer { ..it, is_correct: it.degrees > 40 })
+  one_miss = steady_answers(7) + [Answer { degrees: 160, ms: 300, is_correct: false }]
+  tab = Player(
+    answers: scattered_answers(8, 1000) + flat + guessed + one_miss + steady_answers(7)
+  ).tab
+  expect tab.texts(css("tbody tr")) == [
+    "5 rooms 8 of 8 Roughly 50°/s",
+    "6 rooms 8 of 8 No clear slope",
+    "7 rooms 6 of 8 Near chance",
+    "8 rooms 7 of 8 50°/s",
+    "9 rooms 7 of 7 Not yet",
+    "10 rooms – –",
+  ]
+
+  for (rooms, speed, reason, lines) in [
+    (5, "Roughly 50°/s", "Each degree adds 20.0 ms, going by the 8 of 8 that you got right.", 1),
+    (
+      6,
+      "No clear slope",
+      "You have 8 of 8 right, but the wider turns haven't clearly taken longer.",
+      0,
+    ),
+    (
+      7,
+      "Near chance",
+      "With 6 of 8 right, you could be guessing, so there's no speed to report.",
+      0,
+    ),
+    (
+      9,
+      "Not yet",
+      "Wider turns take longer, and the slope gives your speed. The first reading needs 1 more answer.",
+      0,
+    ),
+    (8, "50°/s", "Each degree adds 20.0 ms, going by the 7 of 8 that you got right.", 1),
+  ] {
+    tab.click("{rooms} rooms")
+    expect tab.texts(css(".notebook h2")) == ["Your speed with {rooms} rooms"]
+    expect summary(tab) == [speed, reason] and tab.count(css(".graph .trend")) == lines
+  }
+
+  // The last line stops at 140°, since the answer at 160° was wrong.
+  expect coordinates(tab, ".trend", "x1 x2") == [70, 274]
 }

@@ -17,6 +17,13 @@ pub fn steady_answers(count: Size) -> List<Answer> {
   })
 }
 
+// The same line of times, with a scatter that leaves it where it is. For eight answers, the slope's
+// standard error is `ms` over the root of 12,600, which is 112.25.
+pub fn scattered_answers(count: Size, ms: Int) -> List<Answer> {
+  signs = [1, -1, -1, 1, 1, -1, -1, 1]
+  List.filled_by(count, i => Answer { ..steady_answers(8)[i % 8], ms: 5000 + 400 * (i % 8) + ms * signs[i % 8] })
+}
+
 pub fn Player.new(answers: [Answer] = []) -> Player {
   var badgers = Family(12)
   for answer in answers { badgers.record(answer) }

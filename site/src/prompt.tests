@@ -1,6 +1,6 @@
 import test_tabs { css, wait }
 
-import ./playing { Player, steady_answers }
+import ./playing { Player, scattered_answers, steady_answers }
 
 with test_tabs
 
@@ -28,6 +28,28 @@ test "a game of guesses ends with no speed" {
   guesses = steady_answers(48).map(it => Answer { ..it, is_correct: it.degrees > 80 })
   expect Player(answers: guesses).tab
     .is_visible("24 of 48 right, which is too near chance to give a speed.")
+}
+
+test "a rough speed, or the lack of a slope, is told as such on the page and in the copy" {
+  flat = steady_answers(48).map(it => Answer { ..it, ms: 3000 })
+  (answers, outcome) = each(
+    (
+      scattered_answers(48, 2500),
+      "48 of 48 right, turning burrows at roughly 50 degrees a second.",
+    ),
+    (flat, "48 of 48 right, but with no clear slope to give a speed."),
+  )
+  tab = Player(answers: answers).tab
+  expect tab.texts(css(".prompt p")) == [outcome]
+  tab.click("Copy my result")
+  expect tab.copied() == "Same Burrow or Mirror: {outcome}"
+}
+
+test "40 right of 48 ends with a speed, which the eight slow misses don't move" {
+  answers = steady_answers(40)
+    + steady_answers(8).map(it => Answer { ..it, ms: 200 * it.degrees, is_correct: false })
+  expect Player(answers: answers).tab.texts(css(".prompt p"))
+    == ["40 of 48 right, turning burrows at 50 degrees a second."]
 }
 
 test "starting over stops the clock, and asks before it forgets anything" {

@@ -1,3 +1,5 @@
+import ./playing { scattered_answers }
+
 // Someone who needs a second to see and press, and turns 50 degrees a second.
 fn steady_answers() -> List<Answer> {
   List.filled_by(8, i => Answer { degrees: 20 * (i + 1), ms: 1400 + 400 * i, is_correct: true })
@@ -48,18 +50,11 @@ test "a whole game earns a speed with 34 right, which is just over 70%, and not 
   if right >= 34 { expect speed_of(answers) == 50 } else { expect reading(answers) is :near_chance }
 }
 
-// Eight times on a line of 20 ms a degree, and a scatter that leaves the line where it is. The
-// slope's standard error is then the scatter over the root of 12,600, which is 112.25.
-fn scattered_by(ms: Int) -> List<Answer> {
-  signs = [1, -1, -1, 1, 1, -1, -1, 1]
-  List.filled_by(8, i => Answer { ..steady_answers()[i], ms: 5000 + 400 * i + ms * signs[i] })
-}
-
 test "there's a speed while the slope is over one standard error, and it's rough under three" {
-  expect reading(scattered_by(748)) is :measured(firm) and not is_rough(firm)
-  expect reading(scattered_by(749)) is :measured(rough) and is_rough(rough)
-  expect speed_of(scattered_by(2244)) == 50
-  expect reading(scattered_by(2245)) is :no_rise
+  expect reading(scattered_answers(8, 748)) is :measured(firm) and not is_rough(firm)
+  expect reading(scattered_answers(8, 749)) is :measured(rough) and is_rough(rough)
+  expect speed_of(scattered_answers(8, 2244)) == 50
+  expect reading(scattered_answers(8, 2245)) is :no_rise
 }
 
 test "a slope that just equals its standard error gives no speed, however it rounds" {
