@@ -15,3 +15,12 @@ test "the first screen shows one example of each kind, and they can't be answere
   expect tab.name_of(css("#casts")) == "Two casts of 5 rooms, side by side"
   expect not tab.has_text(css("main"), "Example")
 }
+
+test "the example holds still for those who ask" with test_tabs {
+  tab = open_tab("/")
+  tab.set_reduced_motion(true)
+  tab.reload()
+  wait(4s)
+  expect tab.is_visible("Example: are these the same burrow?")
+  expect tab.name_of(css("#casts")) == "Two casts of 5 rooms, side by side"
+}

@@ -65,6 +65,37 @@ test "presses that are early, held down or repeated don't count" {
   expect player.saved().answers.size == 1
 }
 
+test "an answer counts from a fifth of a second up to 45 seconds" {
+  set_time_limit(120s)
+  (ms, counts) = each((190, false), (215, true), (44_900, true), (45_100, false))
+  player = Player(answers: steady_answers(1))
+  player.tab.set_frame_rate(100)
+  player.call_pair()
+  wait(1ms * ms)
+  player.tab.press("s")
+  times = player.saved().answers[1..].map(answer => answer.ms)
+  if counts { expect times is [time] and 0 <= ms - time <= 10 } else { expect times.is_empty() }
+}
+
+test "two tabs that play at once take turns, and no answer is lost or counted twice" {
+  player = Player(answers: steady_answers(1))
+  other = Player { tab: open_tab("/") }
+  player.tab.press("space")
+  wait(each(0ms, 200ms))
+  other.tab.press("space")
+  wait(2s)
+  player.tab.press("s")
+  other.tab.press("s")
+  expect player.saved().answers.size == 2 and other.heading() == "Paused"
+
+  other.call_pair()
+  wait(1s)
+  player.tab.press("s")
+  other.tab.press("s")
+  expect player.saved().answers.size == 3 and player.heading() == "Paused"
+  expect player.tab.texts(css("tbody tr")) == other.tab.texts(css("tbody tr"))
+}
+
 type Interruption = button | escape | hidden | walked_away | reload | other_tab
 
 test "an interrupted pair is put away, and the next is timed afresh" {

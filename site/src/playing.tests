@@ -21,7 +21,10 @@ pub fn steady_answers(count: Size) -> List<Answer> {
 // standard error is `ms` over the root of 12,600, which is 112.25.
 pub fn scattered_answers(count: Size, ms: Int) -> List<Answer> {
   signs = [1, -1, -1, 1, 1, -1, -1, 1]
-  List.filled_by(count, i => Answer { ..steady_answers(8)[i % 8], ms: 5000 + 400 * (i % 8) + ms * signs[i % 8] })
+  List.filled_by(count, i => Answer {
+    ..steady_answers(8)[i % 8],
+    ms: 5000 + 400 * (i % 8) + ms * signs[i % 8],
+  })
 }
 
 pub fn Player.new(answers: [Answer] = []) -> Player {

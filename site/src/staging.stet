@@ -29,7 +29,9 @@ fn bare_cast(burrow: Burrow, pose: Pose, place: F64) -> Cast {
 }
 
 spec fn Cast.shows(self, clear: ClearView) -> Bool {
-  @burrow == clear.burrow and identical(@pose, clear.pose) and identical(@shift, vec3(0.0, 0.0, 0.0))
+  @burrow == clear.burrow
+    and identical(@pose, clear.pose)
+    and identical(@shift, vec3(0.0, 0.0, 0.0))
     and every color in @colors { identical(color, bare_plaster) }
 }
 
