@@ -53,3 +53,29 @@ test "pairs are dealt at the angle that's due" {
     family.answer()
   }
 }
+
+// The test of chance takes it that a guesser is right half of the time.
+test "no habit of guessing does better than a coin" {
+  set_time_limit(120s)
+  var kinds = List<Kind>()
+  for seed in 0..50 {
+    var family = Family(u32(seed))
+    while not family.is_finished() {
+      kinds.push(family.deal().kind)
+      family.answer()
+    }
+  }
+
+  // Of 2,400 tosses, a coin gets 1,200 with a standard deviation of 24.5.
+  expect 1125 <= kinds.count(kind => kind == :mirror) <= 1275
+
+  // It's no use to copy a recent pair's kind, or that of this pair in the last game.
+  for back in [1, 2, 8, 48] {
+    repeats = List.filled_by(2400, i => kinds[i] == kinds[(i + 2400 - back) % 2400])
+    expect 1125 <= repeats.count(it => it) <= 1275
+  }
+}
+
+test "each family has its own order of angles" {
+  expect Set.of(List.filled_by(50, seed => Family(u32(seed)).next_angle())).size == 8
+}

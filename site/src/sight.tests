@@ -64,3 +64,11 @@ test "in any pose, the plaster that's drawn stays inside its room's outline or a
     }
   }
 }
+
+test "every home has clear views to spare, among poses that digging never tried" (seed: u32) {
+  set_time_limit(120s)
+  var rng = random.new(1)
+  poses = List.filled_by(1000, _ => camera.random_pose(edit rng))
+  home = burrow.homes(seed)[5]
+  expect poses.count(pose => ClearView.of(home, pose) is not none) >= 10
+}

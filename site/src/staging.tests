@@ -1,4 +1,5 @@
 import random
+import vectors { vec2 }
 
 import ./burrow { Generation }
 import ./framing { Frame }
@@ -32,6 +33,12 @@ test "settling starts from the question, and ends with just the matched rooms to
 
   expect landed == dealt.right_matches()
   expect right.colors.map(color => (color - rust).length() > 1.0) == landed
+
+  covered = wide.room_spots(left).map(spot => {
+    wide.room_spots(right).any(other => (other - spot).length() < 0.001)
+  })
+
+  expect left.colors.map(color => (color - slate).length() > 1.0) == covered
 }
 
 test "each cast of a question stays in its own half, so nothing else can hide a room" (deal: Deal) {
@@ -53,4 +60,8 @@ test "the right cast turns by the shortest way, and before it slides" {
   expect halfway.place == 0.75
   expect camera.degrees_between(dealt.right.pose, halfway.pose).is_near(60.0, 0.001)
   expect camera.degrees_between(halfway.pose, dealt.settled_pose()).is_near(60.0, 0.001)
+}
+
+test "up and right on a cast are up and right on the stage, so the picture isn't itself mirrored" {
+  expect framing.pixel_of(vec3(1.0, 2.0, 0.0), vec2(100.0, 100.0), 10.0) == vec2(110.0, 80.0)
 }
