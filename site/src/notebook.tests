@@ -124,3 +124,14 @@ test "each generation's row, sentence and line tell of its own reading" {
   // The last line stops at 140°, since the answer at 160° was wrong.
   expect coordinates(tab, ".trend", "x1 x2") == [70, 274]
 }
+
+test "the graph's labels are where their values are, and its height has room for a slow miss" {
+  hit = Answer { degrees: 45, ms: 3040, is_correct: true }
+  tab = Player(answers: [hit, Answer { degrees: 180, ms: 12_000, is_correct: false }]).tab
+  expect tab.texts(css(".graph text[y='226']")) == ["0°", "45°", "90°", "135°", "180°"]
+  expect tab.texts(css(".graph text:is([x='112.5'], [x='342'])")) == ["45°", "180°"]
+  expect tab.texts(css(".graph .time")) == ["0 s", "3 s", "6 s", "9 s", "12 s"]
+  expect coordinates(tab, ".graph circle", "cx cy") == [113, 159]
+  expect tab.attribute(css(".miss"), "transform") == "translate(342 10)"
+  expect tab.name_of(css(".graph circle")) == "45° in 3.0 s"
+}

@@ -48,10 +48,12 @@ fn settle(player: Player, kind: Kind) -> Pair {
   dealt
 }
 
-test "the same burrow ends as one green cast" {
+test "the same burrow ends as one green cast, even with reduced motion" {
   player = Player()
+  player.tab.set_reduced_motion(each(false, true))
   dealt = settle(player, :same)
   expect paints(player, :settling(dealt), seconds: 3.0) == List.filled(10, Paint.green)
+  expect player.tab.texts(css(".caption")) == ["Drag to look around."]
 }
 
 test "mirror images end with a blue room and an orange one left over" {
@@ -59,15 +61,19 @@ test "mirror images end with a blue room and an orange one left over" {
   shown = paints(player, :settling(settle(player, :mirror)), seconds: 3.0)
   expect shown[..5].has(:blue) and shown[5..].has(:orange)
   expect not shown.has(:green) and not shown.has(:nothing)
+  expect player.tab.is_visible("Blue and orange rooms have no match. Drag to look around.")
 }
 
 test "a new generation's room is golden, and its home holds still for those who ask" {
-  player = Player(answers: steady_answers(8))
+  (generation, rooms) = each((2, 6), (6, 10))
+  player = Player(answers: steady_answers(8 * (generation - 1)))
   player.tab.set_reduced_motion(true)
   player.tab.reload()
   wait(3s)
-  shown = paints(player, :showcase(player.saved().home(2)))
-  expect shown == List.filled(5, Paint.plaster) + [:gold]
+  shown = paints(player, :showcase(player.saved().home(generation)))
+  expect shown == List.filled(rooms - 1, Paint.plaster) + [:gold]
+  expect player.tab.name_of(css("#casts")) == "A cast of a home with {rooms} rooms"
+  expect player.tab.is_visible("It's the golden one, and it brings the home to {rooms} rooms.")
 }
 
 test "settled casts turn by hand, but a drag that runs on can't turn the next question" {
