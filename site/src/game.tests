@@ -77,10 +77,10 @@ test "an answer counts from a fifth of a second up to 45 seconds" {
   if counts { expect times is [time] and 0 <= ms - time <= 10 } else { expect times.is_empty() }
 }
 
-test "a press before the casts have been drawn isn't timed from the pair before" {
+test "a press just as a later pair appears is ignored too" {
   player = Player()
   player.call_pair()
-  wait(1050ms)
+  wait(1s)
   player.tab.press("s")
   player.call_pair()
   expect player.heading() == question and not player.tab.is_disabled("Same")
@@ -94,14 +94,15 @@ test "where a shortcut changes a pair's angle, the true one is what's recorded" 
   // The pair that's due here aims at 160°, which few mirror pairs can reach.
   player = Player(answers: steady_answers(7))
   var dealt = player.call_pair()
-  while dealt.degrees() % 20 == 0 {
+  for _ in 0..10 {
+    if dealt.degrees() % 20 != 0 { break }
     player.tab.press("escape")
     dealt = player.call_pair()
   }
 
   wait(1s)
   player.tab.press("s")
-  expect player.saved().answers[7].degrees == dealt.degrees()
+  expect dealt.degrees() % 20 != 0 and player.saved().answers[7].degrees == dealt.degrees()
 }
 
 test "two tabs that play at once take turns, and no answer is lost or counted twice" {
