@@ -20,24 +20,26 @@ It's written in Stet, whose pages are experimental. It has been tried only in Ch
 ## What the brief left open
 
 - **A mirror pair has no turn that matches it.** Its angle here is the shortest turn to a grid position that lines up the most rooms, and its correct answers count toward the speed. The original experiment graphed only matching pairs.
-- **Near chance** means under 70% right, or a score that a coin would reach about one time in twenty. So one generation needs 7 of 8. While the whole game is near chance, no generation has a speed either, even one with a perfect score.
+- **Near chance** means under 70% right, or a score that a coin would reach more than one time in twenty. So one generation needs 7 of 8, and a whole game 34 of 48. While the whole game is near chance, no generation has a speed either, even one with a perfect score.
 - **The rule about hidden rooms is for the views that you're asked about.** A cast that's turning, settled or on show may hide one.
 
 ## The rules, and how each is kept
 
-The proofs are about calls that return. That digging and dealing always find something is only tested. So are the few small helpers that the claims share with the code, such as reflecting a cell and telling whether two cells touch.
+The proofs are about calls that return. That digging and dealing always find something, and don't refuse good burrows or views, is only tested.
 
-**No burrow can be turned into its own mirror image.** It's proved of every `Burrow` that none of the grid's 24 turns, with any slide, lays its mirror image on it, and that those turns leave out no rotation of the grid. It's also proved that a "same" pair has one burrow twice, and that a "mirror" pair has a burrow and its reflection, which no such move can match. That no other angle would do it is tested, by a second method that uses only distances and handedness.
+**No burrow can be turned into its own mirror image.** It's proved of every `Burrow` that none of the grid's 24 turns, with any slide, lays its mirror image on it. Those turns are proved to keep distances and handedness and to leave out no rotation of the grid, and the mirror to swap left and right. It's also proved that a "same" pair has one burrow twice, and that a "mirror" pair has a burrow and its reflection, which no such move can match. That no other angle would do it is tested, by a second method that uses only distances and handedness. Finding the turn that settles a pair is tested too, against a search of every move.
 
-**Each generation adds a room.** It's proved that each home has the rooms of the last and one more, which opens off exactly one older room. That every home has a side passage, and that a generation lasts eight pairs, are tested.
+**Each generation adds a room.** It's proved that each home has the rooms of the last and one more, which opens off exactly one older room, that a generation lasts eight answers, and that a pair is dealt from the current generation's home. That every home has a side passage is tested.
 
-**Views that hide a whole room are rejected.** Each room and tunnel gets a round outline on the screen. It's proved for both casts of every pair that no outline in front of a room covers the patch at its middle. Working out those outlines is only tested: the tests check that the plaster stays inside them, and that in the mesh that's drawn, each room is on top at its own center.
+**Views that hide a whole room are rejected.** Each room, and the tunnel between every two rooms that touch, gets a round outline on the screen. It's proved for both casts of every pair, from their own rooms and poses, that no outline in front of a room covers the patch at its middle, and that a question hangs just those two views. The claims share with the code the arithmetic that places and sizes an outline, so that's only tested: the plaster that's drawn stays inside the outlines, and each room is on top at its own center. That the stage doesn't let a question be turned by hand is also only tested.
 
-**Only correct answers count toward the speed.** It's proved that the line behind any speed is the one fitted to just the correct answers. The least-squares fit, and turning its slope into degrees a second, are tested against sums done by hand.
+**Only correct answers count toward the speed.** It's proved that a speed is the inverse of the least-squares slope of just the correct answers, to the nearest whole number, and that a generation's speed uses just its own answers. The claims spell out the formulas for the slope and its standard error. That those are the right formulas is tested, by hand and against what the line leaves over, and so is the line that's graphed.
 
-**No speed is reported near chance.** It's proved that there's no speed from fewer than eight answers or under 70% right, that a score of seven in eight isn't itself judged near chance, and that no generation has a speed while the whole game is near chance. It's tested, for each length of game, that a coin passes at most one time in twenty. That's for one look, and over a whole game a guesser has more chances to see a speed briefly.
+**No speed is reported near chance.** It's proved that, from eight answers on, a score is judged near chance just when it's under 70% or a coin would reach it more than one time in twenty, by the exact odds for every length of game. There's no speed then, or from fewer than eight answers, and no generation has one while the whole game is near chance. The table of those odds is tested against printed values, and the coin that picks each pair is tested for fairness. The odds are for one look, and over a whole game a guesser has more chances to see a speed briefly.
 
-The angles, the timing, saving and all that the page draws or says are only tested. Page tests read back the canvas's pixels, the graph's coordinates and the table, and play a whole game at a known speed.
+**Everyone else gets a speed if their times rise.** It's proved that they get one just when the slope is greater than its standard error, and that it's judged rough just when the error is over a third of the slope.
+
+The angles, the timing, marking an answer right or wrong, saving and all that the page draws or says are only tested. Page tests read back the canvas's pixels, the graph's coordinates, the table and each sentence about a speed. They also play a whole game at a known speed, and play in two tabs at once. A save's limits are checked as it's read, and package.stet has the compiler refuse requests, links and addresses in markup.
 
 ## Other things that you may notice
 
@@ -55,7 +57,7 @@ It's all in site/src.
 |-|-|
 | Shapes | grid, matching, burrow |
 | Views and pairs | camera, sight, pair |
-| Scoring | trend, speed, family |
+| Scoring | chance, trend, speed, family |
 | State | game, example |
 | Drawing the casts, on a 2D canvas | plaster, staging, framing, cast_picture, stage |
 | The rest of the page | app, scenery, progress, prompt, notebook, graph |
