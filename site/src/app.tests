@@ -19,3 +19,12 @@ test "random clicks, keys and reloads don't break the page" {
   set_time_limit(120s)
   Player(answers: steady_answers(each(0, 7, 47))).tab.run_random_steps(40)
 }
+
+test "a phone on its side shows the whole of both casts, along with the answers" {
+  player = Player(answers: steady_answers(41))
+  player.tab.resize(844, 340)
+  player.tab.click("Carry on")
+  wait(1s)
+  button = player.tab.bounding_box("Mirror")
+  expect player.tab.bounding_box(css("#casts")).y >= 0.0 and button.y + button.height <= 340.0
+}
