@@ -27,3 +27,18 @@ h1 em { color: var(--honey); font-weight: 400 }
   main { grid-template-columns: minmax(0, max(22rem, (100dvh - 14rem) * 1.7)); padding-inline: 0.5rem }
   h1 { font-size: 1.3rem }
 }
+
+/* In a low window, the words and buttons go beside the stage. */
+@media (max-height: 36rem) and (min-width: 34rem) {
+  main { grid-template-columns: minmax(0, calc((100dvh - 6.5rem) * 1.7 + 18rem)) }
+  .dig { display: grid; grid-template-columns: minmax(0, 1fr) 18rem; align-items: start }
+  .dig > :global(.progress) { grid-row: 2; align-self: end }
+  .dig > :global(.prompt) { grid-area: 1 / 2 / span 2; align-self: stretch }
+}
+
+/* If it's too narrow for that, the stage shrinks until the buttons fit under it. */
+@media (max-height: 36rem) and (width < 34rem) {
+  .dig { display: grid; grid-template-columns: minmax(0, 1fr) }
+  .dig > :global(.stage) { width: min(100%, (100dvh - 5rem) * 1.7); margin-inline: auto }
+  .dig > :global(.progress) { order: 1 }
+}

@@ -53,6 +53,15 @@ live caption: Text = match @scene {
   :empty | :question(_) => ""
 }
 
+// The clock is about to start, so the player mustn't have to scroll to see or to answer.
+task bring_question_into_view {
+  run while game.phase is :hanging_up
+
+  await next_draw()
+  Window.scroll_into_view("buttons")
+  Window.scroll_into_view("casts")
+}
+
 view Page() {
   <main class="dark" on.keydown={press_key(event)}>
     <Header/>

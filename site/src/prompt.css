@@ -14,7 +14,7 @@ h2.wrong { color: var(--rust) }
 
 p { max-width: 36rem; margin: 0 auto; color: var(--muted-foreground); text-wrap: balance }
 
-.buttons { display: flex; justify-content: center; gap: 0.75rem }
+.buttons { display: flex; justify-content: center; gap: 0.75rem; scroll-margin: 0.75rem }
 
 button {
   flex: 0 1 13rem;
@@ -34,4 +34,14 @@ button :global(kbd) { border-color: currentColor; background: none; color: inher
 @media (max-width: 40rem) {
   .words { min-height: 7.5rem }
   h2 { font-size: 1.2rem }
+}
+
+@media (max-height: 36rem) {
+  .prompt { align-content: space-between; padding: 0.75rem }
+  h2 { font-size: 1.2rem }
+  button { padding-inline: 0.5rem }
+}
+
+@media (max-height: 36rem) and (width < 34rem) {
+  .buttons { order: -1 }
 }

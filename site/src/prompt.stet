@@ -19,7 +19,7 @@ pub view Prompt() {
         :settling(pair, answer) => <Verdict pair={pair} answer={answer}/>
       }
     </div>
-    <div class="buttons">
+    <div id="buttons" class="buttons">
       match game.phase {
         :resting => <RestingButtons/>
         :hanging_up | :asking(_) => <AnswerButtons/>
