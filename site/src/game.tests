@@ -1,6 +1,7 @@
+import json
 import test_tabs { css, open_tab, wait }
 
-import ./playing { Player, steady_answers }
+import ./playing { Player, family_with, steady_answers }
 
 with test_tabs
 
@@ -122,6 +123,24 @@ test "two tabs that play at once take turns, and no answer is lost or counted tw
   other.tab.press("s")
   expect player.saved().answers.size == 3 and player.heading() == "Paused"
   expect player.tab.texts(css("tbody tr")) == other.tab.texts(css("tbody tr"))
+}
+
+test "an answer doesn't go into a family that another tab has just started" {
+  player = Player(answers: steady_answers(41))
+  player.call_pair()
+  wait(1s)
+  player.tab.store(:local, "family", json.encode(Family(7)), is_heard: false)
+  player.tab.press("s")
+  expect player.saved() == Family(7) and player.tab.is_visible("Start")
+}
+
+test "no pair is asked in a game that another tab has just finished" {
+  player = Player(answers: steady_answers(47))
+  finished = json.encode(family_with(steady_answers(48)))
+  player.tab.store(:local, "family", finished, is_heard: false)
+  player.tab.click("Carry on")
+  wait(1s)
+  expect player.heading() == "The family has finished digging"
 }
 
 type Interruption = button | escape | hidden | walked_away | reload | other_tab

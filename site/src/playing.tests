@@ -27,11 +27,14 @@ pub fn scattered_answers(count: Size, ms: Int) -> List<Answer> {
   })
 }
 
+pub fn family_with(answers: List<Answer>, seed: u32 = 12) -> Family {
+  json.try_decode<Family>("\{\"seed\": {seed}, \"answers\": {json.encode(answers)}}")
+    else panic("these answers fit in a game")
+}
+
 pub fn Player.new(answers: [Answer] = []) -> Player {
-  var badgers = Family(12)
-  for answer in answers { badgers.record(answer) }
   tab = open_blank_tab()
-  tab.store(:local, "family", json.encode(badgers))
+  tab.store(:local, "family", json.encode(family_with(answers)))
   tab.visit("/")
   tab.set_frame_rate(10)
   Player { tab }
