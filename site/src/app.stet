@@ -39,7 +39,7 @@ fn press_key(event: KeyEvent) {
 }
 
 live scene: Scene = match game.phase {
-  :asking(pair) => :question(pair)
+  :asking(asked) => :question(asked.pair)
   :settling(pair, _) => :settling(pair)
   :resting if example.is_playing => example.scene
   :resting if game.badgers.is_between_generations() => :showcase(game.badgers.home(game.generation))

@@ -6,7 +6,7 @@ import random
 import ./burrow { Burrow, Generation, generation_count }
 import ./chance
 import ./pair { Degrees, Kind, Pair }
-import ./speed { Answer, Reading }
+import ./speed { Answer, Milliseconds, Reading }
 
 // Each generation asks about each of these angles once, so that its speed compares with the
 // others'.
@@ -77,16 +77,22 @@ pub fn Family.reading_in(self, generation: Generation) -> Reading {
   if own is not :too_few and speed.reading(@answers) is :near_chance { :near_chance } else { own }
 }
 
+// A pair that waits for its answer, and the game as it stood once that pair had been dealt.
+pub type Question { pub readonly pair: Pair, pub readonly game: Family }
+  claim @game.answers.size < 48
+  claim @pair.left.burrow == @game.home(@game.generation())
+
 // Every call deals a fresh pair, so there's nothing to gain by pausing or reloading to think. A
 // coin picks its kind, since with equal shares of each the last few could be known by counting.
-pub fn Family.deal(edit self) -> Pair {
-  claim result.left.burrow == @home(@generation())
-  claim @seed == old @seed and @answers == old @answers and @pairs_dealt != old @pairs_dealt
+pub fn Family.deal(edit self) -> Question? {
+  claim (result is none) == (@answers.size == 48)
+  claim @seed == old @seed and @answers == old @answers
+  claim if result is some(asked) { asked.game == self and @pairs_dealt != old @pairs_dealt }
 
   var rng = random.stream(@seed, generation_count + 1 + Int(@pairs_dealt))
   @pairs_dealt = @pairs_dealt +% 1
   kind = if rng.chance(0.5) { Kind.same } else { Kind.mirror }
-  pair.deal(@home(@generation()), kind, @next_angle(), edit rng)
+  Question { pair: pair.deal(@home(@generation()), kind, @next_angle(), edit rng), game: self }
 }
 
 fn Family.next_angle(self) -> Degrees {
@@ -94,9 +100,22 @@ fn Family.next_angle(self) -> Degrees {
   rng.sample(angles, angles.size)[@answers.size % pairs_per_generation]
 }
 
-pub fn Family.record(edit self, answer: Answer) {
-  claim @answers == if old @answers.size < 48 { old @answers + [answer] } else { old @answers }
+// Marks an answer and keeps it, unless the game has moved on since the question was asked, as it
+// does when another tab plays.
+pub fn Family.record(edit self, asked: Question, said: Kind, ms: Milliseconds) -> Answer? {
+  claim (result is not none) == (asked.game == old self)
+  claim if result is some(given) { @answers == old @answers + [given] } else { self == old self }
   claim @seed == old @seed and @pairs_dealt == old @pairs_dealt
+  claim if result is some(given) {
+    given.is_correct == (said == asked.pair.kind)
+      and given.degrees == asked.pair.degrees()
+      and given.ms == ms
+  }
 
-  if not @is_finished() { @answers.push(answer) }
+  // A generation's speed never gets a time that was spent on some other home.
+  claim if @answers != old @answers { asked.pair.left.burrow == old @home(@generation()) }
+
+  given = Answer { degrees: asked.pair.degrees(), ms, is_correct: said == asked.pair.kind }
+  if not @is_finished() { @answers.push(given) }
+  given
 }

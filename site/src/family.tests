@@ -1,18 +1,23 @@
+fn Family.ask(edit self) -> Question { @deal() else panic("the game has pairs left") }
+
+// Moves the game on without the work of dealing a pair.
 fn Family.answer(edit self) {
-  @record(Answer { degrees: @next_angle(), ms: 1000 + @answers.size, is_correct: true })
+  if @is_finished() { panic("the game has pairs left") }
+  @answers.push(Answer { degrees: @next_angle(), ms: 1000 + @answers.size, is_correct: true })
 }
 
 test "every eighth answer brings a generation with one more room" {
   var family = Family(5)
   for number in 0..48 {
     expect not family.is_finished()
-    expect family.deal().left.burrow.rooms.size == 5 + number / 8
-    family.answer()
+    asked = family.ask()
+    expect asked.pair.left.burrow.rooms.size == 5 + number / 8
+    expect family.record(asked, :same, 1000) is not none
+    expect family.record(asked, :same, 1000) is none
   }
 
   expect family.is_finished() and family.generation() == 6
-  family.answer()
-  expect family.answers.size == 48
+  expect family.deal() is none and family.answers.size == 48
 }
 
 test "each generation asks about every angle, in an order of its own" {
@@ -28,15 +33,15 @@ test "each generation asks about every angle, in an order of its own" {
 test "a pair that's put away doesn't come back, and about half of all pairs are mirrors" {
   var family = Family(5)
   var pairs = List<Pair>()
-  for _ in 0..200 { pairs.push(family.deal()) }
+  for _ in 0..200 { pairs.push(family.ask().pair) }
   expect Set.of(pairs.map(it => it.left.pose.parts[0].bits())).size == 200
   expect 80 <= pairs.count(it => it.kind == :mirror) <= 120
 }
 
 test "a save reads back as it was, unless it has more answers than a game" {
   var family = Family(5)
+  _ = family.ask()
   for _ in 0..48 { family.answer() }
-  _ = family.deal()
   saved = json.encode(family)
   expect json.try_decode<Family>(saved) == family
   one_more = saved.replace("[", `[{"degrees":20,"ms":1000,"is_correct":true},`)
@@ -47,8 +52,8 @@ test "pairs are dealt at the angle that's due" {
   var family = Family(3)
   for _ in 0..40 { family.answer() }
   for _ in 0..8 {
-    var dealt = family.deal()
-    while dealt.kind != :same { dealt = family.deal() }
+    var dealt = family.ask().pair
+    while dealt.kind != :same { dealt = family.ask().pair }
     expect dealt.degrees() == family.next_angle()
     family.answer()
   }
@@ -61,7 +66,7 @@ test "no habit of guessing does better than a coin" {
   for seed in 0..50 {
     var family = Family(u32(seed))
     while not family.is_finished() {
-      kinds.push(family.deal().kind)
+      kinds.push(family.ask().pair.kind)
       family.answer()
     }
   }

@@ -3,7 +3,7 @@ import storage
 import widgets/dialog
 
 import ./burrow { Generation }
-import ./family { Family }
+import ./family { Family, Question }
 import ./pair { Kind, Pair }
 import ./speed { Answer, Milliseconds }
 
@@ -13,7 +13,7 @@ const empty_time = 500ms
 // Nobody can have seen the casts this soon, so a quicker press is a slip of the finger.
 const quickest_answer_ms = 200
 
-pub type Phase = resting | hanging_up | asking(Pair) | settling(Pair, Answer)
+pub type Phase = resting | hanging_up | asking(Question) | settling(Pair, Answer)
 
 pub var phase = Phase.resting
 
@@ -48,7 +48,8 @@ action ask() {
   @phase = :hanging_up
   @shown_at = none
   await sleep(empty_time)
-  @phase = :asking(@saved.change(it => it.deal()))
+  asked = @saved.change(it => it.deal()) else return rest()
+  @phase = :asking(asked)
   @shown_at = await Window.next_frame()
 
   // Someone who takes this long has probably walked away.
@@ -63,10 +64,9 @@ pub fn answer(said: Kind, time: F64) {
   if elapsed < quickest_answer_ms { return }
   ms = Milliseconds.of(elapsed) else return rest()
 
+  given = @saved.change(it => it.record(asked, said, ms)) else return rest()
   ask.stop()
-  given = Answer { degrees: asked.degrees(), ms, is_correct: said == asked.kind }
-  @saved.change(it => it.record(given))
-  @phase = :settling(asked, given)
+  @phase = :settling(asked.pair, given)
 }
 
 // Puts away a pair that hasn't been answered, since its time would no longer mean anything.

@@ -50,7 +50,7 @@ pub fn Player.call_pair(self) -> ignorable Pair {
   var badgers = @saved()
   @tab.press("space")
   wait(500ms)
-  badgers.deal()
+  badgers.deal()?.pair else panic("the game has pairs left")
 }
 
 pub fn Player.heading(self) -> Text { @tab.texts(css(".prompt h2")).join("") }
