@@ -89,6 +89,7 @@ pub fn Family.deal(edit self) -> Question? {
   claim @seed == old @seed and @answers == old @answers
   claim if result is some(asked) { asked.game == self and @pairs_dealt != old @pairs_dealt }
 
+  if @is_finished() { return none }
   var rng = random.stream(@seed, generation_count + 1 + Int(@pairs_dealt))
   @pairs_dealt = @pairs_dealt +% 1
   kind = if rng.chance(0.5) { Kind.same } else { Kind.mirror }
@@ -115,7 +116,8 @@ pub fn Family.record(edit self, asked: Question, said: Kind, ms: Milliseconds) -
   // A generation's speed never gets a time that was spent on some other home.
   claim if @answers != old @answers { asked.pair.left.burrow == old @home(@generation()) }
 
+  if asked.game != self { return none }
   given = Answer { degrees: asked.pair.degrees(), ms, is_correct: said == asked.pair.kind }
-  if not @is_finished() { @answers.push(given) }
+  @answers.push(given)
   given
 }

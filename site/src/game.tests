@@ -195,8 +195,11 @@ test "the game can be played when its save is damaged, or there's no room to sav
   wait(1s)
   player.tab.click("Same")
   player.tab.click("Next")
+  wait(1s)
+  player.tab.click("Same")
+  player.tab.click("Next")
   player.tab.press("escape")
-  expect player.heading() == "Paused"
+  expect player.heading() == "Paused" and player.tab.count(css(".graph :is(circle, .miss)")) == 2
 }
 
 test "a verdict stays up for as long as the player likes" {
