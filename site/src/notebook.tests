@@ -135,3 +135,9 @@ test "the graph's labels are where their values are, and its height has room for
   expect tab.attribute(css(".miss"), "transform") == "translate(342 10)"
   expect tab.name_of(css(".graph circle")) == "45° in 3.0 s"
 }
+
+test "a dot's angle and time can be found out with the keyboard alone" {
+  tab = Player(answers: [Answer { degrees: 45, ms: 3040, is_correct: true }]).tab
+  tab.press_in("5 rooms", "enter")
+  expect tab.texts(css(".notebook li")) == ["45° in 3.0 s"]
+}
