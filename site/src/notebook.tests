@@ -141,3 +141,23 @@ test "a dot's angle and time can be found out with the keyboard alone" {
   tab.press_in("5 rooms", "enter")
   expect tab.texts(css(".notebook li")) == ["45° in 3.0 s"]
 }
+
+type Answers = List<Answer> where it.size <= 48
+
+test "every answer is written out for the keyboard, and no tooltip says more" (answers: Answers) {
+  set_time_limit(120s)
+  tab = Player(answers: answers).tab
+  expect tab.count(css("main :is(title, [title])")) == answers.size
+  for i, own in answers.chunks(8) {
+    tab.press_in("{5 + i} rooms", "enter")
+    written = own.map(answer => {
+      note = if answer.is_correct { "" } else { ", wrong" }
+      "{answer.degrees}° in {(F64(answer.ms) / 1000.0).to_fixed(1)} s{note}"
+    })
+
+    expect tab.texts(css(".notebook li")) == written
+    for nth, text in written {
+      expect tab.name_of(css(".graph :nth-child({nth + 1} of circle, .miss)")) == text
+    }
+  }
+}
