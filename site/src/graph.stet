@@ -71,12 +71,17 @@ view Mark(answer: Answer, step: Int) {
   live y = y_of(F64(answer.ms), step)
 
   if answer.is_correct {
-    <circle cx={@x} cy={@y} r="3.6">
-      <title>"{answer.degrees}° in {answer.seconds().to_fixed(1)} s"</title>
-    </circle>
+    <circle cx={@x} cy={@y} r="3.6"><title>{describe(answer)}</title></circle>
   } else {
-    <path class="miss" transform="translate({@x} {@y})" d="M-3-3L3 3M3-3L-3 3"/>
+    <path class="miss" transform="translate({@x} {@y})" d="M-3-3L3 3M3-3L-3 3">
+      <title>{describe(answer)}</title>
+    </path>
   }
+}
+
+pub fn describe(answer: Answer) -> Text {
+  note = if answer.is_correct { "" } else { ", wrong" }
+  "{answer.degrees}° in {answer.seconds().to_fixed(1)} s{note}"
 }
 
 // There's a line only when there's a speed, and it spans the angles that it was fitted to.

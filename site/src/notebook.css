@@ -1,7 +1,7 @@
 .notebook {
   display: grid;
   grid-template-columns: minmax(0, 1fr);
-  align-content: space-between;
+  align-content: start;
   align-self: stretch;
   gap: 0.5rem;
   padding: 1rem 1.1rem;
@@ -26,6 +26,9 @@ h2 {
 
 .notebook :global(:is(thead, tr, td, th)) { --row-background: var(--card); background: var(--card) }
 .notebook :global(:is(td, th)) { height: 2.25rem; padding-block: 0 }
+
+ol { columns: 2; margin: 0; padding: 0; list-style: none; color: var(--muted-foreground); font-size: 0.85rem }
+li { margin: 0 }
 
 button { width: 7rem; justify-content: start; vertical-align: middle }
 button[aria-pressed="true"] { box-shadow: 0 0 0 2px var(--honey) inset }

@@ -26,6 +26,11 @@ pub view Notebook(badgers: Family) {
     }
     <Graph badgers={badgers} chosen={@chosen}/>
     <Generations badgers={badgers} chosen={edit @chosen}/>
+    if @chosen is some(chosen) {
+      <ol aria-label="Your answers with {burrow.room_count(chosen)} rooms">
+        for i, answer in badgers.answers_in(chosen) key i { <li>{graph.describe(answer)}</li> }
+      </ol>
+    }
   </section>
 }
 

@@ -138,8 +138,10 @@ test "the graph's labels are where their values are, and its height has room for
 
 test "a dot's angle and time can be found out with the keyboard alone" {
   tab = Player(answers: [Answer { degrees: 45, ms: 3040, is_correct: true }]).tab
+  place = tab.bounding_box("5 rooms").y
   tab.press_in("5 rooms", "enter")
   expect tab.texts(css(".notebook li")) == ["45° in 3.0 s"]
+  expect tab.bounding_box("5 rooms").y == place
 }
 
 type Answers = List<Answer> where it.size <= 48
