@@ -210,3 +210,17 @@ test "a verdict stays up for as long as the player likes" {
   wait(2m)
   expect player.heading() == verdict(:same, dealt.kind)
 }
+
+test "Space that's held after looking around doesn't skip a new home and start the clock" {
+  player = Player(answers: steady_answers(7))
+  tab = player.tab
+  player.call_pair()
+  wait(1s)
+  tab.press("s")
+  tab.focus(css("#casts"))
+  tab.key_down("space")
+  wait(500ms)
+  tab.key_repeat("space")
+  tab.key_up("space")
+  expect player.heading() == "Generation 2 has dug a new room"
+}
