@@ -224,3 +224,31 @@ test "Space that's held after looking around doesn't skip a new home and start t
   tab.key_up("space")
   expect player.heading() == "Generation 2 has dug a new room"
 }
+
+test "a key that's held does no more than a tap, whichever control has the focus" {
+  set_time_limit(120s)
+  is_settled = each(false, true)
+  control = if is_settled { each("Next", css("#casts")) } else { each("Same", "Pause") }
+  key = each("space", "enter")
+  player = Player(answers: steady_answers(7))
+  tab = player.tab
+  var outcomes = List<Text>()
+  for repeats in [0, 3] {
+    tab.store(:local, "family", json.encode(family_with(steady_answers(7))))
+    player.call_pair()
+    wait(1s)
+    if is_settled { tab.press("s") }
+    tab.focus(control)
+    tab.key_down(key)
+    for _ in 0..repeats {
+      wait(500ms)
+      tab.key_repeat(key)
+    }
+
+    tab.key_up(key)
+    outcomes.push(player.heading())
+    tab.reload()
+  }
+
+  expect outcomes[0] == outcomes[1]
+}
