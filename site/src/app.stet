@@ -24,6 +24,9 @@ const commands: List<Command<Shortcut>> = [
 var listener = shortcuts.Listener()
 
 fn press_key(event: KeyEvent) {
+  // The focus may move while Space is held, and its repeats mustn't press the next button.
+  if event.key == " " and event.repeat { event.prevent_default() }
+
   // Space belongs to whichever control has the focus.
   if event.key == " " and not event.target_is_self { return }
   shortcut = @listener.press(event, commands) else return
