@@ -20,9 +20,8 @@ pub view Stage(scene: Scene, children: view(), ...canvas) {
   var pointers = gestures.Pointers()
   var hand_turn: Pose = Quat.identity()
 
-  // A question can only be turned in the mind.
   live can_handle = scene is :settling(_) | :showcase(_)
-  live casts = scene.casts_at(@seconds).map(cast => cast.handled(@hand_turn))
+  live casts = scene.casts_at(@seconds, hand_turn: @hand_turn)
 
   // Molding is slow, so it's done only when the burrows change, and not each time that they move.
   live burrows: List<Burrow> = @casts.map(cast => cast.burrow)

@@ -1,5 +1,6 @@
 // Where each cast hangs, and what color its rooms are, at each moment of the game.
 import vectors { Vec3, vec3 }
+import extra/space { Quat }
 
 import ./burrow { Burrow }
 import ./camera { Point, Pose }
@@ -36,15 +37,16 @@ spec fn Cast.shows(self, clear: ClearView) -> Bool {
 }
 
 // The cast after the player has turned the whole scene by hand.
-pub fn Cast.handled(self, turn: Pose) -> Cast {
+fn Cast.handled(self, turn: Pose) -> Cast {
   Cast { ..self, pose: turn.times(@pose), shift: turn.rotate(@shift) }
 }
 
 pub type Scene = empty | question(Pair) | settling(Pair) | showcase(Burrow)
 
-// What hangs on the stage this many seconds into the scene.
-pub fn Scene.casts_at(self, seconds: F64) -> List<Cast> {
-  // A question hangs just the two views that were found clear, with no color to give it away.
+// What hangs on the stage this many seconds into the scene, once the player has turned it by hand.
+pub fn Scene.casts_at(self, seconds: F64, hand_turn: Pose = Quat.identity()) -> List<Cast> {
+  // A question hangs just the two views that were found clear, with no color to give it away. It
+  // can only be turned in the mind.
   claim if self is :question(pair) {
     result.size == 2 and result[0].shows(pair.left) and result[1].shows(pair.right)
   }
@@ -52,8 +54,8 @@ pub fn Scene.casts_at(self, seconds: F64) -> List<Cast> {
   match self {
     :empty => []
     :question(pair) => side_by_side(pair)
-    :settling(pair) => settling(pair, seconds)
-    :showcase(home) => [showcase(home, seconds)]
+    :settling(pair) => settling(pair, seconds).map(cast => cast.handled(hand_turn))
+    :showcase(home) => [showcase(home, seconds).handled(hand_turn)]
   }
 }
 
