@@ -42,8 +42,8 @@ fn press_key(event: KeyEvent) {
 }
 
 live scene: Scene = match game.phase {
-  :asking(asked) => :question(asked.pair)
-  :settling(pair, _) => :settling(pair)
+  :asking(asked, _) => :question(asked.pair)
+  :settling(asked, _) => :settling(asked.pair)
   :resting if example.is_playing => example.scene
   :resting if game.badgers.is_between_generations() => :showcase(game.badgers.home(game.generation))
   :resting | :hanging_up => :empty

@@ -37,11 +37,7 @@ pub fn Family.generation(self) -> Generation {
     result == 6
   }
 
-  generation_after(@answers.size)
-}
-
-pub fn generation_after(answer_count: Size) -> Generation {
-  min(answer_count / pairs_per_generation + 1, generation_count)
+  min(@answers.size / pairs_per_generation + 1, generation_count)
 }
 
 pub fn Family.is_between_generations(self) -> Bool { @answers.size % pairs_per_generation == 0 }

@@ -4,7 +4,7 @@ import widgets/dialog
 
 import ./burrow { Generation }
 import ./family { Family, Question }
-import ./pair { Kind, Pair }
+import ./pair { Kind }
 import ./speed { Answer, Milliseconds }
 
 // The stage is empty for this long before each pair, so that both casts appear at once.
@@ -13,12 +13,14 @@ const empty_time = 500ms
 // Nobody can have seen the casts this soon, so a quicker press is a slip of the finger.
 const quickest_answer_ms = 200
 
-pub type Phase = resting | hanging_up | asking(Question) | settling(Pair, Answer)
+// `shown_at` is when the pair first showed, on the clock that frames and events share.
+pub type Phase =
+  | resting
+  | hanging_up
+  | asking(asked: Question, shown_at: F64?)
+  | settling(Question, Answer)
 
 pub var phase = Phase.resting
-
-// When the pair first showed, on the clock that frames and events share.
-var shown_at: F64? = none
 
 var first_family = new_family()
 
@@ -28,8 +30,8 @@ live saved = storage.slot("family", @first_family, on.outside_change: rest())
 pub live badgers = @saved.value
 
 // While a generation's last pair is settled, the family has already moved on, and the page hasn't.
-pub live generation: Generation = if @phase is :settling(_, _) {
-  family.generation_after(max(@badgers.answers.size - 1, 0))
+pub live generation: Generation = if @phase is :settling(asked, _) {
+  asked.game.generation()
 } else {
   @badgers.generation()
 }
@@ -37,7 +39,7 @@ pub live generation: Generation = if @phase is :settling(_, _) {
 fn new_family() -> Family { Family(u32(Random.below(1 << 32))) }
 
 pub fn go_on() {
-  if @phase is :hanging_up | :asking(_) { return }
+  if @phase is :hanging_up | :asking(_, _) { return }
   has_ended_generation = @phase is :settling(_, _) and @badgers.is_between_generations()
   if has_ended_generation or @badgers.is_finished() { rest() } else { ask() }
 }
@@ -46,11 +48,11 @@ action ask() {
   restart if running
 
   @phase = :hanging_up
-  @shown_at = none
   await sleep(empty_time)
   asked = @saved.change(it => it.deal()) else return rest()
-  @phase = :asking(asked)
-  @shown_at = await Window.next_frame()
+  @phase = :asking(asked, none)
+  shown_at = await Window.next_frame()
+  @phase = :asking(asked, shown_at)
 
   // Someone who takes this long has probably walked away.
   await sleep(speed.longest_answer_ms * 1ms)
@@ -59,19 +61,19 @@ action ask() {
 
 // `time` is the time stamp of the press.
 pub fn answer(said: Kind, time: F64) {
-  :asking(asked) = @phase else return
-  elapsed = (time - (@shown_at else return)).round().to_int_clamped()
+  :asking(asked, some(shown_at)) = @phase else return
+  elapsed = (time - shown_at).round().to_int_clamped()
   if elapsed < quickest_answer_ms { return }
   ms = Milliseconds.of(elapsed) else return rest()
 
   given = @saved.change(it => it.record(asked, said, ms)) else return rest()
   ask.stop()
-  @phase = :settling(asked.pair, given)
+  @phase = :settling(asked, given)
 }
 
 // Puts away a pair that hasn't been answered, since its time would no longer mean anything.
 pub fn pause() {
-  if @phase is :hanging_up | :asking(_) { rest() }
+  if @phase is :hanging_up | :asking(_, _) { rest() }
 }
 
 pub action start_over() {

@@ -12,17 +12,17 @@ pub view Prompt() {
     <div class="words" role="status">
       match game.phase {
         :resting => <RestingWords/>
-        :hanging_up | :asking(_) => {
+        :hanging_up | :asking(_, _) => {
           <h2>"Same burrow, or mirror image?"</h2>
           <p>"Turn one cast in your mind. Be right first, and quick second."</p>
         }
-        :settling(pair, answer) => <Verdict pair={pair} answer={answer}/>
+        :settling(asked, answer) => <Verdict pair={asked.pair} answer={answer}/>
       }
     </div>
     <div id="buttons" class="buttons">
       match game.phase {
         :resting => <RestingButtons/>
-        :hanging_up | :asking(_) => <AnswerButtons/>
+        :hanging_up | :asking(_, _) => <AnswerButtons/>
         :settling(_, _) => <GoOn label="Next"/>
       }
     </div>
