@@ -12,6 +12,11 @@ import ./scenery { Scenery }
 import ./stage { Stage }
 import ./staging { Scene }
 
+// Answers are forgotten only once the player has agreed. The other two ways to write the save go
+// through Family's methods, which are proved to keep every answer.
+claim before game.forget_answers() { dialog.confirm returned true }
+claim never uses Storage.set except [game.deal, game.record, game.forget_answers]
+
 type Shortcut = same | mirror | pause | go_on
 
 const commands: List<Command<Shortcut>> = [

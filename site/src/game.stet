@@ -38,6 +38,15 @@ pub live generation: Generation = if @phase is :settling(asked, _) {
 
 fn new_family() -> Family { Family(u32(Random.below(1 << 32))) }
 
+// A claim in app.stet keeps all other code from writing the save.
+fn deal() -> Question? { @saved.change(it => it.deal()) }
+
+fn record(asked: Question, said: Kind, ms: Milliseconds) -> Answer? {
+  @saved.change(it => it.record(asked, said, ms))
+}
+
+fn forget_answers() { @saved.set(new_family()) }
+
 pub fn go_on() {
   if @phase is :hanging_up | :asking(_, _) { return }
   has_ended_generation = @phase is :settling(_, _) and @badgers.is_between_generations()
@@ -49,7 +58,7 @@ action ask() {
 
   @phase = :hanging_up
   await sleep(empty_time)
-  asked = @saved.change(it => it.deal()) else return rest()
+  asked = deal() else return rest()
   @phase = :asking(asked, none)
   shown_at = await Window.next_frame()
   @phase = :asking(asked, shown_at)
@@ -66,7 +75,7 @@ pub fn answer(said: Kind, time: F64) {
   if elapsed < quickest_answer_ms { return }
   ms = Milliseconds.of(elapsed) else return rest()
 
-  given = @saved.change(it => it.record(asked, said, ms)) else return rest()
+  given = record(asked, said, ms) else return rest()
   ask.stop()
   @phase = :settling(asked, given)
 }
@@ -88,7 +97,7 @@ pub action start_over() {
   )
   if is_sure {
     rest()
-    @saved.set(new_family())
+    forget_answers()
   }
 }
 
