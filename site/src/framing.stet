@@ -16,7 +16,7 @@ pub fn Frame.ground(self) -> F64 { @height * 0.17 }
 pub fn Frame.scale_for(self, cast: Cast) -> F64 {
   pivot = camera.middle(cast.burrow.rooms)
   distances = cast.burrow.rooms.map(room => (camera.point_of(room) - pivot).length())
-  reach = (distances.max() else 0.0) + sight.room_radius
+  reach = (distances.max() else panic("a burrow has rooms")) + sight.room_radius
   0.94 * min(@width / 4.0, (@height - @ground()) / 2.0) / reach
 }
 

@@ -88,7 +88,8 @@ pub fn describe(answer: Answer) -> Text {
 view TrendLine(reading: Reading, answers: [Answer], step: Int) {
   if reading is :measured(found) {
     angles = answers.filter(answer => answer.is_correct).map(answer => answer.degrees)
-    (from, to) = (angles.min() else 0, angles.max() else 0)
+    from = angles.min() else panic("a speed comes from correct answers")
+    to = angles.max() else panic("a speed comes from correct answers")
     <line
       class="trend"
       clip-path="url(#plot)"

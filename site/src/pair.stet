@@ -36,7 +36,8 @@ pub fn Pair.settled_pose(self) -> Pose { pose_after(@fit, @left.pose) }
 fn pose_after(fit: Move, left: Pose) -> Pose { left.times(camera.pose_of(fit.turn)) }
 
 pub fn Pair.degrees(self) -> Degrees {
-  camera.degrees_between(@right.pose, @settled_pose()).round().to_int_clamped(0, 180)
+  camera.degrees_between(@right.pose, @settled_pose()).round().to_int()
+    else panic("an angle is a number")
 }
 
 // For each room of the right cast, whether it comes to lie on a room of the left one.
