@@ -9,13 +9,23 @@ A game has six generations of eight pairs. Each generation digs one more room, f
 | Answer | Press **Same** or **Mirror**, or the S or M key |
 | Go on, or pause | Press Space, or Escape |
 | Look around a settled pair | Drag it, or focus it and use the arrow keys |
-| Graph one generation | Press its button in the table, and again for all of them |
+| Graph one generation, and list its answers | Press its button in the table, and again for all of them |
 
 It's written in Stet, whose pages are experimental. It has been tried only in Chromium.
 
     stet run --watch                  # serves the page
     stet prove --thorough             # proves the claims
     stet test --thorough --scripts    # runs the tests, which need Chromium
+
+## Questions for the owner
+
+The brief doesn't settle these, and the claims allow each of them. The figures come from made-up players, on the pairs of 1,500 dealt games.
+
+1. **Should mirror pairs count toward the speed?** They do, by the angle that's defined below. But someone who turns matching pairs at 50°/s, and takes the same time over every mirror pair, is told about 100°/s. Fitting only the matching pairs would mend that, and leave about four answers to a generation.
+2. **May a guesser see a speed partway through?** Chance is judged afresh after each answer, so one guesser in ten passes at some point, and sees a speed if their times rise. At most 3 in 1,000 end with one. The alternative is a stricter test early on, under which 7 of 8 would get no speed.
+3. **Is one standard error enough for a speed?** One in seven accurate players whose times have nothing to do with the angle ends with one, typically about 570°/s. Two errors would make that about one in forty, and leave more generations with no speed.
+4. **Should the overall speed allow for larger homes taking longer?** It's one line through every generation. Someone at 50°/s who needs a second more for each room, and misses up to half of the wide turns in large homes, is told about 56°/s. The alternative is one slope, with a starting time for each generation.
+5. **Is 33 of 48 near chance?** It's under 70%, so the page says so, though a coin gets there less than one time in a hundred. The coin's odds alone would give a speed from 31.
 
 ## What the brief left open
 
@@ -31,7 +41,7 @@ The proofs are about calls that return. That digging and dealing always find som
 
 **Each generation adds a room.** It's proved that each home has the rooms of the last and one more, which opens off exactly one older room, that a generation lasts eight answers, and that a pair is dealt from the current generation's home. That every home has a side passage is tested.
 
-**Views that hide a whole room are rejected.** Each room, and the tunnel between every two rooms that touch, gets a round outline on the screen. It's proved for both casts of every pair, from their own rooms and poses, that no outline in front of a room covers the patch at its middle, and that a question hangs just those two views. The claims share with the code the arithmetic that places and sizes an outline, so that's only tested: the plaster that's drawn stays inside the outlines, and each room is on top at its own center. That the stage doesn't let a question be turned by hand is also only tested.
+**Views that hide a whole room are rejected.** Each room, and the tunnel between every two rooms that touch, gets a round outline on the screen. It's proved for both casts of every pair, from their own rooms and poses, that no outline in front of a room covers the patch at its middle, and that a question hangs just those two views, however the player drags. The claims share with the code the arithmetic that places and sizes an outline, so that's only tested: the plaster that's drawn stays inside the outlines, and each room is on top at its own center. It's also only tested that both casts and both answers are in the window when a pair appears, at sizes from 320 by 256 up.
 
 **Only correct answers count toward the speed.** It's proved that a speed is the inverse of the least-squares slope of just the correct answers, to the nearest whole number, and that a generation's speed uses just its own answers. The claims spell out the formulas for the slope and its standard error. That those are the right formulas is tested, by hand and against what the line leaves over, and so is the line that's graphed.
 
@@ -39,14 +49,19 @@ The proofs are about calls that return. That digging and dealing always find som
 
 **Everyone else gets a speed if their times rise.** It's proved that they get one just when the slope is greater than its standard error, and that it's judged rough just when the error is over a third of the slope.
 
-The angles, the timing, marking an answer right or wrong, saving and all that the page draws or says are only tested. Page tests read back the canvas's pixels, the graph's coordinates, the table and each sentence about a speed. They also play a whole game at a known speed, and play in two tabs at once. A save's limits are checked as it's read, and package.stet has the compiler refuse requests, links and addresses in markup.
+**An answer is marked truly, and kept in the game that asked it.** It's proved that an answer is marked right just when it names the pair's kind, that it's kept just when the game hasn't changed since that pair was dealt, and that a finished game deals no more. Which answer each button and key gives is only tested.
+
+**Answers are forgotten only if you agree.** It's proved that the page starts a new family only after a yes in a dialog, and the compiler allows only two other functions to write the save. Each is one line, which calls a method that's proved to keep every answer.
+
+The angles, the timing, the rest of saving and all that the page draws or says are only tested. Page tests read back the canvas's pixels, the graph's coordinates, the table and each sentence about a speed. They also play a whole game at a known speed, and play in two tabs at once. A save's limits are checked as it's read, and package.stet has the compiler refuse requests, links and addresses in markup.
 
 ## Other things that you may notice
 
 - The speed is the inverse of the line's slope, so the time that it takes to see and press doesn't count. There's none unless the slope is greater than its standard error, and it's called rough if the error is over a third of the slope.
 - Each generation aims at the angles from 20° to 160°, in steps of 20°. Where a shortcut or a lack of clear views changes one, the true angle is what's graphed. A coin decides whether each pair is a mirror.
 - A pair is put away, uncounted, if you pause, hide the tab, reload, play in another tab or take over 45 seconds. You get a fresh one afterward. A press in the first fifth of a second is ignored.
-- Your game is kept in this browser, and nothing is sent anywhere.
+- Before each pair, the page scrolls to the casts if it has to. In a low window, the buttons go beside them.
+- Your game is kept in this browser, and nothing is sent anywhere. If the browser is killed, it may lose the last minute's answers. If a save can't be read, a new game starts without a notice, and the old text is kept under the key `family.unread`.
 - If you've asked for reduced motion, the example and the new homes hold still. The turn that settles a pair still plays.
 
 ## The code
