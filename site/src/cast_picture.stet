@@ -66,8 +66,8 @@ fn hex(channel: F64) -> Text { channel.to_int_clamped(0, 255).hex(2) }
 fn paint_twine(pen: CanvasRenderingContext2D, frame: Frame, cast: Cast) {
   rooms = cast.burrow.rooms
   distances = rooms.map(room => (camera.point_of(room) - camera.middle(rooms)).length())
-  nearest = distances.find_where(distance => distance == distances.min())
-    else panic("a burrow has rooms")
+  nearest =
+    distances.find_where(distance => distance == distances.min()) else panic("a burrow has rooms")
   knot = frame.room_spots(cast)[nearest]
   pen.stroke_style = "#8a6d47"
   pen.line_width = 1.5
