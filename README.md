@@ -17,21 +17,22 @@ It's written in Stet, whose pages are experimental. It has been tried only in Ch
     stet prove --thorough             # proves the claims
     stet test --thorough --scripts    # runs the tests, which need Chromium
 
-## Questions for the owner
-
-The brief doesn't settle these, and the claims allow each of them. The figures come from made-up players, on the pairs of 1,500 dealt games.
-
-1. **Should mirror pairs count toward the speed?** They do, by the angle that's defined below. But someone who turns matching pairs at 50°/s, and takes the same time over every mirror pair, is told about 100°/s. Fitting only the matching pairs would mend that, and leave about four answers to a generation.
-2. **May a guesser see a speed partway through?** Chance is judged afresh after each answer, so one guesser in ten passes at some point, and sees a speed if their times rise. At most 3 in 1,000 end with one. The alternative is a stricter test early on, under which 7 of 8 would get no speed.
-3. **Is one standard error enough for a speed?** One in seven accurate players whose times have nothing to do with the angle ends with one, typically about 570°/s. Two errors would make that about one in forty, and leave more generations with no speed.
-4. **Should the overall speed allow for larger homes taking longer?** It's one line through every generation. Someone at 50°/s who needs a second more for each room, and misses up to half of the wide turns in large homes, is told about 56°/s. The alternative is one slope, with a starting time for each generation.
-5. **Is 33 of 48 near chance?** It's under 70%, so the page says so, though a coin gets there less than one time in a hundred. The coin's odds alone would give a speed from 31.
-
 ## What the brief left open
 
-- **A mirror pair has no turn that matches it.** Its angle here is the shortest turn to a grid position that lines up the most rooms, and its correct answers count toward the speed. The original experiment graphed only matching pairs.
-- **Near chance** means under 70% right, or a score that a coin would reach more than one time in twenty. So one generation needs 7 of 8, and a whole game 34 of 48. While the whole game is near chance, no generation has a speed either, even one with a perfect score.
+The owner has settled each of these.
+
+- **The speed comes from matching pairs alone,** as in the original experiment. No turn makes a mirror pair match, so its time isn't a fair measure of turning. Every speed and every line is fitted to the correct answers on matching pairs, and a line spans just their angles. Each answer is saved with what its pair was, whatever you said.
+- **Mirror pairs count toward everything else:** the score, the eight answers that a first reading needs, and the test of chance. A fair coin picks each of the 48 pairs' kinds, so a generation may have no speed of its own.
+- **A speed needs three matching pairs answered correctly.** With fewer, the reading is "Too few matches", though "Not yet" and "Near chance" come first.
+- **One standard error is enough for a speed.** The speed is the inverse of the line's slope, so the time that it takes to see and press doesn't count, and there's none unless the slope is greater than its standard error.
+- **A speed is called rough** if it's fitted to fewer than seven answers, since a few dots can line up by luck, or if the error is over a third of the slope.
+- **The whole game's speed is one line through every generation,** with no allowance for larger homes taking longer.
+- **Near chance** means under 70% right, or a score that a coin would reach more than one time in twenty. So one generation needs 7 of 8, and a whole game 34 of 48: 33 is near chance. While the whole game is near chance, no generation has a speed either, even one with a perfect score.
+- **Chance is judged afresh after each answer,** so a lucky guesser may see a speed partway through a game.
+- **A mirror pair's angle** is the shortest turn to a grid position that lines up the most rooms.
 - **The rule about hidden rooms is for the views that you're asked about.** A cast that's turning, settled or on show may hide one.
+- **Answers that were saved before kinds were kept have no kind.** They count, and are drawn and listed, as matching pairs, though about half were mirrors. So an old game keeps the speeds that it showed and can be played on, but only its new answers are told apart.
+- **If a save can't be read,** a new game starts without a notice, and the old text is kept under the key `family.unread`.
 
 ## The rules, and how each is kept
 
@@ -57,11 +58,11 @@ The angles, the timing, the rest of saving and all that the page draws or says a
 
 ## Other things that you may notice
 
-- The speed is the inverse of the line's slope, so the time that it takes to see and press doesn't count. There's none unless the slope is greater than its standard error, and it's called rough if the error is over a third of the slope.
-- Each generation aims at the angles from 20° to 160°, in steps of 20°. Where a shortcut or a lack of clear views changes one, the true angle is what's graphed. A coin decides whether each pair is a mirror.
+- On the graph, a filled dot is a correct answer on a matching pair, a ring is one on a mirror pair, and a cross is a wrong answer. The lines follow just the filled dots, though the time axis grows to hold every mark. Tooltips and the list of answers say which pairs were mirrors.
+- Each generation aims at the angles from 20° to 160°, in steps of 20°. Where a shortcut or a lack of clear views changes one, the true angle is what's graphed.
 - A pair is put away, uncounted, if you pause, hide the tab, reload, play in another tab or take over 45 seconds. You get a fresh one afterward. A press in the first fifth of a second is ignored.
 - Before each pair, the page scrolls to the casts if it has to. In a low window, the buttons go beside them.
-- Your game is kept in this browser, and nothing is sent anywhere. If the browser is killed, it may lose the last minute's answers. If a save can't be read, a new game starts without a notice, and the old text is kept under the key `family.unread`.
+- Your game is kept in this browser, and nothing is sent anywhere. If the browser is killed, it may lose the last minute's answers.
 - If you've asked for reduced motion, the example and the new homes hold still. The turn that settles a pair still plays.
 
 ## The code
