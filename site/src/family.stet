@@ -105,6 +105,7 @@ pub fn Family.record(edit self, asked: Question, said: Kind, ms: Milliseconds) -
   claim @seed == old @seed and @pairs_dealt == old @pairs_dealt
   claim if result is some(given) {
     given.is_correct == (said == asked.pair.kind)
+      and given.kind == asked.pair.kind
       and given.degrees == asked.pair.degrees()
       and given.ms == ms
   }
@@ -113,7 +114,8 @@ pub fn Family.record(edit self, asked: Question, said: Kind, ms: Milliseconds) -
   claim if @answers != old @answers { asked.pair.left.burrow == old @home(@generation()) }
 
   if asked.game != self { return none }
-  given = Answer { degrees: asked.pair.degrees(), ms, is_correct: said == asked.pair.kind }
+  kind = asked.pair.kind
+  given = Answer { kind, degrees: asked.pair.degrees(), ms, is_correct: said == kind }
   @answers.push(given)
   given
 }

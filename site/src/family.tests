@@ -3,7 +3,12 @@ fn Family.ask(edit self) -> Question { @deal() else panic("the game has pairs le
 // Moves the game on without the work of dealing a pair.
 fn Family.answer(edit self) {
   if @is_finished() { panic("the game has pairs left") }
-  @answers.push(Answer { degrees: @next_angle(), ms: 1000 + @answers.size, is_correct: true })
+  @answers.push(Answer {
+    kind: :same,
+    degrees: @next_angle(),
+    ms: 1000 + @answers.size,
+    is_correct: true,
+  })
 }
 
 test "every eighth answer brings a generation with one more room" {

@@ -26,6 +26,7 @@ test "each button and key is judged against the pair, and timed from when it app
 
     given = player.saved().answers[round]
     expect given.is_correct == (said == dealt.kind) and given.degrees == dealt.degrees()
+    expect player.saved().answers.map(answer => answer.kind) == kinds.map(kind => some(kind))
 
     // The clock starts at the next frame, and these tests have one every 100 ms.
     expect 0 <= 1000 + 300 * round - given.ms <= 100
@@ -123,6 +124,29 @@ test "two tabs that play at once take turns, and no answer is lost or counted tw
   other.tab.press("s")
   expect player.saved().answers.size == 3 and player.heading() == "Paused"
   expect player.tab.texts(css("tbody tr")) == other.tab.texts(css("tbody tr"))
+}
+
+test "each pair's kind outlasts reloads and another tab's saves, and an old answer gains none" {
+  set_time_limit(120s)
+  first = Player()
+  first.tab.store(
+    :local,
+    "family",
+    `{"seed":12,"answers":[{"degrees":20,"ms":1400,"is_correct":true}],"pairs_dealt":1}`,
+  )
+  players = [first, Player { tab: open_tab("/") }]
+  said = each("s", "m")
+  var kinds: List<Kind?> = [none]
+  for turn in 0..6 {
+    player = players[turn % 2]
+    kinds.push(player.call_pair().kind)
+    wait(1s)
+    player.tab.press(said)
+    player.tab.reload()
+  }
+
+  expect kinds.has(some(:same)) and kinds.has(some(:mirror))
+  expect players[0].saved().answers.map(answer => answer.kind) == kinds
 }
 
 test "an answer doesn't go into a family that another tab has just started" {

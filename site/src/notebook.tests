@@ -24,7 +24,7 @@ test "before any answers, there's no speed and nothing is plotted" {
 test "the speed, the graph and the table agree with sums done by hand" {
   // The second generation takes 40 ms a degree, so the two together take 30.
   slower = steady_answers(8).map(it => Answer { ..it, ms: 1000 + 40 * it.degrees })
-  miss = Answer { degrees: 100, ms: 800, is_correct: false }
+  miss = Answer { kind: :same, degrees: 100, ms: 800, is_correct: false }
   tab = Player(answers: steady_answers(8) + slower + [miss]).tab
   expect summary(tab)
     == ["33°/s", "Each degree adds 30.0 ms, going by the 16 of 17 that you got right."]
@@ -81,7 +81,7 @@ test "one lucky generation gets no speed while the whole game is near chance" {
 test "each generation's row, sentence and line tell of its own reading" {
   flat = steady_answers(8).map(it => Answer { ..it, ms: 3000 })
   guessed = steady_answers(8).map(it => Answer { ..it, is_correct: it.degrees > 40 })
-  one_miss = steady_answers(7) + [Answer { degrees: 160, ms: 300, is_correct: false }]
+  one_miss = steady_answers(7) + [Answer { kind: :same, degrees: 160, ms: 300, is_correct: false }]
   tab = Player(
     answers: scattered_answers(8, 1000) + flat + guessed + one_miss + steady_answers(7)
   ).tab
@@ -126,8 +126,11 @@ test "each generation's row, sentence and line tell of its own reading" {
 }
 
 test "the graph's labels are where their values are, and its height has room for a slow miss" {
-  hit = Answer { degrees: 45, ms: 3040, is_correct: true }
-  tab = Player(answers: [hit, Answer { degrees: 180, ms: 12_000, is_correct: false }]).tab
+  hit = Answer { kind: :same, degrees: 45, ms: 3040, is_correct: true }
+  tab = Player(answers: [
+    hit,
+    Answer { kind: :same, degrees: 180, ms: 12_000, is_correct: false },
+  ]).tab
   expect tab.texts(css(".graph text[y='226']")) == ["0°", "45°", "90°", "135°", "180°"]
   expect tab.texts(css(".graph text:is([x='112.5'], [x='342'])")) == ["45°", "180°"]
   expect tab.texts(css(".graph .time")) == ["0 s", "3 s", "6 s", "9 s", "12 s"]
@@ -137,7 +140,7 @@ test "the graph's labels are where their values are, and its height has room for
 }
 
 test "a dot's angle and time can be found out with the keyboard alone" {
-  tab = Player(answers: [Answer { degrees: 45, ms: 3040, is_correct: true }]).tab
+  tab = Player(answers: [Answer { kind: :same, degrees: 45, ms: 3040, is_correct: true }]).tab
   place = tab.bounding_box("5 rooms").y
   tab.press_in("5 rooms", "enter")
   expect tab.texts(css(".notebook li")) == ["45° in 3.0 s"]

@@ -11,6 +11,7 @@ pub data Player { tab: BrowserTab }
 // Answers from someone who needs a second to see and press, and turns 50 degrees a second.
 pub fn steady_answers(count: Size) -> List<Answer> {
   List.filled_by(count, i => Answer {
+    kind: :same,
     degrees: 20 + 20 * (i % 8),
     ms: 1400 + 400 * (i % 8),
     is_correct: true,

@@ -5,7 +5,7 @@
 import json { Json }
 
 import ./chance { could_be_guessing, is_near_chance }
-import ./pair { Degrees }
+import ./pair { Degrees, Kind }
 import ./trend { Trend }
 
 pub const fewest_answers = 8
@@ -13,7 +13,8 @@ pub const longest_answer_ms = 45_000
 
 pub type Milliseconds = Int where 0 <= it <= longest_answer_ms
 
-pub data Answer { degrees: Degrees, ms: Milliseconds, is_correct: Bool }
+// `kind` is what the pair was, and not what the player said. Answers in older saves have none.
+pub data Answer { kind: Kind?, degrees: Degrees, ms: Milliseconds, is_correct: Bool }
 pub Answer is Json
 
 pub fn Answer.seconds(self) -> F64 { F64(@ms) / 1000.0 }

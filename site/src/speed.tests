@@ -2,7 +2,12 @@ import ./playing { scattered_answers }
 
 // Someone who needs a second to see and press, and turns 50 degrees a second.
 fn steady_answers() -> List<Answer> {
-  List.filled_by(8, i => Answer { degrees: 20 * (i + 1), ms: 1400 + 400 * i, is_correct: true })
+  List.filled_by(8, i => Answer {
+    kind: :same,
+    degrees: 20 * (i + 1),
+    ms: 1400 + 400 * i,
+    is_correct: true,
+  })
 }
 
 fn speed_of(answers: [Answer]) -> Int? {
@@ -16,7 +21,7 @@ test "the speed leaves out the time that's the same at every angle" {
 }
 
 test "a wrong answer's time doesn't move the speed" (degrees: Degrees, ms: Milliseconds) {
-  expect speed_of(steady_answers() + [Answer { degrees, ms, is_correct: false }]) == 50
+  expect speed_of(steady_answers() + [Answer { kind: :same, degrees, ms, is_correct: false }]) == 50
 }
 
 test "there's no speed before eight answers" {
@@ -76,8 +81,13 @@ test "the speed is rounded to the nearest degree a second" {
 }
 
 test "the slowest and widest answers that a game can hold still get their speed" {
-  extremes =
-    List.filled_by(48, i => Answer { degrees: i % 2 * 180, ms: i % 2 * 45_000, is_correct: true })
+  extremes = List.filled_by(48, i => Answer {
+    kind: :same,
+    degrees: i % 2 * 180,
+    ms: i % 2 * 45_000,
+    is_correct: true,
+  })
+
   expect reading(extremes) is :measured(found)
     and degrees_per_second(found) == 4
     and not is_rough(found)
