@@ -87,9 +87,9 @@ pub fn describe(answer: Answer) -> Text {
 // There's a line only when there's a speed, and it spans the angles that it was fitted to.
 view TrendLine(reading: Reading, answers: [Answer], step: Int) {
   if reading is :measured(found) {
-    angles = answers.filter(answer => answer.is_correct).map(answer => answer.degrees)
-    from = angles.min() else panic("a speed comes from correct answers")
-    to = angles.max() else panic("a speed comes from correct answers")
+    angles = answers.filter(answer => answer.is_fitted()).map(answer => answer.degrees)
+    from = angles.min() else panic("a speed comes from fitted answers")
+    to = angles.max() else panic("a speed comes from fitted answers")
     <line
       class="trend"
       clip-path="url(#plot)"

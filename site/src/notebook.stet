@@ -46,6 +46,7 @@ fn headline(reading: Reading) -> Text {
   match reading {
     :too_few => "Not yet"
     :near_chance => "Near chance"
+    :too_few_matches => "Too few matches"
     :no_rise => "No clear slope"
     :measured(found) => {
       hedge = if speed.is_rough(found) { "Roughly " } else { "" }
@@ -62,8 +63,10 @@ fn explain(answers: [Answer]) -> Text {
     }
     :near_chance =>
       "With {score(answers)} right, you could be guessing, so there's no speed to report."
+    :too_few_matches =>
+      "You have {score(answers)} right, but a speed needs three matching pairs answered correctly."
     :no_rise => "You have {score(answers)} right, but the wider turns haven't clearly taken longer."
-    :measured(found) => "Each degree adds {found.line.slope.to_fixed(1)} ms, going by the {score(answers)} that you got right."
+    :measured(found) => "Each degree adds {found.line.slope.to_fixed(1)} ms, going by {found.count} matching pairs. You have {score(answers)} right."
   }
 }
 

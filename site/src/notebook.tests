@@ -1,6 +1,6 @@
 import test_tabs { BrowserTab, css }
 
-import ./playing { Player, scattered_answers, steady_answers }
+import ./playing { Player, mixed_answers, round_a, scattered_answers, steady_answers }
 
 with test_tabs
 
@@ -27,7 +27,7 @@ test "the speed, the graph and the table agree with sums done by hand" {
   miss = Answer { kind: :same, degrees: 100, ms: 800, is_correct: false }
   tab = Player(answers: steady_answers(8) + slower + [miss]).tab
   expect summary(tab)
-    == ["33°/s", "Each degree adds 30.0 ms, going by the 16 of 17 that you got right."]
+    == ["33°/s", "Each degree adds 30.0 ms, going by 16 matching pairs. You have 16 of 17 right."]
   expect tab.texts(css("tbody tr")) == [
     "5 rooms 8 of 8 50°/s",
     "6 rooms 8 of 8 25°/s",
@@ -50,6 +50,65 @@ test "the speed, the graph and the table agree with sums done by hand" {
   // Space works the button that has the focus, and doesn't start the clock.
   tab.press("space")
   expect summary(tab)[0] == "33°/s" and tab.is_visible("Carry on")
+}
+
+test "the speed and the lines come from the matching pairs, and the score from all of them" {
+  tab = Player(answers: round_a()).tab
+  expected: List<Text> = [
+    "50°/s",
+    "Each degree adds 20.0 ms, going by 4 matching pairs. You have 8 of 8 right.",
+  ]
+  expect summary(tab) == expected
+  expect tab.texts(css("tbody tr"))[0] == "5 rooms 8 of 8 50°/s"
+
+  // Both lines go from 1.4 s at 20° to 3.8 s at 140°.
+  expect coordinates(tab, ".overall .trend", "x1 y1 x2 y2") == [70, 140, 274, 20]
+  expect coordinates(tab, ".generation-1 .trend", "x1 y1 x2 y2") == [70, 140, 274, 20]
+  tab.click("5 rooms")
+  expect summary(tab) == expected
+}
+
+test "missed mirror pairs count toward chance, though every matching pair was right" {
+  var answers = round_a()
+  answers[1].is_correct = false
+  expect summary(Player(answers: answers).tab)
+    == ["50°/s", "Each degree adds 20.0 ms, going by 4 matching pairs. You have 7 of 8 right."]
+  answers[3].is_correct = false
+  tab = Player(answers: answers).tab
+  expect summary(tab)[0] == "Near chance" and tab.count(css(".graph .trend")) == 0
+}
+
+test "two matching pairs are too few for a speed or a line, and three are enough" {
+  tab = Player(answers: mixed_answers([20, 140])).tab
+  expect summary(tab) == [
+    "Too few matches",
+    "You have 8 of 8 right, but a speed needs three matching pairs answered correctly.",
+  ]
+  expect tab.texts(css("tbody tr"))[0] == "5 rooms 8 of 8 Too few matches"
+  expect tab.count(css(".graph .trend")) == 0
+  expect summary(Player(answers: mixed_answers([20, 60, 140])).tab)[0] == "50°/s"
+}
+
+test "a generation with too few matches lends them to the whole game, and chance comes first" {
+  sparse = mixed_answers([20, 140])
+  tab = Player(answers: sparse + sparse).tab
+  expect summary(tab)[0] == "50°/s" and tab.count(css(".graph .trend")) == 1
+  tab.click("6 rooms")
+  expect summary(tab)[0] == "Too few matches" and tab.count(css(".graph .trend")) == 0
+
+  misses = sparse.map(it => Answer { ..it, is_correct: false })
+  expect Player(answers: sparse + misses).tab.texts(css("tbody tr"))[0]
+    == "5 rooms 8 of 8 Near chance"
+}
+
+test "times that rise only on the mirror pairs have no clear slope" {
+  answers = steady_answers(8).map(it => if it.degrees % 40 == 0 {
+    Answer { ..it, kind: :mirror }
+  } else {
+    Answer { ..it, ms: 3000 }
+  })
+
+  expect summary(Player(answers: answers).tab)[0] == "No clear slope"
 }
 
 test "a score near chance gets no speed and no line, however neat its times" {
@@ -95,7 +154,12 @@ test "each generation's row, sentence and line tell of its own reading" {
   ]
 
   for (rooms, speed, reason, lines) in [
-    (5, "Roughly 50°/s", "Each degree adds 20.0 ms, going by the 8 of 8 that you got right.", 1),
+    (
+      5,
+      "Roughly 50°/s",
+      "Each degree adds 20.0 ms, going by 8 matching pairs. You have 8 of 8 right.",
+      1,
+    ),
     (
       6,
       "No clear slope",
@@ -114,7 +178,7 @@ test "each generation's row, sentence and line tell of its own reading" {
       "Wider turns take longer, and the slope gives your speed. The first reading needs 1 more answer.",
       0,
     ),
-    (8, "50°/s", "Each degree adds 20.0 ms, going by the 7 of 8 that you got right.", 1),
+    (8, "50°/s", "Each degree adds 20.0 ms, going by 7 matching pairs. You have 7 of 8 right.", 1),
   ] {
     tab.click("{rooms} rooms")
     expect tab.texts(css(".notebook h2")) == ["Your speed with {rooms} rooms"]

@@ -4,7 +4,7 @@ import test_tabs { BrowserTab, css, open_blank_tab, wait }
 
 import ./family { Family }
 import ./pair { Pair }
-import ./speed { Answer }
+import ./speed { Answer, Milliseconds }
 
 pub data Player { tab: BrowserTab }
 
@@ -27,6 +27,23 @@ pub fn scattered_answers(count: Size, ms: Int) -> List<Answer> {
     ms: 5000 + 400 * (i % 8) + ms * signs[i % 8],
   })
 }
+
+// Eight steady answers, of which just those at these angles are on matching pairs. The others are
+// on mirror pairs, and all take as long.
+pub fn mixed_answers(matching: [Int], mirror_ms: Milliseconds = 3000) -> List<Answer> {
+  steady_answers(8).map(answer => if matching.has(answer.degrees) {
+    answer
+  } else {
+    Answer { ..answer, kind: :mirror, ms: mirror_ms }
+  })
+}
+
+// Every other pair is a mirror. A line through all eight would give 95 degrees a second.
+pub fn round_a(mirror_ms: Milliseconds = 3000) -> List<Answer> {
+  mixed_answers([20, 60, 100, 140], mirror_ms)
+}
+
+pub fn six_times(round: [Answer]) -> List<Answer> { List.filled_by(48, i => round[i % 8]) }
 
 pub fn family_with(answers: List<Answer>, seed: u32 = 12) -> Family {
   json.try_decode<Family>("\{\"seed\": {seed}, \"answers\": {json.encode(answers)}}")

@@ -69,6 +69,7 @@ fn final_result(answers: [Answer]) -> Text {
       "{score}, turning burrows at {hedge}{speed.degrees_per_second(found).with_commas()} degrees a second."
     }
     :near_chance => "{score}, which is too near chance to give a speed."
+    :too_few_matches => "{score}, but a speed needs three matching pairs answered correctly."
     :no_rise | :too_few => "{score}, but with no clear slope to give a speed."
   }
 }

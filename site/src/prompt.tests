@@ -1,6 +1,6 @@
 import test_tabs { css, wait }
 
-import ./playing { Player, scattered_answers, steady_answers }
+import ./playing { Player, mixed_answers, round_a, scattered_answers, six_times, steady_answers }
 
 with test_tabs
 
@@ -10,7 +10,7 @@ test "a whole game at 100 degrees a second ends by saying so" {
   tab = player.tab
   for number in 1..=48 {
     dealt = player.call_pair()
-    wait(500ms + 10ms * dealt.degrees())
+    wait(if dealt.kind == :same { 500ms + 10ms * dealt.degrees() } else { 1500ms })
     is_slip = number % 16 == 0
     tab.press(if (dealt.kind == :same) != is_slip { "s" } else { "m" })
     if number % 8 == 0 { tab.press("space") }
@@ -20,6 +20,24 @@ test "a whole game at 100 degrees a second ends by saying so" {
   expect player.heading() == "The family has finished digging" and tab.is_visible(outcome)
   tab.press("space")
   wait(1s)
+  tab.click("Copy my result")
+  expect tab.copied() == "Same Burrow or Mirror: {outcome}"
+}
+
+test "a game at 50 degrees a second says so everywhere, however long its mirror pairs took" {
+  tab = Player(answers: six_times(round_a(each(3000, 9000)))).tab
+  outcome = "48 of 48 right, turning burrows at 50 degrees a second."
+  expect tab.texts(css(".speed")) == ["50°/s"] and tab.texts(css(".prompt p")) == [outcome]
+  expect tab.texts(css("tbody tr")) == List.filled_by(6, i => "{5 + i} rooms 8 of 8 50°/s")
+  tab.click("Copy my result")
+  expect tab.copied() == "Same Burrow or Mirror: {outcome}"
+}
+
+test "a game that ends with too few matches says what a speed needs" {
+  tab = Player(answers: mixed_answers([20, 140]) + six_times(mixed_answers([]))[8..]).tab
+  outcome = "48 of 48 right, but a speed needs three matching pairs answered correctly."
+  expect tab.texts(css(".speed")) == ["Too few matches"]
+  expect tab.texts(css(".prompt p")) == [outcome]
   tab.click("Copy my result")
   expect tab.copied() == "Same Burrow or Mirror: {outcome}"
 }

@@ -1,7 +1,8 @@
 // Works out a speed of mental rotation from a player's answers.
 //
 // Seeing and pressing take about as long at any angle, and the rest of an answer's time goes on
-// turning. So the speed is the inverse of the slope of time against angle.
+// turning. So the speed is the inverse of the slope of time against angle. No turn makes a mirror
+// pair match, so its time is left out.
 import json { Json }
 
 import ./chance { could_be_guessing, is_near_chance }
@@ -9,6 +10,7 @@ import ./pair { Degrees, Kind }
 import ./trend { Trend }
 
 pub const fewest_answers = 8
+const fewest_matches = 3
 pub const longest_answer_ms = 45_000
 
 pub type Milliseconds = Int where 0 <= it <= longest_answer_ms
@@ -19,14 +21,18 @@ pub Answer is Json
 
 pub fn Answer.seconds(self) -> F64 { F64(@ms) / 1000.0 }
 
+// Speeds and lines come from just these answers. One with no kind counts as a matching pair.
+pub fn Answer.is_fitted(self) -> Bool { @is_correct and @kind != :mirror }
+
 // With `no_rise`, the times don't clearly grow with the angle, so there's no slope to invert.
-pub type Reading = too_few | near_chance | no_rise | measured(Trend)
+pub type Reading = too_few | near_chance | too_few_matches | no_rise | measured(Trend)
 
 pub fn correct_count(answers: [Answer]) -> Int { answers.count(answer => answer.is_correct) }
 
 pub fn reading(answers: [Answer]) -> Reading {
   spec right = answers.filter(answer => answer.is_correct)
-  spec points = right.map(answer => (Int(answer.degrees), Int(answer.ms)))
+  spec matches = answers.filter(answer => answer.is_correct and answer.kind is none | some(:same))
+  spec points = matches.map(answer => (Int(answer.degrees), Int(answer.ms)))
   claim (result is :too_few) == (answers.size < 8)
   claim (result is :near_chance)
     == (answers.size >= 8 and could_be_guessing(right.size, answers.size))
@@ -35,7 +41,8 @@ pub fn reading(answers: [Answer]) -> Reading {
   claim if answers.size >= 8 and 10 * right.size < 7 * answers.size { result is :near_chance }
   claim if 8 * right.size >= 7 * answers.size { result is not :near_chance }
 
-  // Only correct answers count toward the speed.
+  // Only correct answers on matching pairs count toward the speed, and it takes three.
+  claim (result is :too_few_matches) == (result is not :too_few | :near_chance and matches.size < 3)
   claim if result is :measured(found) { identical(trend.fit(points), some(found)) }
   claim if result is :measured(found) { found.is_of(points) and found.xx > 0 and found.xy > 0 }
 
@@ -46,9 +53,10 @@ pub fn reading(answers: [Answer]) -> Reading {
   }
 
   if answers.size < fewest_answers { return :too_few }
-  correct = answers.filter(answer => answer.is_correct)
-  if is_near_chance(correct.size, answers.size) { return :near_chance }
-  found = trend.fit(correct.map(point_of)) else return :no_rise
+  if is_near_chance(correct_count(answers), answers.size) { return :near_chance }
+  fitted = answers.filter(answer => answer.is_fitted())
+  if fitted.size < fewest_matches { return :too_few_matches }
+  found = trend.fit(fitted.map(point_of)) else return :no_rise
   if found.xy > 0 and found.slope_squared() > found.error_squared() {
     :measured(found)
   } else {

@@ -1,4 +1,4 @@
-import ./playing { scattered_answers }
+import ./playing { mixed_answers, round_a, scattered_answers }
 
 // Someone who needs a second to see and press, and turns 50 degrees a second.
 fn steady_answers() -> List<Answer> {
@@ -22,6 +22,32 @@ test "the speed leaves out the time that's the same at every angle" {
 
 test "a wrong answer's time doesn't move the speed" (degrees: Degrees, ms: Milliseconds) {
   expect speed_of(steady_answers() + [Answer { kind: :same, degrees, ms, is_correct: false }]) == 50
+}
+
+test "a mirror pair's time and angle don't move the speed or the line" (
+  degrees: Degrees,
+  ms: Milliseconds,
+  is_correct: Bool,
+) {
+  var answers = round_a()
+  answers[each(1, 3, 5, 7)] = Answer { kind: :mirror, degrees, ms, is_correct }
+  expect speed_of(answers) == 50
+  expect reading(answers) is :measured(found) and found.line.intercept == 1000.0
+}
+
+test "a speed needs three correct matching pairs, once there are enough answers to beat chance" {
+  var answers = mixed_answers([20, 60, 140])
+  expect speed_of(answers) == 50
+  answers[2].is_correct = false
+  expect reading(answers) is :too_few_matches
+  expect reading(answers[..7]) is :too_few
+  answers[1].is_correct = false
+  expect reading(answers) is :near_chance
+  expect reading(mixed_answers([])) is :too_few_matches
+}
+
+test "three matching pairs at one angle are enough answers, but have no slope" {
+  expect reading(mixed_answers([20, 60, 140]).map(it => Answer { ..it, degrees: 60 })) is :no_rise
 }
 
 test "there's no speed before eight answers" {
