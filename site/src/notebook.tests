@@ -1,5 +1,6 @@
-import test_tabs { BrowserTab, css }
+import test_tabs { BrowserTab, css, wait }
 
+import ./pair { Pair }
 import ./playing { Player, mixed_answers, round_a, scattered_answers, steady_answers }
 
 with test_tabs
@@ -55,11 +56,11 @@ test "the speed, the graph and the table agree with sums done by hand" {
 test "the speed and the lines come from the matching pairs, and the score from all of them" {
   tab = Player(answers: round_a()).tab
   expected: List<Text> = [
-    "50°/s",
+    "Roughly 50°/s",
     "Each degree adds 20.0 ms, going by 4 matching pairs. You have 8 of 8 right.",
   ]
   expect summary(tab) == expected
-  expect tab.texts(css("tbody tr"))[0] == "5 rooms 8 of 8 50°/s"
+  expect tab.texts(css("tbody tr"))[0] == "5 rooms 8 of 8 Roughly 50°/s"
 
   // Both lines go from 1.4 s at 20° to 3.8 s at 140°.
   expect coordinates(tab, ".overall .trend", "x1 y1 x2 y2") == [70, 140, 274, 20]
@@ -71,8 +72,10 @@ test "the speed and the lines come from the matching pairs, and the score from a
 test "missed mirror pairs count toward chance, though every matching pair was right" {
   var answers = round_a()
   answers[1].is_correct = false
-  expect summary(Player(answers: answers).tab)
-    == ["50°/s", "Each degree adds 20.0 ms, going by 4 matching pairs. You have 7 of 8 right."]
+  expect summary(Player(answers: answers).tab) == [
+    "Roughly 50°/s",
+    "Each degree adds 20.0 ms, going by 4 matching pairs. You have 7 of 8 right.",
+  ]
   answers[3].is_correct = false
   tab = Player(answers: answers).tab
   expect summary(tab)[0] == "Near chance" and tab.count(css(".graph .trend")) == 0
@@ -86,19 +89,66 @@ test "two matching pairs are too few for a speed or a line, and three are enough
   ]
   expect tab.texts(css("tbody tr"))[0] == "5 rooms 8 of 8 Too few matches"
   expect tab.count(css(".graph .trend")) == 0
-  expect summary(Player(answers: mixed_answers([20, 60, 140])).tab)[0] == "50°/s"
+  expect summary(Player(answers: mixed_answers([20, 60, 140])).tab)[0] == "Roughly 50°/s"
 }
 
 test "a generation with too few matches lends them to the whole game, and chance comes first" {
   sparse = mixed_answers([20, 140])
   tab = Player(answers: sparse + sparse).tab
-  expect summary(tab)[0] == "50°/s" and tab.count(css(".graph .trend")) == 1
+  expect summary(tab)[0] == "Roughly 50°/s" and tab.count(css(".graph .trend")) == 1
   tab.click("6 rooms")
   expect summary(tab)[0] == "Too few matches" and tab.count(css(".graph .trend")) == 0
 
   misses = sparse.map(it => Answer { ..it, is_correct: false })
   expect Player(answers: sparse + misses).tab.texts(css("tbody tr"))[0]
     == "5 rooms 8 of 8 Near chance"
+}
+
+test "a speed from six matching pairs is rough however neat they are, and one from seven isn't" {
+  (last_match, expected) = each((120, "Roughly 50°/s"), (140, "50°/s"))
+  answers = steady_answers(8)
+    .map(it => Answer { ..it, kind: if it.degrees > last_match { :mirror } else { :same } })
+  expect summary(Player(answers: answers).tab)[0] == expected
+}
+
+test "a game that was saved without kinds keeps its speed, and can be played on" {
+  set_time_limit(120s)
+  player = Player()
+  tab = player.tab
+  tab.store(:local, "family", round_a_without_kinds)
+  tab.reload()
+  expect summary(tab)[0] == "Roughly 95°/s" and tab.count(css(".graph circle")) == 8
+
+  play_round_a(player)
+  expect tab.texts(css("tbody tr"))[..2]
+    == ["5 rooms 8 of 8 Roughly 95°/s", "6 rooms 8 of 8 Roughly 50°/s"]
+  expect summary(tab)
+    == ["73°/s", "Each degree adds 13.6 ms, going by 12 matching pairs. You have 16 of 16 right."]
+}
+
+// The page wrote this before it kept kinds.
+const round_a_without_kinds = `{"seed":12,"answers":[`
+  + `{"degrees":20,"ms":1400,"is_correct":true},{"degrees":40,"ms":3000,"is_correct":true},`
+  + `{"degrees":60,"ms":2200,"is_correct":true},{"degrees":80,"ms":3000,"is_correct":true},`
+  + `{"degrees":100,"ms":3000,"is_correct":true},{"degrees":120,"ms":3000,"is_correct":true},`
+  + `{"degrees":140,"ms":3800,"is_correct":true},{"degrees":160,"ms":3000,"is_correct":true}`
+  + `],"pairs_dealt":8}`
+
+fn play_round_a(player: Player) {
+  for _ in 0..8 {
+    // Only a matching pair is sure to be dealt at the angle that's due.
+    var dealt = player.call_pair()
+    while dealt.kind != :same { dealt = swap_pair(player) }
+    due = round_a().first_where(it => it.degrees == dealt.degrees()) else panic("it has each angle")
+    while due.kind != dealt.kind { dealt = swap_pair(player) }
+    wait(1ms * due.ms)
+    player.tab.press(if dealt.kind == :same { "s" } else { "m" })
+  }
+}
+
+fn swap_pair(player: Player) -> Pair {
+  player.tab.press("escape")
+  player.call_pair()
 }
 
 test "times that rise only on the mirror pairs have no clear slope" {

@@ -28,7 +28,7 @@ test "a game at 50 degrees a second says so everywhere, however long its mirror 
   tab = Player(answers: six_times(round_a(each(3000, 9000)))).tab
   outcome = "48 of 48 right, turning burrows at 50 degrees a second."
   expect tab.texts(css(".speed")) == ["50°/s"] and tab.texts(css(".prompt p")) == [outcome]
-  expect tab.texts(css("tbody tr")) == List.filled_by(6, i => "{5 + i} rooms 8 of 8 50°/s")
+  expect tab.texts(css("tbody tr")) == List.filled_by(6, i => "{5 + i} rooms 8 of 8 Roughly 50°/s")
   tab.click("Copy my result")
   expect tab.copied() == "Same Burrow or Mirror: {outcome}"
 }

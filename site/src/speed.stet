@@ -11,6 +11,7 @@ import ./trend { Trend }
 
 pub const fewest_answers = 8
 const fewest_matches = 3
+const fewest_firm_matches = 7
 pub const longest_answer_ms = 45_000
 
 pub type Milliseconds = Int where 0 <= it <= longest_answer_ms
@@ -74,10 +75,16 @@ pub fn degrees_per_second(found: Trend) -> Int {
   (1000 * found.xx + found.xy / 2) / found.xy
 }
 
-// A speed is rough if its standard error is over a third of it.
-pub fn is_rough(found: Trend) -> Bool { 9 * found.error_squared() > found.slope_squared() }
+// A speed is rough if its dots are few enough to line up by luck, or if its standard error is over
+// a third of it.
+pub fn is_rough(found: Trend) -> Bool {
+  found.count < fewest_firm_matches or 9 * found.error_squared() > found.slope_squared()
+}
 
-pub proof fn a_rough_slope_is_under_three_errors(found: Trend, points: [(Int, Int)]) {
+pub proof fn a_rough_slope_has_few_dots_or_is_under_three_errors(
+  found: Trend,
+  points: [(Int, Int)],
+) {
   require found.is_of(points)
-  claim is_rough(found) == (trend.lead_over(3, points) < 0)
+  claim is_rough(found) == (points.size < 7 or trend.lead_over(3, points) < 0)
 }
