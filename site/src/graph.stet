@@ -50,6 +50,16 @@ pub view Graph(badgers: Family, chosen: Generation?) {
       </g>
     }
   </svg>
+  <Key/>
+}
+
+// This is outside the drawing, so that it doesn't shrink with it on a phone.
+view Key() {
+  <p class="key">
+    <span>"● matching pair, right"</span>
+    <span>"○ mirror pair, right"</span>
+    <span>"× wrong"</span>
+  </p>
 }
 
 view Axes(step: Int) {
@@ -61,9 +71,7 @@ view Axes(step: Int) {
   for i in 0..=4 {
     <text x={x_of(45 * i)} y={bottom + 16.0} text-anchor="middle">"{45 * i}°"</text>
   }
-  <text x={x_of(90)} y={bottom + 35.0} text-anchor="middle">
-    "Answer time by turning angle: ● right, × wrong"
-  </text>
+  <text x={x_of(90)} y={bottom + 35.0} text-anchor="middle">"Answer time by turning angle"</text>
 }
 
 view Mark(answer: Answer, step: Int) {
@@ -71,7 +79,9 @@ view Mark(answer: Answer, step: Int) {
   live y = y_of(F64(answer.ms), step)
 
   if answer.is_correct {
-    <circle cx={@x} cy={@y} r="3.6"><title>{describe(answer)}</title></circle>
+    <circle class.ring={not answer.is_fitted()} cx={@x} cy={@y} r="3.6">
+      <title>{describe(answer)}</title>
+    </circle>
   } else {
     <path class="miss" transform="translate({@x} {@y})" d="M-3-3L3 3M3-3L-3 3">
       <title>{describe(answer)}</title>
@@ -80,8 +90,9 @@ view Mark(answer: Answer, step: Int) {
 }
 
 pub fn describe(answer: Answer) -> Text {
+  kind = if answer.kind == :mirror { ", mirror" } else { "" }
   note = if answer.is_correct { "" } else { ", wrong" }
-  "{answer.degrees}° in {answer.seconds().to_fixed(1)} s{note}"
+  "{answer.degrees}° in {answer.seconds().to_fixed(1)} s{kind}{note}"
 }
 
 // There's a line only when there's a speed, and it spans the angles that it was fitted to.

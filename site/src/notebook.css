@@ -28,7 +28,7 @@ h2 {
 .notebook :global(:is(td, th)) { height: 2.25rem; padding-block: 0 }
 
 ol { columns: 2; margin: 0; padding: 0; list-style: none; color: var(--muted-foreground); font-size: 0.85rem }
-li { margin: 0 }
+li { margin: 0; break-inside: avoid }
 
 button { width: 7rem; justify-content: start; vertical-align: middle }
 button[aria-pressed="true"] { box-shadow: 0 0 0 2px var(--honey) inset }

@@ -117,7 +117,7 @@ test "a game that was saved without kinds keeps its speed, and can be played on"
   tab = player.tab
   tab.store(:local, "family", round_a_without_kinds)
   tab.reload()
-  expect summary(tab)[0] == "Roughly 95°/s" and tab.count(css(".graph circle")) == 8
+  expect summary(tab)[0] == "Roughly 95°/s" and tab.count(css(".graph circle:not(.ring)")) == 8
 
   play_round_a(player)
   expect tab.texts(css("tbody tr"))[..2]
@@ -261,6 +261,34 @@ test "a dot's angle and time can be found out with the keyboard alone" {
   expect tab.bounding_box("5 rooms").y == place
 }
 
+test "a mirror pair is a ring, or a cross if it's missed, and is listed as a mirror after a reload" {
+  var answers = round_a()
+  tab = Player(answers: answers).tab
+  tab.click("5 rooms")
+  expect tab.count(css(".graph circle:not(.ring)")) == 4 and tab.count(css(".graph .ring")) == 4
+  expect coordinates(tab, ".graph :nth-child(1 of .ring)", "cx cy") == [104, 60]
+  expect tab.texts(css(".notebook li"))[..2] == ["20° in 1.4 s", "40° in 3.0 s, mirror"]
+
+  answers[1].is_correct = false
+  missed = Player(answers: answers).tab
+  missed.reload()
+  missed.click("5 rooms")
+  expect missed.count(css(".graph .ring")) == 3 and missed.count(css(".graph .miss")) == 1
+  expect missed.texts(css(".notebook li"))[1] == "40° in 3.0 s, mirror, wrong"
+}
+
+test "the key explains all three marks, and doesn't shrink or get cut off on a phone" {
+  tab = Player(answers: round_a()).tab
+  expect tab.texts(css(".key span"))
+    == ["● matching pair, right", "○ mirror pair, right", "× wrong"]
+  tab.resize(1366, 800)
+  widths = tab.bounding_boxes(css(".key span")).map(box => box.width)
+  tab.resize(320, 640)
+  for i, box in tab.bounding_boxes(css(".key span")) {
+    expect box.width.is_near(widths[i], 0.5) and box.x >= 0.0 and box.x + box.width <= 320.0
+  }
+}
+
 type Answers = List<Answer> where it.size <= 48
 
 test "every answer is written out for the keyboard, and no tooltip says more" (answers: Answers) {
@@ -270,11 +298,18 @@ test "every answer is written out for the keyboard, and no tooltip says more" (a
   for i, own in answers.chunks(8) {
     tab.press_in("{5 + i} rooms", "enter")
     written = own.map(answer => {
-      note = if answer.is_correct { "" } else { ", wrong" }
+      note = match (answer.kind, answer.is_correct) {
+        (some(:mirror), true) => ", mirror"
+        (some(:mirror), false) => ", mirror, wrong"
+        (_, true) => ""
+        (_, false) => ", wrong"
+      }
+
       "{answer.degrees}° in {(F64(answer.ms) / 1000.0).to_fixed(1)} s{note}"
     })
 
     expect tab.texts(css(".notebook li")) == written
+    expect tab.count(css(".graph .ring")) == own.count(it => it.is_correct and it.kind == :mirror)
     for nth, text in written {
       expect tab.name_of(css(".graph :nth-child({nth + 1} of circle, .miss)")) == text
     }
