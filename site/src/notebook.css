@@ -27,6 +27,9 @@ h2 {
 .notebook :global(:is(thead, tr, td, th)) { --row-background: var(--card); background: var(--card) }
 .notebook :global(:is(td, th)) { height: 2.25rem; padding-block: 0 }
 
+/* On a phone, a long reading takes two lines. */
+.notebook :global(td:last-child) { white-space: normal; line-height: 1.1 }
+
 ol { columns: 2; margin: 0; padding: 0; list-style: none; color: var(--muted-foreground); font-size: 0.85rem }
 li { margin: 0; break-inside: avoid }
 

@@ -289,6 +289,15 @@ test "the key explains all three marks, and doesn't shrink or get cut off on a p
   }
 }
 
+test "the table shows the whole of each reading on a phone" {
+  tab = Player(answers: round_a() + mixed_answers([])).tab
+  tab.resize(each(320, 360), 640)
+  graph = tab.bounding_box(css(".graph"))
+  for cell in tab.bounding_boxes(css("tbody td")) {
+    expect cell.x + cell.width < graph.x + graph.width + 1.0
+  }
+}
+
 type Answers = List<Answer> where it.size <= 48
 
 test "every answer is written out for the keyboard, and no tooltip says more" (answers: Answers) {
