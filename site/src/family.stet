@@ -25,6 +25,11 @@ pub type Family {
 
 pub Family is Json
 
+// A reload, or another tab, finds each answer as it was kept, with its kind or its lack of one.
+pub proof fn a_save_reads_back(family: Family) {
+  claim json.try_decode<Family>(json.encode(family)) == family
+}
+
 pub fn Family.new(seed: u32) -> Family { Family { seed } }
 
 pub fn Family.is_finished(self) -> Bool { @answers.size == pair_count }

@@ -47,6 +47,11 @@ pub fn reading(answers: [Answer]) -> Reading {
   claim if result is :measured(found) { identical(trend.fit(points), some(found)) }
   claim if result is :measured(found) { found.is_of(points) and found.xx > 0 and found.xy > 0 }
 
+  // An older save has no kinds. Its speeds all have seven dots, so none is newly rough or withheld.
+  claim if result is not :too_few | :near_chance and answers.all(answer => answer.kind is none) {
+    matches.size >= 7
+  }
+
   // Everyone else gets a speed just when their slope is greater than its standard error.
   claim if result is not :too_few | :near_chance {
     (result is :measured(_))
@@ -62,6 +67,35 @@ pub fn reading(answers: [Answer]) -> Reading {
     :measured(found)
   } else {
     :no_rise
+  }
+}
+
+// A player is never told another speed, or shown another line, for having lingered over a mirror
+// pair or a miss, or for the angle that it came at.
+pub proof fn mirrors_and_misses_move_nothing(answers: [Answer], others: [Answer]) {
+  require differ_only_in_mirrors_and_misses(answers, others)
+  claim identical(reading(answers), reading(others))
+
+  count_and_fit_alike(answers, others)
+}
+
+spec fn differ_only_in_mirrors_and_misses(answers: [Answer], others: [Answer]) -> Bool {
+  answers.size == others.size and every i, answer in answers {
+    if answer.kind == :mirror or not answer.is_correct {
+      others[i].kind == answer.kind and others[i].is_correct == answer.is_correct
+    } else {
+      others[i] == answer
+    }
+  }
+}
+
+proof fn count_and_fit_alike(answers: [Answer], others: [Answer]) {
+  require differ_only_in_mirrors_and_misses(answers, others)
+  claim correct_count(answers) == correct_count(others)
+  claim answers.filter(it => it.is_fitted()) == others.filter(it => it.is_fitted())
+
+  if answers.size > 0 {
+    count_and_fit_alike(answers[..answers.size - 1], others[..others.size - 1])
   }
 }
 
