@@ -1,6 +1,6 @@
 # Same Burrow or Mirror
 
-Two plaster casts of a badger burrow hang side by side. Are they the same burrow turned around, or mirror images? You answer, and one cast turns onto the other to settle it. Wider turns take longer to judge, so a graph of your times against the angles shows how many degrees a second your mind can turn things. The idea is Shepard and Metzler's, from 1971. This is a game, and not a clinical test.
+Two plaster casts of a badger burrow hang side by side. Are they the same burrow turned around, or mirror images? You answer, and one cast turns onto the other to settle it. Wider turns take longer to judge, so a graph of your times against the angles of the matching pairs shows how many degrees a second your mind can turn things. The idea is Shepard and Metzler's, from 1971. This is a game, and not a clinical test.
 
 A game has six generations of eight pairs. Each generation digs one more room, from five to ten.
 
@@ -44,17 +44,17 @@ The proofs are about calls that return. That digging and dealing always find som
 
 **Views that hide a whole room are rejected.** Each room, and the tunnel between every two rooms that touch, gets a round outline on the screen. It's proved for both casts of every pair, from their own rooms and poses, that no outline in front of a room covers the patch at its middle, and that a question hangs just those two views, however the player drags. The claims share with the code the arithmetic that places and sizes an outline, so that's only tested: the plaster that's drawn stays inside the outlines, and each room is on top at its own center. It's also only tested that both casts and both answers are in the window when a pair appears, at sizes from 320 by 256 up.
 
-**Only correct answers count toward the speed.** It's proved that a speed is the inverse of the least-squares slope of just the correct answers, to the nearest whole number, and that a generation's speed uses just its own answers. The claims spell out the formulas for the slope and its standard error. That those are the right formulas is tested, by hand and against what the line leaves over, and so is the line that's graphed.
+**Only correct answers on matching pairs count toward the speed.** It's proved that a speed is the inverse of the least-squares slope of just those answers, and of correct ones with no kind, to the nearest whole number, and that a generation's speed uses just its own answers. It's also proved that changing the times and angles of mirror pairs and wrong answers, in any way, leaves the reading and its fitted line the same. The claims spell out the formulas for the slope and its standard error. That those are the right formulas is tested, by hand and against what the line leaves over, and so is the line that's graphed, with where it starts and ends.
 
-**No speed is reported near chance.** It's proved that, from eight answers on, a score is judged near chance just when it's under 70% or a coin would reach it more than one time in twenty, by the exact odds for every length of game. There's no speed then, or from fewer than eight answers, and no generation has one while the whole game is near chance. The table of those odds is tested against printed values, and the coin that picks each pair is tested for fairness. The odds are for one look, and over a whole game a guesser has more chances to see a speed briefly.
+**No speed is reported near chance.** It's proved that, from eight answers on, the score on pairs of both kinds is judged near chance just when it's under 70% or a coin would reach it more than one time in twenty, by the exact odds for every length of game. There's no speed then, or from fewer than eight answers, and no generation has one while the whole game is near chance. The table of those odds is tested against printed values, and the coin that picks each pair is tested for fairness. The odds are for one look, and over a whole game a guesser has more chances to see a speed briefly.
 
-**Everyone else gets a speed if their times rise.** It's proved that they get one just when the slope is greater than its standard error, and that it's judged rough just when the error is over a third of the slope.
+**Everyone else gets a speed if their times on matching pairs rise.** It's proved that they have too few matches just when there are fewer than three answers to fit, and otherwise get a speed just when the slope is greater than its standard error. It's judged rough just when it's fitted to fewer than seven answers, or the error is over a third of the slope. A save with no kinds is proved to have at least seven behind any speed.
 
-**An answer is marked truly, and kept in the game that asked it.** It's proved that an answer is marked right just when it names the pair's kind, that it's kept just when the game hasn't changed since that pair was dealt, and that a finished game deals no more. Which answer each button and key gives is only tested.
+**An answer is marked truly, and kept in the game that asked it.** It's proved that an answer is marked right just when it names the pair's kind, that it carries that kind whatever was said, that it's kept just when the game hasn't changed since that pair was dealt, and that a finished game deals no more. It's also proved that a game's saved text reads back as the same game, kinds included. Which answer each button and key gives is only tested, and so is the browser's part in reloads and other tabs.
 
 **Answers are forgotten only if you agree.** It's proved that the page starts a new family only after a yes in a dialog, and the compiler allows only two other functions to write the save. Each is one line, which calls a method that's proved to keep every answer.
 
-The angles, the timing, the rest of saving and all that the page draws or says are only tested. Page tests read back the canvas's pixels, the graph's coordinates, the table and each sentence about a speed. They also play a whole game at a known speed, and play in two tabs at once. A save's limits are checked as it's read, and package.stet has the compiler refuse requests, links and addresses in markup.
+The angles, the timing, the rest of saving and all that the page draws or says are only tested. Page tests read back the canvas's pixels, the graph's coordinates, the table and each sentence about a speed. They also play a whole game at a known speed, play on from an old save, and play in two tabs at once. A save's limits are checked as it's read, and package.stet has the compiler refuse requests, links and addresses in markup.
 
 ## Other things that you may notice
 
@@ -63,6 +63,7 @@ The angles, the timing, the rest of saving and all that the page draws or says a
 - A pair is put away, uncounted, if you pause, hide the tab, reload, play in another tab or take over 45 seconds. You get a fresh one afterward. A press in the first fifth of a second is ignored.
 - Before each pair, the page scrolls to the casts if it has to. In a low window, the buttons go beside them.
 - Your game is kept in this browser, and nothing is sent anywhere. If the browser is killed, it may lose the last minute's answers.
+- Reload any tab that's been open since before kinds were kept. It still runs the old page, so playing there saves the game without its kinds, and they all count as matching pairs.
 - If you've asked for reduced motion, the example and the new homes hold still. The turn that settles a pair still plays.
 
 ## The code
