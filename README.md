@@ -2,7 +2,7 @@
 
 Two plaster casts of a badger burrow hang side by side. Are they the same burrow turned around, or mirror images? You answer, and one cast turns onto the other to settle it. Wider turns take longer to judge, so a graph of your times against the angles of the matching pairs shows how many degrees a second your mind can turn things. The idea is Shepard and Metzler's, from 1971. This is a game, and not a clinical test.
 
-A game has six generations of eight pairs. Each generation digs one more room, from five to ten.
+A game has six generations of eight pairs. Each generation digs one more room, from five to ten. Eight pairs often aren't enough to give a home a speed, so you can go back to it for more, and a second chart shows your speed as the homes grow.
 
 | To | Do this |
 |-|-|
@@ -10,6 +10,9 @@ A game has six generations of eight pairs. Each generation digs one more room, f
 | Go on, or pause | Press Space, or Escape |
 | Look around a settled pair | Drag it, or focus it and use the arrow keys |
 | Graph one generation, and list its answers | Press its button in the table, and again for all of them |
+| Go back to a home | Press **More with 7 rooms**, or another home's button, at a new room or at the end |
+| End a visit early | Pause, and press **Leave** |
+| Read a home's speed and range off the chart | Point at its dot, or tab to it |
 
 It's written in Stet, whose pages are experimental. It has been tried only in Chromium.
 
@@ -33,6 +36,16 @@ The owner has settled each of these.
 - **The rule about hidden rooms is for the views that you're asked about.** A cast that's turning, settled or on show may hide one.
 - **Answers that were saved before kinds were kept have no kind.** They count, and are drawn and listed, as matching pairs, though about half were mirrors. So an old game keeps the speeds that it showed and can be played on, but only its new answers are told apart.
 - **If a save can't be read,** a new game starts without a notice, and the old text is kept under the key `family.unread`.
+
+## Going back, and speed against rooms
+
+- **A round is eight pairs in one home,** at the eight usual angles in a fresh order. A home is full after four rounds, counting its first, so a game holds up to 192 answers.
+- **You can go back between rounds,** on the new-room screen and the closing screen, to any home whose first round is done and that isn't full. A visit plays one round under all the usual rules, and then returns to the screen that you left.
+- **A visit is saved,** so it survives reloads and other tabs follow it. If you leave early, its answers stay, and your next visit to that home asks just the angles that its round still lacks.
+- **These answers count like any others,** for their home and for the whole game. "New family" and "Play again" forget them too.
+- **The closing screen suggests a home:** of those that aren't full, the one with the fewest correct matching pairs, and the smallest on a tie.
+- **Every speed has a range:** the speeds at the slope plus and minus one standard error, each to the nearest whole number. The closing sentence leaves it out.
+- **The second chart has a dot and a bar for each home that has a speed.** The bar is its range, and is dashed if the speed is rough. The axis is scaled to the dots, and a bar that passes the top ends in an arrow.
 
 ## The rules, and how each is kept
 
@@ -63,7 +76,7 @@ The angles, the timing, the rest of saving and all that the page draws or says a
 - A pair is put away, uncounted, if you pause, hide the tab, reload, play in another tab or take over 45 seconds. You get a fresh one afterward. A press in the first fifth of a second is ignored.
 - Before each pair, the page scrolls to the casts if it has to. In a low window, the buttons go beside them.
 - Your game is kept in this browser, and nothing is sent anywhere. If the browser is killed, it may lose the last minute's answers.
-- Reload any tab that's been open since before kinds were kept. It still runs the old page, so playing there saves the game without its kinds, and they all count as matching pairs.
+- Reload any tab that's been open since before the page last changed. It still runs the old page, so playing there saves the game without the answers from going back. If it's from before kinds were kept, it drops those too, and every answer then counts as a matching pair.
 - If you've asked for reduced motion, the example and the new homes hold still. The turn that settles a pair still plays.
 
 ## The code
