@@ -1,4 +1,5 @@
 .notebook {
+  container-type: inline-size;
   display: grid;
   grid-template-columns: minmax(0, 1fr);
   align-content: start;
@@ -21,8 +22,13 @@ h2 {
 
 .speed { font: 600 2.5rem / 1.25 var(--font-heading) }
 .speed.measured { color: var(--honey) }
-.reason { min-height: 2lh; color: var(--muted-foreground) }
+.reason { min-height: 3lh; color: var(--muted-foreground) }
 .swatch { width: 0.6rem; height: 0.6rem; border-radius: 50%; background: currentColor }
+
+/* The reason gets room for its range, so that the table doesn't move when a home is chosen. */
+@container (width < 21rem) {
+  .reason { min-height: 4lh }
+}
 
 .notebook :global(:is(thead, tr, td, th)) { --row-background: var(--card); background: var(--card) }
 .notebook :global(:is(td, th)) { height: 2.25rem; padding-block: 0 }

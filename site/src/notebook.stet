@@ -6,6 +6,7 @@ import ./burrow { Generation }
 import ./family { Family }
 import ./graph { Graph }
 import ./speed { Answer, Reading }
+import ./speed_range
 
 pub view Notebook(badgers: Family) {
   var chosen: Generation? = none
@@ -66,7 +67,10 @@ fn explain(answers: [Answer]) -> Text {
     :too_few_matches =>
       "You have {score(answers)} right, but a speed needs three matching pairs answered correctly."
     :no_rise => "You have {score(answers)} right, but the wider turns haven't clearly taken longer."
-    :measured(found) => "Each degree adds {found.line.slope.to_fixed(1)} ms, going by {found.count} matching pairs. You have {score(answers)} right."
+    :measured(found) =>
+      "Each degree adds {found.line.slope.to_fixed(1)} ms, going by {found.count} matching pairs. "
+        + "You have {score(answers)} right. "
+        + "One standard error either way gives {speed_range.of(found).describe()}."
   }
 }
 

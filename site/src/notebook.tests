@@ -27,8 +27,10 @@ test "the speed, the graph and the table agree with sums done by hand" {
   slower = steady_answers(8).map(it => Answer { ..it, ms: 1000 + 40 * it.degrees })
   miss = Answer { kind: :same, degrees: 100, ms: 800, is_correct: false }
   tab = Player(answers: steady_answers(8) + slower + [miss]).tab
-  expect summary(tab)
-    == ["33°/s", "Each degree adds 30.0 ms, going by 16 matching pairs. You have 16 of 17 right."]
+  expect summary(tab) == [
+    "33°/s",
+    "Each degree adds 30.0 ms, going by 16 matching pairs. You have 16 of 17 right. One standard error either way gives 28 to 41°/s.",
+  ]
   expect tab.texts(css("tbody tr")) == [
     "5 rooms 8 of 8 50°/s",
     "6 rooms 8 of 8 25°/s",
@@ -57,7 +59,7 @@ test "the speed and the lines come from the matching pairs, and the score from a
   tab = Player(answers: round_a()).tab
   expected: List<Text> = [
     "Roughly 50°/s",
-    "Each degree adds 20.0 ms, going by 4 matching pairs. You have 8 of 8 right.",
+    "Each degree adds 20.0 ms, going by 4 matching pairs. You have 8 of 8 right. One standard error either way gives 50 to 50°/s.",
   ]
   expect summary(tab) == expected
   expect tab.texts(css("tbody tr"))[0] == "5 rooms 8 of 8 Roughly 50°/s"
@@ -74,7 +76,7 @@ test "missed mirror pairs count toward chance, though every matching pair was ri
   answers[1].is_correct = false
   expect summary(Player(answers: answers).tab) == [
     "Roughly 50°/s",
-    "Each degree adds 20.0 ms, going by 4 matching pairs. You have 7 of 8 right.",
+    "Each degree adds 20.0 ms, going by 4 matching pairs. You have 7 of 8 right. One standard error either way gives 50 to 50°/s.",
   ]
   answers[3].is_correct = false
   tab = Player(answers: answers).tab
@@ -122,8 +124,10 @@ test "a game that was saved without kinds keeps its speed, and can be played on"
   play_round_a(player)
   expect tab.texts(css("tbody tr"))[..2]
     == ["5 rooms 8 of 8 Roughly 95°/s", "6 rooms 8 of 8 Roughly 50°/s"]
-  expect summary(tab)
-    == ["73°/s", "Each degree adds 13.6 ms, going by 12 matching pairs. You have 16 of 16 right."]
+  expect summary(tab) == [
+    "73°/s",
+    "Each degree adds 13.6 ms, going by 12 matching pairs. You have 16 of 16 right. One standard error either way gives 60 to 94°/s.",
+  ]
 }
 
 // The page wrote this before it kept kinds.
@@ -207,7 +211,7 @@ test "each generation's row, sentence and line tell of its own reading" {
     (
       5,
       "Roughly 50°/s",
-      "Each degree adds 20.0 ms, going by 8 matching pairs. You have 8 of 8 right.",
+      "Each degree adds 20.0 ms, going by 8 matching pairs. You have 8 of 8 right. One standard error either way gives 35 to 90°/s.",
       1,
     ),
     (
@@ -228,7 +232,12 @@ test "each generation's row, sentence and line tell of its own reading" {
       "Wider turns take longer, and the slope gives your speed. The first reading needs 1 more answer.",
       0,
     ),
-    (8, "50°/s", "Each degree adds 20.0 ms, going by 7 matching pairs. You have 7 of 8 right.", 1),
+    (
+      8,
+      "50°/s",
+      "Each degree adds 20.0 ms, going by 7 matching pairs. You have 7 of 8 right. One standard error either way gives 50 to 50°/s.",
+      1,
+    ),
   ] {
     tab.click("{rooms} rooms")
     expect tab.texts(css(".notebook h2")) == ["Your speed with {rooms} rooms"]
@@ -259,6 +268,17 @@ test "a dot's angle and time can be found out with the keyboard alone" {
   tab.press_in("5 rooms", "enter")
   expect tab.texts(css(".notebook li")) == ["45° in 3.0 s"]
   expect tab.bounding_box("5 rooms").y == place
+}
+
+test "the table stays put when a reason with a range gives way to a shorter one" {
+  guesses = steady_answers(8).map(it => Answer { ..it, is_correct: it.degrees > 80 })
+  tab = Player(answers: scattered_answers(40, 1000) + guesses).tab
+  for width in [320, 360, 390, 480, 961, 1366] {
+    tab.resize(width, 2000)
+    place = tab.bounding_box("10 rooms").y
+    tab.click("10 rooms")
+    expect tab.bounding_box("10 rooms").y == place
+  }
 }
 
 test "a mirror pair is a ring, or a cross if it's missed, and is listed as a mirror after a reload" {
