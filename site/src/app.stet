@@ -50,7 +50,7 @@ live scene: Scene = match game.phase {
   :asking(asked, _) => :question(asked.pair)
   :settling(asked, _) => :settling(asked.pair)
   :resting if example.is_playing => example.scene
-  :resting if game.badgers.is_between_generations() => :showcase(game.badgers.home(game.generation))
+  :resting if game.badgers.is_between_rounds() => :showcase(game.badgers.home(game.generation))
   :resting | :hanging_up => :empty
 }
 

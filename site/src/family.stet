@@ -8,20 +8,40 @@ import ./chance
 import ./pair { Degrees, Kind, Pair }
 import ./speed { Answer, Milliseconds, Reading }
 
-// Each generation asks about each of these angles once, so that its speed compares with the
-// others'.
+// Each round asks about each of these angles once, so that one home's speed compares with
+// another's.
 const angles: List<Degrees> = [20, 40, 60, 80, 100, 120, 140, 160]
 
-pub const pairs_per_generation = angles.size
-pub const pair_count = generation_count * pairs_per_generation
+pub const pairs_per_round = angles.size
+pub const pair_count = generation_count * pairs_per_round
+pub const rounds_per_home = 4
 
-// `pairs_dealt` also counts the pairs that were put away unanswered.
+// A home's first round comes with its generation, and the player goes back for the others.
+pub data Round { generation: Generation, number: Int } where 1 <= number <= rounds_per_home
+
+pub data LaterAnswer { generation: Generation, answer: Answer }
+pub LaterAnswer is Json
+
+// `answers` has just the first rounds, and `later` has the answers from going back. `visiting` is
+// the home that the player has gone back to. `pairs_dealt` also counts the pairs that were put away
+// unanswered.
 pub type Family {
   pub readonly seed: u32,
   pub readonly answers: List<Answer> = [],
   pairs_dealt: u32 = 0,
+  pub readonly later: List<LaterAnswer> = [],
+  pub readonly visiting: Generation? = none,
 }
   claim @answers.size <= pair_count
+  // A home has three more rounds at most, and none until its first is done.
+  claim every generation in 1..=6 { @later.count(it => it.generation == generation) <= 24 }
+  claim every it in @later { 8 * it.generation <= @answers.size }
+  // A visit never interrupts a first round, and is to a home that has room for another answer.
+  claim if @visiting is some(visited) {
+    @answers.size % 8 == 0
+      and 8 * visited <= @answers.size
+      and @later.count(it => it.generation == visited) < 24
+  }
 
 pub Family is Json
 
@@ -32,9 +52,10 @@ pub proof fn a_save_reads_back(family: Family) {
 
 pub fn Family.new(seed: u32) -> Family { Family { seed } }
 
-pub fn Family.is_finished(self) -> Bool { @answers.size == pair_count }
+// A finished game is taken up again for as long as a visit lasts.
+pub fn Family.is_finished(self) -> Bool { @answers.size == pair_count and @visiting is none }
 
-// The generation that the next pair belongs to, or the last one if there are no more.
+// The youngest generation, which a visit to an older home doesn't change.
 pub fn Family.generation(self) -> Generation {
   claim if @answers.size < 48 {
     8 * (result - 1) <= @answers.size < 8 * result
@@ -42,10 +63,22 @@ pub fn Family.generation(self) -> Generation {
     result == 6
   }
 
-  min(@answers.size / pairs_per_generation + 1, generation_count)
+  min(@answers.size / pairs_per_round + 1, generation_count)
 }
 
-pub fn Family.is_between_generations(self) -> Bool { @answers.size % pairs_per_generation == 0 }
+// The round that the next pair belongs to, or the last generation's first if there are no more.
+pub fn Family.round(self) -> Round {
+  claim result.generation == (@visiting else @generation())
+  claim (result.number > 1) == (@visiting is not none)
+  claim if not @is_finished() { result.number == @answers_in(result.generation).size / 8 + 1 }
+
+  generation = @visiting else return Round { generation: @generation(), number: 1 }
+  Round { generation, number: @answers_in(generation).size / pairs_per_round + 1 }
+}
+
+pub fn Family.is_between_rounds(self) -> Bool {
+  @answers.size % pairs_per_round == 0 and @visiting is none
+}
 
 pub fn Family.home(self, generation: Generation) -> Burrow {
   claim result == burrow.homes(@seed)[generation - 1] and result.rooms.size == 4 + generation
@@ -53,60 +86,119 @@ pub fn Family.home(self, generation: Generation) -> Burrow {
   burrow.homes(@seed)[generation - 1]
 }
 
+// What the whole game is judged by.
+pub fn Family.all_answers(self) -> List<Answer> {
+  claim result == @answers + @later.map(it => it.answer)
+
+  @answers + @later.map(it => it.answer)
+}
+
+// What one home is judged by, in the order that they were given.
 pub fn Family.answers_in(self, generation: Generation) -> List<Answer> {
   spec earlier = 8 * (generation - 1)
-  claim result.size == min(max(@answers.size - earlier, 0), 8)
-  claim every i, answer in result { answer == @answers[earlier + i] }
+  spec first = min(max(@answers.size - earlier, 0), 8)
+  claim result.size == first + @later.count(it => it.generation == generation) and result.size <= 32
+  claim every i in 0..first { result[i] == @answers[earlier + i] }
+  claim result[first..] == @later.filter(it => it.generation == generation).map(it => it.answer)
 
-  end = generation * pairs_per_generation
-  @answers[min(end - pairs_per_generation, @answers.size)..min(end, @answers.size)]
+  eight_of(@answers, generation)
+    + @later.filter(it => it.generation == generation).map(it => it.answer)
+}
+
+pub fn Family.answers_of(self, round: Round) -> List<Answer> {
+  eight_of(@answers_in(round.generation), round.number)
+}
+
+// The first eight answers, or the second eight, and so on, as far as they've been given.
+fn eight_of(answers: [Answer], nth: Int) -> List<Answer> {
+  end = nth * pairs_per_round
+  answers[min(end - pairs_per_round, answers.size)..min(end, answers.size)]
 }
 
 // Someone who only guesses will have one lucky generation in about one game in five. So no
 // generation has a speed while the game as a whole is near chance.
 pub fn Family.reading_in(self, generation: Generation) -> Reading {
-  claim if speed.reading(@answers) is :near_chance { result is not :measured(_) }
+  claim if speed.reading(@all_answers()) is :near_chance { result is not :measured(_) }
   claim if result is :measured(_) {
-    not chance.could_be_guessing(@answers.count(answer => answer.is_correct), @answers.size)
+    not chance.could_be_guessing(@all_answers().count(it => it.is_correct), @all_answers().size)
   }
 
-  claim if speed.reading(@answers) is not :near_chance {
+  claim if speed.reading(@all_answers()) is not :near_chance {
     identical(result, speed.reading(@answers_in(generation)))
   }
 
   own = speed.reading(@answers_in(generation))
-  if own is not :too_few and speed.reading(@answers) is :near_chance { :near_chance } else { own }
+  if own is not :too_few and speed.reading(@all_answers()) is :near_chance {
+    :near_chance
+  } else {
+    own
+  }
+}
+
+fn Family.is_full(self, generation: Generation) -> Bool {
+  @answers_in(generation).size == rounds_per_home * pairs_per_round
+}
+
+pub fn Family.can_go_back(self, generation: Generation) -> Bool {
+  claim result
+    == (@visiting is none and @answers.size % 8 == 0 and 8 <= @answers_in(generation).size < 32)
+
+  @is_between_rounds()
+    and generation * pairs_per_round <= @answers.size
+    and not @is_full(generation)
+}
+
+// Starts a visit, unless the game has moved on since it was offered.
+pub fn Family.go_back(edit self, generation: Generation) -> Bool {
+  claim result == old @can_go_back(generation)
+  claim self == if result { Family { ..old self, visiting: generation } } else { old self }
+
+  if not @can_go_back(generation) { return false }
+  @visiting = generation
+  true
+}
+
+// Ends a visit early. The next one to that home takes up its round where this one stopped.
+pub fn Family.leave(edit self) {
+  claim self == Family { ..old self, visiting: none }
+
+  @visiting = none
 }
 
 // A pair that waits for its answer, and the game as it stood once that pair had been dealt.
 pub type Question { pub readonly pair: Pair, pub readonly game: Family }
-  claim @game.answers.size < 48
-  claim @pair.left.burrow == @game.home(@game.generation())
+  claim @game.answers.size < 48 or @game.visiting is not none
+  claim @pair.left.burrow == @game.home(@game.round().generation)
 
 // Every call deals a fresh pair, so there's nothing to gain by pausing or reloading to think. A
 // coin picks its kind, since with equal shares of each the last few could be known by counting.
 pub fn Family.deal(edit self) -> Question? {
-  claim (result is none) == (@answers.size == 48)
+  claim (result is none) == (@answers.size == 48 and @visiting is none)
   claim @seed == old @seed and @answers == old @answers
+  claim @later == old @later and @visiting == old @visiting
   claim if result is some(asked) { asked.game == self and @pairs_dealt != old @pairs_dealt }
 
   if @is_finished() { return none }
   var rng = random.stream(@seed, generation_count + 1 + Int(@pairs_dealt))
   @pairs_dealt = @pairs_dealt +% 1
   kind = if rng.chance(0.5) { Kind.same } else { Kind.mirror }
-  Question { pair: pair.deal(@home(@generation()), kind, @next_angle(), edit rng), game: self }
+  home = @home(@round().generation)
+  Question { pair: pair.deal(home, kind, @next_angle(), edit rng), game: self }
 }
 
+// A round's order is the same each time that it's worked out, so one that was left can be finished.
+// Stream 0 digs the homes and those above the generations deal the pairs, so later rounds go below.
 fn Family.next_angle(self) -> Degrees {
-  var rng = random.stream(@seed, @generation())
-  rng.sample(angles, angles.size)[@answers.size % pairs_per_generation]
+  round = @round()
+  var rng = random.stream(@seed, round.generation - (generation_count + 1) * (round.number - 1))
+  rng.sample(angles, angles.size)[@answers_of(round).size]
 }
 
 // Marks an answer and keeps it, unless the game has moved on since the question was asked, as it
 // does when another tab plays.
 pub fn Family.record(edit self, asked: Question, said: Kind, ms: Milliseconds) -> Answer? {
   claim (result is not none) == (asked.game == old self)
-  claim if result is some(given) { @answers == old @answers + [given] } else { self == old self }
+  claim if result is none { self == old self }
   claim @seed == old @seed and @pairs_dealt == old @pairs_dealt
   claim if result is some(given) {
     given.is_correct == (said == asked.pair.kind)
@@ -115,12 +207,45 @@ pub fn Family.record(edit self, asked: Question, said: Kind, ms: Milliseconds) -
       and given.ms == ms
   }
 
-  // A generation's speed never gets a time that was spent on some other home.
-  claim if @answers != old @answers { asked.pair.left.burrow == old @home(@generation()) }
+  // Going back never digs a room, changes an earlier answer or uses up one of the family's own
+  // pairs.
+  claim if result is some(given) {
+    if old @visiting is some(generation) {
+      @answers == old @answers
+        and @later == old @later + [LaterAnswer { generation, answer: given }]
+    } else {
+      @answers == old @answers + [given] and @later == old @later and @visiting is none
+    }
+  }
+
+  // A visit lasts to the end of its round, and no longer.
+  claim if result is not none and old @visiting is some(generation) {
+    @visiting == if @answers_in(generation).size % 8 == 0 { none } else { some(generation) }
+  }
+
+  // An answer counts once, for the home whose casts were shown and for no other.
+  claim if result is some(given) { is_permutation(@all_answers(), old @all_answers() + [given]) }
+  claim if result is some(given) {
+    every generation: Generation {
+      if asked.pair.left.burrow == @home(generation) {
+        @answers_in(generation) == (old self).answers_in(generation) + [given]
+      } else {
+        @answers_in(generation) == (old self).answers_in(generation)
+      }
+    }
+  }
 
   if asked.game != self { return none }
   kind = asked.pair.kind
   given = Answer { kind, degrees: asked.pair.degrees(), ms, is_correct: said == kind }
-  @answers.push(given)
+  @keep(given)
   given
+}
+
+fn Family.keep(edit self, given: Answer) {
+  require not @is_finished()
+
+  generation = @visiting else return @answers.push(given)
+  if @answers_of(@round()).size == pairs_per_round - 1 { @visiting = none }
+  @later.push(LaterAnswer { generation, answer: given })
 }

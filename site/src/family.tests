@@ -2,11 +2,10 @@ fn Family.ask(edit self) -> Question { @deal() else panic("the game has pairs le
 
 // Moves the game on without the work of dealing a pair.
 fn Family.answer(edit self) {
-  if @is_finished() { panic("the game has pairs left") }
-  @answers.push(Answer {
+  @keep(Answer {
     kind: :same,
     degrees: @next_angle(),
-    ms: 1000 + @answers.size,
+    ms: 1000 + @all_answers().size,
     is_correct: true,
   })
 }
@@ -88,4 +87,125 @@ test "no habit of guessing does better than a coin" {
 
 test "each family has its own order of angles" {
   expect Set.of(List.filled_by(50, seed => Family(u32(seed)).next_angle())).size == 8
+}
+
+fn after(count: Int, seed: u32 = 5) -> Family {
+  var family = Family(seed)
+  for _ in 0..count { family.answer() }
+  family
+}
+
+fn Family.offers(self) -> List<Int> {
+  List.filled_by(6, i => i + 1).filter(generation => @can_go_back(generation))
+}
+
+test "going back is offered between rounds, for the homes whose first round is done" {
+  expect after(each(0, 7, 9, 17, 47)).offers().is_empty()
+  expect after(16).offers() == [1, 2] and after(48).offers() == [1, 2, 3, 4, 5, 6]
+  var family = after(16)
+  expect not family.go_back(3) and family == after(16)
+  expect family.go_back(1) and family.offers().is_empty() and not family.go_back(2)
+}
+
+test "a home takes three more rounds, each at every angle in an order of its own, and is then full" {
+  var family = after(48)
+  var orders = Set.of([family.answers_in(3).map(it => it.degrees)])
+  for number in 2..=4 {
+    round = Round { generation: 3, number }
+    expect family.go_back(3)
+    for _ in 0..8 {
+      expect family.round() == round and family.ask().pair.left.burrow == family.home(3)
+      family.answer()
+    }
+
+    order = family.answers_of(round).map(it => it.degrees)
+    expect family.is_finished() and order.sorted() == angles
+    orders.add(order)
+  }
+
+  expect orders.size == 4 and family.answers == after(48).answers
+  expect family.answers_in(3).size == 32 and family.offers() == [1, 2, 4, 5, 6]
+}
+
+test "a round that was left is finished by the next visit, with the angles that it lacks" {
+  done = each(0..8)
+  var family = after(16)
+  expect family.go_back(2)
+  for _ in 0..done { family.answer() }
+  family.leave()
+
+  // Other play comes between the two visits.
+  for _ in 0..8 { family.answer() }
+  expect family.go_back(1)
+  for _ in 0..3 { family.answer() }
+  family.leave()
+
+  expect family.go_back(2)
+  for _ in done..8 { family.answer() }
+  expect family.is_between_rounds() and family.generation() == 4
+  expect family.answers_in(2)[8..].map(it => it.degrees).sorted() == angles
+}
+
+test "a game that was saved before going back opens as it was, with the same angles to come" {
+  var family = json.try_decode<Family>(`{"seed":12,"answers":[],"pairs_dealt":3}`)
+    else panic("an old save can be read")
+  expect family == Family { seed: 12, pairs_dealt: 3 }
+  for _ in 0..16 { family.answer() }
+  expect family.answers.map(it => it.degrees)
+    == [40, 100, 120, 20, 60, 140, 80, 160, 120, 160, 140, 100, 40, 80, 60, 20]
+}
+
+test "a save isn't read if it has a visit or a later answer that no game could have" {
+  (own, generation, count, visiting, is_read) = each(
+    (16, 2, 24, "null", true),
+    (16, 2, 25, "null", false),
+    (16, 3, 1, "null", false),
+    (16, 2, 23, "2", true),
+    (16, 2, 24, "2", false),
+    (16, 2, 0, "3", false),
+    (17, 2, 0, "2", false),
+  )
+  answers = after(own).answers
+  later = json.encode(List.filled(count, LaterAnswer { generation, answer: answers[0] }))
+  text =
+    "\{\"seed\":5,\"answers\":{json.encode(answers)},\"later\":{later},\"visiting\":{visiting}}"
+  expect (json.try_decode<Family>(text) is not none) == is_read
+}
+
+type Step = answer(count: u8) | go_back(Generation) | leave | reload
+
+// The model keeps a plain list of times for each home, and a count of the family's own pairs.
+test "any mix of play, visits and reloads keeps each answer once, in its own home" (
+  steps: List<Step>,
+) {
+  var family = Family(5), homes = List.filled(6, List<Int>()), own = 0, visited: Int? = none
+  for step in steps {
+    match step {
+      :answer(count) => for _ in 0..count % 17 {
+        if own == 48 and visited is none { break }
+        home = (visited else own / 8 + 1) - 1
+        homes[home].push(1000 + homes.sum(it => it.size))
+        if visited is none { own += 1 }
+        if homes[home].size % 8 == 0 { visited = none }
+        family.answer()
+      }
+      :go_back(generation) => {
+        is_offered = visited is none and own % 8 == 0 and 8 <= homes[generation - 1].size < 32
+        if is_offered { visited = generation }
+        expect family.go_back(generation) == is_offered
+      }
+      :leave => {
+        visited = none
+        family.leave()
+      }
+      :reload =>
+        family = json.try_decode<Family>(json.encode(family)) else panic("a save reads back")
+    }
+
+    expect family.visiting == visited and family.answers.size == own
+    expect family.all_answers().map(it => Int(it.ms)).sorted() == homes.flat_map(it => it).sorted()
+    for i, times in homes {
+      expect family.answers_in(i + 1).map(it => Int(it.ms)) == times
+    }
+  }
 }

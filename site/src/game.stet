@@ -49,8 +49,8 @@ fn forget_answers() { @saved.set(new_family()) }
 
 pub fn go_on() {
   if @phase is :hanging_up | :asking(_, _) { return }
-  has_ended_generation = @phase is :settling(_, _) and @badgers.is_between_generations()
-  if has_ended_generation or @badgers.is_finished() { rest() } else { ask() }
+  has_ended_round = @phase is :settling(_, _) and @badgers.is_between_rounds()
+  if has_ended_round or @badgers.is_finished() { rest() } else { ask() }
 }
 
 action ask() {

@@ -12,7 +12,7 @@ pub view Progress(generation: Generation, answers: [Answer]) {
       " · {burrow.room_count(generation)} rooms"
     </p>
     <ol aria-label="This generation's pairs">
-      for i in 0..family.pairs_per_generation {
+      for i in 0..family.pairs_per_round {
         match answers.get(i)?.is_correct {
           some(true) => <li class="right" aria-label="Right"><Icon name={icons.check}/></li>
           some(false) => <li class="wrong" aria-label="Wrong"><Icon name={icons.x}/></li>

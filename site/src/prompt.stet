@@ -39,7 +39,7 @@ view RestingWords() {
   } else if game.badgers.is_finished() {
     <h2>"The family has finished digging"</h2>
     <p>{final_result(game.badgers.answers)}</p>
-  } else if game.badgers.is_between_generations() {
+  } else if game.badgers.is_between_rounds() {
     <h2>"Generation {game.generation} has dug a new room"</h2>
     <p>
       "It's the golden one, and it brings the home to {burrow.room_count(game.generation)} rooms."
