@@ -21,3 +21,5 @@
 .generation-4 { color: #f0d264 }
 .generation-5 { color: #ffa15e }
 .generation-6 { color: #f77d9b }
+
+.swatch { width: 0.6rem; height: 0.6rem; border-radius: 50%; background: currentColor }

@@ -40,5 +40,5 @@ h1 em { color: var(--honey); font-weight: 400 }
 @media (max-height: 36rem) and (width < 34rem) {
   .dig { display: grid; grid-template-columns: minmax(0, 1fr) }
   .dig > :global(.stage) { width: min(100%, (100dvh - 5rem) * 1.7); margin-inline: auto }
-  .dig > :global(.progress) { order: 1 }
+  .dig > :global(:is(.progress, .going-back)) { order: 1 }
 }

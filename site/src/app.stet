@@ -5,6 +5,7 @@ import widgets/shortcuts { Command }
 
 import ./example
 import ./game
+import ./going_back { GoingBack }
 import ./notebook { Notebook }
 import ./progress { Progress }
 import ./prompt { Prompt }
@@ -12,10 +13,17 @@ import ./scenery { Scenery }
 import ./stage { Stage }
 import ./staging { Scene }
 
-// Answers are forgotten only once the player has agreed. The other two ways to write the save go
+// Answers are forgotten only once the player has agreed. The other four ways to write the save go
 // through Family's methods, which are proved to keep every answer.
 claim before game.forget_answers() { dialog.confirm returned true }
-claim never uses Storage.set except [game.deal, game.record, game.forget_answers]
+
+claim never uses Storage.set except [
+  game.deal,
+  game.record,
+  game.start_visit,
+  game.leave,
+  game.forget_answers,
+]
 
 type Shortcut = same | mirror | pause | go_on
 
@@ -80,8 +88,9 @@ view Page() {
           if example.is_playing { {example.caption} } else { {@caption} }
         </p>
       </Stage>
-      <Progress generation={game.generation} answers={game.badgers.answers_in(game.generation)}/>
+      <Progress round={game.round} answers={game.badgers.answers_of(game.round)}/>
       <Prompt/>
+      <GoingBack/>
     </section>
     <Notebook key={game.badgers.seed} badgers={game.badgers}/>
     <dialog.ConfirmDialog/>

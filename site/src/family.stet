@@ -12,6 +12,8 @@ import ./speed { Answer, Milliseconds, Reading }
 // another's.
 const angles: List<Degrees> = [20, 40, 60, 80, 100, 120, 140, 160]
 
+const generations: List<Generation> = [1, 2, 3, 4, 5, 6]
+
 pub const pairs_per_round = angles.size
 pub const pair_count = generation_count * pairs_per_round
 pub const rounds_per_home = 4
@@ -146,6 +148,12 @@ pub fn Family.can_go_back(self, generation: Generation) -> Bool {
   @is_between_rounds()
     and generation * pairs_per_round <= @answers.size
     and not @is_full(generation)
+}
+
+pub fn Family.homes_to_go_back_to(self) -> List<Generation> {
+  claim every generation: Generation { result.has(generation) == @can_go_back(generation) }
+
+  generations.filter(generation => @can_go_back(generation))
 }
 
 // Starts a visit, unless the game has moved on since it was offered.

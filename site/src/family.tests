@@ -95,16 +95,13 @@ fn after(count: Int, seed: u32 = 5) -> Family {
   family
 }
 
-fn Family.offers(self) -> List<Int> {
-  List.filled_by(6, i => i + 1).filter(generation => @can_go_back(generation))
-}
-
 test "going back is offered between rounds, for the homes whose first round is done" {
-  expect after(each(0, 7, 9, 17, 47)).offers().is_empty()
-  expect after(16).offers() == [1, 2] and after(48).offers() == [1, 2, 3, 4, 5, 6]
+  expect after(each(0, 7, 9, 17, 47)).homes_to_go_back_to().is_empty()
+  expect after(16).homes_to_go_back_to() == [1, 2]
+    and after(48).homes_to_go_back_to() == [1, 2, 3, 4, 5, 6]
   var family = after(16)
   expect not family.go_back(3) and family == after(16)
-  expect family.go_back(1) and family.offers().is_empty() and not family.go_back(2)
+  expect family.go_back(1) and family.homes_to_go_back_to().is_empty() and not family.go_back(2)
 }
 
 test "a home takes three more rounds, each at every angle in an order of its own, and is then full" {
@@ -124,7 +121,7 @@ test "a home takes three more rounds, each at every angle in an order of its own
   }
 
   expect orders.size == 4 and family.answers == after(48).answers
-  expect family.answers_in(3).size == 32 and family.offers() == [1, 2, 4, 5, 6]
+  expect family.answers_in(3).size == 32 and family.homes_to_go_back_to() == [1, 2, 4, 5, 6]
 }
 
 test "a round that was left is finished by the next visit, with the angles that it lacks" {

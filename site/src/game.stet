@@ -3,7 +3,7 @@ import storage
 import widgets/dialog
 
 import ./burrow { Generation }
-import ./family { Family, Question }
+import ./family { Family, Question, Round }
 import ./pair { Kind }
 import ./speed { Answer, Milliseconds }
 
@@ -29,12 +29,11 @@ live saved = storage.slot("family", @first_family, on.outside_change: rest())
 
 pub live badgers = @saved.value
 
-// While a generation's last pair is settled, the family has already moved on, and the page hasn't.
-pub live generation: Generation = if @phase is :settling(asked, _) {
-  asked.game.generation()
-} else {
-  @badgers.generation()
-}
+// While a round's last pair is settled, the family has already moved on, and the page hasn't.
+live shown: Family = if @phase is :settling(asked, _) { asked.game } else { @badgers }
+
+pub live generation: Generation = @shown.generation()
+pub live round: Round = @shown.round()
 
 fn new_family() -> Family { Family(u32(Random.below(1 << 32))) }
 
@@ -45,12 +44,20 @@ fn record(asked: Question, said: Kind, ms: Milliseconds) -> Answer? {
   @saved.change(it => it.record(asked, said, ms))
 }
 
+fn start_visit(generation: Generation) -> Bool { @saved.change(it => it.go_back(generation)) }
+
+pub fn leave() { @saved.change(it => it.leave()) }
+
 fn forget_answers() { @saved.set(new_family()) }
 
 pub fn go_on() {
   if @phase is :hanging_up | :asking(_, _) { return }
   has_ended_round = @phase is :settling(_, _) and @badgers.is_between_rounds()
   if has_ended_round or @badgers.is_finished() { rest() } else { ask() }
+}
+
+pub fn go_back(generation: Generation) {
+  if start_visit(generation) { ask() }
 }
 
 action ask() {

@@ -23,7 +23,8 @@ fn y_of(ms: F64, step: Int) -> F64 { bottom - (bottom - top) * ms / F64(1000 * s
 
 // Shows the `chosen` generation, or all of them with a line through the lot.
 pub view Graph(badgers: Family, chosen: Generation?) {
-  live step = seconds_per_step(badgers.answers)
+  live all = badgers.all_answers()
+  live step = seconds_per_step(@all)
 
   <svg
     class="graph"
@@ -46,7 +47,7 @@ pub view Graph(badgers: Family, chosen: Generation?) {
     }
     if chosen is none {
       <g class="overall">
-        <TrendLine reading={speed.reading(badgers.answers)} answers={badgers.answers} step={@step}/>
+        <TrendLine reading={speed.reading(@all)} answers={@all} step={@step}/>
       </g>
     }
   </svg>

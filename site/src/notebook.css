@@ -23,7 +23,6 @@ h2 {
 .speed { font: 600 2.5rem / 1.25 var(--font-heading) }
 .speed.measured { color: var(--honey) }
 .reason { min-height: 3lh; color: var(--muted-foreground) }
-.swatch { width: 0.6rem; height: 0.6rem; border-radius: 50%; background: currentColor }
 
 /* The reason gets room for its range, so that the table doesn't move when a home is chosen. */
 @container (width < 21rem) {

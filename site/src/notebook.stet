@@ -21,8 +21,8 @@ pub view Notebook(badgers: Family) {
     } else {
       <Summary
         title="Your speed of mental rotation"
-        reading={speed.reading(badgers.answers)}
-        reason={explain(badgers.answers)}
+        reading={speed.reading(badgers.all_answers())}
+        reason={explain(badgers.all_answers())}
       />
     }
     <Graph badgers={badgers} chosen={@chosen}/>
@@ -75,8 +75,8 @@ fn explain(answers: [Answer]) -> Text {
 }
 
 fn explain_generation(badgers: Family, generation: Generation) -> Text {
-  if speed.reading(badgers.answers) is :near_chance {
-    "With {score(badgers.answers)} right in the whole game, there's no speed to report for any home."
+  if speed.reading(badgers.all_answers()) is :near_chance {
+    "With {score(badgers.all_answers())} right in the whole game, there's no speed to report for any home."
   } else {
     explain(badgers.answers_in(generation))
   }

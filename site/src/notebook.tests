@@ -1,7 +1,8 @@
-import test_tabs { BrowserTab, css, wait }
+import test_tabs { BrowserTab, css }
 
-import ./pair { Pair }
-import ./playing { Player, mixed_answers, round_a, scattered_answers, steady_answers }
+import ./playing {
+  Player, mixed_answers, round_a, round_a_without_kinds, scattered_answers, steady_answers,
+}
 
 with test_tabs
 
@@ -121,38 +122,13 @@ test "a game that was saved without kinds keeps its speed, and can be played on"
   tab.reload()
   expect summary(tab)[0] == "Roughly 95°/s" and tab.count(css(".graph circle:not(.ring)")) == 8
 
-  play_round_a(player)
+  player.play(round_a())
   expect tab.texts(css("tbody tr"))[..2]
     == ["5 rooms 8 of 8 Roughly 95°/s", "6 rooms 8 of 8 Roughly 50°/s"]
   expect summary(tab) == [
     "73°/s",
     "Each degree adds 13.6 ms, going by 12 matching pairs. You have 16 of 16 right. One standard error either way gives 60 to 94°/s.",
   ]
-}
-
-// The page wrote this before it kept kinds.
-const round_a_without_kinds = `{"seed":12,"answers":[`
-  + `{"degrees":20,"ms":1400,"is_correct":true},{"degrees":40,"ms":3000,"is_correct":true},`
-  + `{"degrees":60,"ms":2200,"is_correct":true},{"degrees":80,"ms":3000,"is_correct":true},`
-  + `{"degrees":100,"ms":3000,"is_correct":true},{"degrees":120,"ms":3000,"is_correct":true},`
-  + `{"degrees":140,"ms":3800,"is_correct":true},{"degrees":160,"ms":3000,"is_correct":true}`
-  + `],"pairs_dealt":8}`
-
-fn play_round_a(player: Player) {
-  for _ in 0..8 {
-    // Only a matching pair is sure to be dealt at the angle that's due.
-    var dealt = player.call_pair()
-    while dealt.kind != :same { dealt = swap_pair(player) }
-    due = round_a().first_where(it => it.degrees == dealt.degrees()) else panic("it has each angle")
-    while due.kind != dealt.kind { dealt = swap_pair(player) }
-    wait(1ms * due.ms)
-    player.tab.press(if dealt.kind == :same { "s" } else { "m" })
-  }
-}
-
-fn swap_pair(player: Player) -> Pair {
-  player.tab.press("escape")
-  player.call_pair()
 }
 
 test "times that rise only on the mirror pairs have no clear slope" {

@@ -2,8 +2,9 @@
 import json
 import test_tabs { BrowserTab, css, open_blank_tab, wait }
 
-import ./family { Family }
-import ./pair { Pair }
+import ./burrow { Generation }
+import ./family { Family, LaterAnswer }
+import ./pair { Kind, Pair }
 import ./speed { Answer, Milliseconds }
 
 pub data Player { tab: BrowserTab }
@@ -43,16 +44,43 @@ pub fn round_a(mirror_ms: Milliseconds = 3000) -> List<Answer> {
   mixed_answers([20, 60, 100, 140], mirror_ms)
 }
 
-pub fn six_times(round: [Answer]) -> List<Answer> { List.filled_by(48, i => round[i % 8]) }
-
-pub fn family_with(answers: List<Answer>, seed: u32 = 12) -> Family {
-  json.try_decode<Family>("\{\"seed\": {seed}, \"answers\": {json.encode(answers)}}")
-    else panic("these answers fit in a game")
+// Its matching pairs are at the angles where round A has mirrors, and go at 40 degrees a second.
+pub fn round_b() -> List<Answer> {
+  mixed_answers([40, 80, 120, 160])
+    .map(it => if it.kind == :same { Answer { ..it, ms: 1000 + 25 * it.degrees } } else { it })
 }
 
-pub fn Player.new(answers: [Answer] = []) -> Player {
+pub fn missing_mirrors(count: Int, take round: List<Answer>) -> List<Answer> {
+  for _ in 0..count {
+    at = round.find_where(it => it.is_correct and it.kind == :mirror) else panic("it has enough")
+    round[at].is_correct = false
+  }
+
+  round
+}
+
+// The page wrote this before it kept kinds.
+pub const round_a_without_kinds = `{"seed":12,"answers":[`
+  + `{"degrees":20,"ms":1400,"is_correct":true},{"degrees":40,"ms":3000,"is_correct":true},`
+  + `{"degrees":60,"ms":2200,"is_correct":true},{"degrees":80,"ms":3000,"is_correct":true},`
+  + `{"degrees":100,"ms":3000,"is_correct":true},{"degrees":120,"ms":3000,"is_correct":true},`
+  + `{"degrees":140,"ms":3800,"is_correct":true},{"degrees":160,"ms":3000,"is_correct":true}`
+  + `],"pairs_dealt":8}`
+
+pub fn back_in(generation: Generation, answers: [Answer]) -> List<LaterAnswer> {
+  answers.map(answer => LaterAnswer { generation, answer })
+}
+
+pub fn six_times(round: [Answer]) -> List<Answer> { List.filled_by(48, i => round[i % 8]) }
+
+pub fn family_with(answers: List<Answer>, later: List<LaterAnswer> = [], seed: u32 = 12) -> Family {
+  lists = "\"answers\": {json.encode(answers)}, \"later\": {json.encode(later)}"
+  json.try_decode<Family>("\{\"seed\": {seed}, {lists}}") else panic("these answers fit in a game")
+}
+
+pub fn Player.new(answers: [Answer] = [], later: [LaterAnswer] = [], seed: u32 = 12) -> Player {
   tab = open_blank_tab()
-  tab.store(:local, "family", json.encode(family_with(answers)))
+  tab.store(:local, "family", json.encode(family_with(answers, later, seed)))
   tab.visit("/")
   tab.set_frame_rate(10)
   Player { tab }
@@ -70,5 +98,46 @@ pub fn Player.call_pair(self) -> ignorable Pair {
   wait(500ms)
   badgers.deal()?.pair else panic("the game has pairs left")
 }
+
+// Puts pairs away until one is of this kind, and answers that one.
+pub fn Player.answer(self, kind: Kind, is_correct: Bool = true, ms: Int = 1000) {
+  var dealt = @call_pair()
+  while dealt.kind != kind {
+    @tab.press("escape")
+    dealt = @call_pair()
+  }
+
+  expect @tab.name_of(css("#casts"))
+    == "Two casts of {dealt.left.burrow.rooms.size} rooms, side by side"
+  wait(1ms * ms)
+  @tab.press(if (kind == :same) == is_correct { "s" } else { "m" })
+}
+
+// Only a matching pair is sure to be dealt at the angle that's due.
+pub fn Player.angle_due(self) -> Int {
+  var badgers = @saved()
+  loop {
+    dealt = badgers.deal()?.pair else panic("the game has pairs left")
+    if dealt.kind == :same { return dealt.degrees() }
+  }
+}
+
+// Gives these answers, each when its angle comes up, and stays on the last one's verdict.
+pub fn Player.play(self, answers: [Answer]) {
+  for _ in answers {
+    angle = @angle_due()
+    due = answers.first_where(it => it.degrees == angle) else panic("{angle}° wasn't expected")
+    @answer(due.kind else panic("a new answer has a kind"), due.is_correct, due.ms)
+  }
+}
+
+// Goes back to a home, gives these answers, and goes on from the last verdict.
+pub fn Player.visit(self, rooms: Int, answers: [Answer]) {
+  @tab.click("More with {rooms} rooms")
+  @play(answers)
+  @tab.click("Next")
+}
+
+pub fn Player.rows(self) -> List<Text> { @tab.texts(css("tbody tr")) }
 
 pub fn Player.heading(self) -> Text { @tab.texts(css(".prompt h2")).join("") }

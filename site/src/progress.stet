@@ -1,17 +1,24 @@
-// The strip that says which generation this is, and how its pairs have gone.
+// The strip that says which round this is, and how its pairs have gone.
 import icons { Icon }
 
-import ./burrow { Generation }
-import ./family
+import ./burrow
+import ./family { Round }
 import ./speed { Answer }
 
-pub view Progress(generation: Generation, answers: [Answer]) {
+pub view Progress(round: Round, answers: [Answer]) {
+  live rooms = burrow.room_count(round.generation)
+
   <div class="progress">
     <p>
-      <strong>"Generation {generation} of {burrow.generation_count}"</strong>
-      " · {burrow.room_count(generation)} rooms"
+      if round.number == 1 {
+        <strong>"Generation {round.generation} of {burrow.generation_count}"</strong>
+        " · {@rooms} rooms"
+      } else {
+        <strong>"Back with {@rooms} rooms"</strong>
+        " · round {round.number} of {family.rounds_per_home}"
+      }
     </p>
-    <ol aria-label="This generation's pairs">
+    <ol aria-label="This round's pairs">
       for i in 0..family.pairs_per_round {
         match answers.get(i)?.is_correct {
           some(true) => <li class="right" aria-label="Right"><Icon name={icons.check}/></li>

@@ -38,7 +38,7 @@ view RestingWords() {
     </p>
   } else if game.badgers.is_finished() {
     <h2>"The family has finished digging"</h2>
-    <p>{final_result(game.badgers.answers)}</p>
+    <p>{final_result(game.badgers.all_answers())}</p>
   } else if game.badgers.is_between_rounds() {
     <h2>"Generation {game.generation} has dug a new room"</h2>
     <p>
@@ -58,6 +58,7 @@ view RestingButtons() {
     <button on.click={game.start_over()}>"Play again"</button>
   } else {
     <GoOn label="Carry on"/>
+    if game.badgers.visiting is not none { <button on.click={game.leave()}>"Leave"</button> }
   }
 }
 
@@ -78,7 +79,7 @@ view CopyResult() {
   var label = "Copy my result"
 
   fn copy_result() {
-    text = "Same Burrow or Mirror: {final_result(game.badgers.answers)}"
+    text = "Same Burrow or Mirror: {final_result(game.badgers.all_answers())}"
     @label = if await Clipboard.write(text) { "Copied" } else { "Couldn't copy" }
   }
 
