@@ -156,6 +156,30 @@ pub fn Family.homes_to_go_back_to(self) -> List<Generation> {
   generations.filter(generation => @can_go_back(generation))
 }
 
+// How many of a home's answers its speed can be fitted to.
+pub fn Family.matches_in(self, generation: Generation) -> Int {
+  claim result == @answers_in(generation).count(it => it.is_correct and it.kind != :mirror)
+
+  @answers_in(generation).count(answer => answer.is_fitted())
+}
+
+// The home that a finished game knows least about, of those that can take another round.
+pub fn Family.suggested_home(self) -> Generation? {
+  claim (result is not none)
+    == (@is_finished() and any generation: Generation { @answers_in(generation).size < 32 })
+  claim if result is some(home) {
+    @can_go_back(home) and every other: Generation {
+      if other != home and @answers_in(other).size < 32 {
+        @matches_in(home) < @matches_in(other)
+          or (@matches_in(home) == @matches_in(other) and home < other)
+      }
+    }
+  }
+
+  if not @is_finished() { return none }
+  @homes_to_go_back_to().min_by(generation => (@matches_in(generation), generation))
+}
+
 // Starts a visit, unless the game has moved on since it was offered.
 pub fn Family.go_back(edit self, generation: Generation) -> Bool {
   claim result == old @can_go_back(generation)

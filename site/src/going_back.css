@@ -10,6 +10,11 @@
 
 p { margin: 0; color: var(--muted-foreground); text-wrap: balance }
 
-.homes { display: flex; flex-wrap: wrap; justify-content: center; gap: 0.5rem; max-width: 38rem }
+.homes, .suggestion { display: flex; flex-wrap: wrap; align-items: center; justify-content: center; gap: 0.5rem }
+.homes { max-width: 38rem }
+.homes:not(:has(button)) { display: none }
+
+.suggestion p { color: var(--foreground) }
+.suggestion button { box-shadow: 0 0 0 2px var(--honey) inset }
 
 button { width: 12rem; min-height: 2.5rem; touch-action: manipulation }

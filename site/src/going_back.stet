@@ -4,15 +4,32 @@ import ./game
 
 pub view GoingBack() {
   live homes = game.badgers.homes_to_go_back_to()
+  live suggested = game.badgers.suggested_home()
 
   if game.phase is :resting and not @homes.is_empty() {
     <div class="going-back" role="group" aria-label="Go back to a home">
-      <p>"Go back for another round, to firm up a home's speed."</p>
+      if @suggested is some(suggested) {
+        <Suggestion generation={suggested}/>
+      } else {
+        <p>"Go back for another round, to firm up a home's speed."</p>
+      }
       <div class="homes">
-        for generation in @homes { <More generation={generation}/> }
+        for generation in @homes {
+          if generation != @suggested { <More generation={generation}/> }
+        }
       </div>
     </div>
   }
+}
+
+view Suggestion(generation: Generation) {
+  live matches =
+    game.badgers.matches_in(generation).with_noun("correct matching pair", "correct matching pairs")
+
+  <div class="suggestion">
+    <p>"Try {burrow.room_count(generation)} rooms next. That home has {@matches} to go by."</p>
+    <More generation={generation}/>
+  </div>
 }
 
 view More(generation: Generation) {

@@ -2,7 +2,8 @@ import json
 import test_tabs { css, open_tab, wait }
 
 import ./playing {
-  Player, back_in, family_with, missing_mirrors, round_a, round_a_without_kinds, round_b, six_times,
+  Player, back_in, family_with, missing_mirrors, mixed_answers, round_a, round_a_without_kinds,
+  round_b, six_times,
 }
 import ./speed { Answer }
 
@@ -14,6 +15,8 @@ const question = "Same burrow, or mirror image?"
 fn Player.offers(self) -> List<Text> { @tab.texts(css(".going-back button")) }
 
 fn more_with(rooms: [Int]) -> List<Text> { rooms.map(count => "More with {count} rooms") }
+
+fn Player.suggestion(self) -> List<Text> { @tab.texts(css(".suggestion :is(p, button)")) }
 
 fn Player.strip(self) -> (Text, Int) {
   (@tab.texts(css(".progress p")).join(""), @tab.count(css(".progress :is(.right, .wrong)")))
@@ -66,7 +69,7 @@ test "a visit from a new room comes back to it, and leaves that generation all o
   player = Player(answers: round_a() + round_a())
   tab = player.tab
   expect player.heading() == "Generation 3 has dug a new room"
-  expect player.offers() == more_with([5, 6])
+  expect player.offers() == more_with([5, 6]) and player.suggestion().is_empty()
   player.visit(5, round_b())
   expect player.heading() == "Generation 3 has dug a new room"
   expect tab.name_of(css("#casts")) == "A cast of a home with 7 rooms"
@@ -101,6 +104,30 @@ test "a visit outlasts a reload, and one that's left is finished with the angles
 
   player.visit(7, round_b()[3..])
   expect player.heading() == closing and player.rows()[2] == "7 rooms 16 of 16 42°/s"
+}
+
+test "the closing screen suggests the home with the fewest matches, and the smallest on a tie" {
+  set_time_limit(120s)
+  a = six_times(round_a())
+  player = Player(answers: a[..24] + mixed_answers([20, 140]) + a[32..])
+  expect player.rows()[3] == "8 rooms 8 of 8 Too few matches"
+  expect player.suggestion()
+    == ["Try 8 rooms next. That home has 2 correct matching pairs to go by.", "More with 8 rooms"]
+  expect player.offers() == more_with([8, 5, 6, 7, 9, 10])
+  player.visit(8, round_b())
+  expect player.rows()[3] == "8 rooms 16 of 16 Roughly 43°/s"
+  expect player.suggestion()
+    == ["Try 5 rooms next. That home has 4 correct matching pairs to go by.", "More with 5 rooms"]
+  player.tab.click("8 rooms")
+  expect player.speed() == ("Roughly 43°/s", "39 to 48°/s.")
+}
+
+test "a missed matching pair counts for nothing in the suggestion, and a full home is passed over" {
+  var answers = mixed_answers([]) + six_times(round_a())[8..]
+  answers[32].is_correct = false
+  player = Player(answers: answers, later: back_in(1, six_times(mixed_answers([]))[..24]))
+  expect player.offers() == more_with([9, 6, 7, 8, 10])
+  expect player.suggestion()[0].ends_with("has 3 correct matching pairs to go by.")
 }
 
 test "a home that was near chance gets a speed with 12 of 16, and not with 11" {
