@@ -12,7 +12,7 @@ import ./speed { Answer, Milliseconds, Reading }
 // another's.
 const angles: List<Degrees> = [20, 40, 60, 80, 100, 120, 140, 160]
 
-const generations: List<Generation> = [1, 2, 3, 4, 5, 6]
+pub const generations: List<Generation> = [1, 2, 3, 4, 5, 6]
 
 pub const pairs_per_round = angles.size
 pub const pair_count = generation_count * pairs_per_round

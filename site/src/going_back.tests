@@ -53,6 +53,7 @@ test "a round back with 7 rooms counts for that home and for the whole game" {
     "{5 + i} rooms 8 of 8 Roughly 50°/s"
   })
 
+  expect player.dots()[2] == "7 rooms: 42°/s, 39 to 47°/s" and not player.is_dashed(7)
   tab.click("Copy my result")
   expect tab.copied() == "Same Burrow or Mirror: {outcome}"
 
@@ -74,7 +75,7 @@ test "a visit from a new room comes back to it, and leaves that generation all o
   expect player.heading() == "Generation 3 has dug a new room"
   expect tab.name_of(css("#casts")) == "A cast of a home with 7 rooms"
   expect player.speed() == ("44°/s", "41 to 48°/s.")
-  expect tab.has_text(css(".reason"), "You have 24 of 24 right.")
+  expect tab.has_text(css(".reason"), "You have 24 of 24 right.") and player.dots().size == 2
 
   tab.click("Carry on")
   expect player.call_pair().left.burrow.rooms.size == 7
@@ -101,6 +102,7 @@ test "a visit outlasts a reload, and one that's left is finished with the angles
   expect player.offers().is_empty()
   tab.click("Leave")
   expect player.heading() == closing and player.rows()[2] == "7 rooms 11 of 11 Roughly 52°/s"
+  expect player.dots()[2] == "7 rooms: Roughly 52°/s, 49 to 55°/s" and player.is_dashed(7)
 
   player.visit(7, round_b()[3..])
   expect player.heading() == closing and player.rows()[2] == "7 rooms 16 of 16 42°/s"
@@ -110,12 +112,12 @@ test "the closing screen suggests the home with the fewest matches, and the smal
   set_time_limit(120s)
   a = six_times(round_a())
   player = Player(answers: a[..24] + mixed_answers([20, 140]) + a[32..])
-  expect player.rows()[3] == "8 rooms 8 of 8 Too few matches"
+  expect player.rows()[3] == "8 rooms 8 of 8 Too few matches" and player.dots().size == 5
   expect player.suggestion()
     == ["Try 8 rooms next. That home has 2 correct matching pairs to go by.", "More with 8 rooms"]
   expect player.offers() == more_with([8, 5, 6, 7, 9, 10])
   player.visit(8, round_b())
-  expect player.rows()[3] == "8 rooms 16 of 16 Roughly 43°/s"
+  expect player.rows()[3] == "8 rooms 16 of 16 Roughly 43°/s" and player.dots().size == 6
   expect player.suggestion()
     == ["Try 5 rooms next. That home has 4 correct matching pairs to go by.", "More with 5 rooms"]
   player.tab.click("8 rooms")
@@ -137,6 +139,7 @@ test "a home that was near chance gets a speed with 12 of 16, and not with 11" {
   expect player.rows()[0] == "5 rooms 6 of 8 Near chance"
   player.visit(5, missing_mirrors(misses, round_b()))
   expect player.rows()[0] == row
+  expect player.dots().any(dot => dot.starts_with("5 rooms")) == (misses == 2)
 }
 
 test "one miss on a visit can put the whole game near chance, and one hit can bring it back" {
@@ -145,10 +148,12 @@ test "one miss on a visit can put the whole game near chance, and one hit can br
     Player(answers: [0, 0, 3, 3, 4, 4].flat_map(misses => missing_mirrors(misses, round_a())))
   tab = player.tab
   expect player.speed() == ("50°/s", "50 to 50°/s.") and tab.has_text(css(".reason"), "34 of 48")
+  dots = player.dots()
+  expect dots == ["5 rooms: Roughly 50°/s, 50 to 50°/s", "6 rooms: Roughly 50°/s, 50 to 50°/s"]
   tab.click("More with 5 rooms")
   player.answer(:same, is_correct: false)
   expect player.speed() == ("Near chance", none) and tab.has_text(css(".reason"), "34 of 49")
-  expect player.rows().all(row => row.ends_with("Near chance"))
+  expect player.rows().all(row => row.ends_with("Near chance")) and player.dots().is_empty()
   expect not tab.has_text(css("main"), "°/s") and tab.count(css(".graph .trend")) == 0
   tab.click("6 rooms")
   expect tab.has_text(css(".reason"), "With 34 of 49 right in the whole game")
@@ -157,6 +162,7 @@ test "one miss on a visit can put the whole game near chance, and one hit can br
   tab.click("Next")
   player.answer(:mirror)
   expect player.speed() == ("50°/s", "50 to 50°/s.") and tab.has_text(css(".reason"), "35 of 50")
+  expect player.dots() == dots
 }
 
 test "a home is offered until it has 32 answers, and a game holds 192" {

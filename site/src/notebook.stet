@@ -1,11 +1,12 @@
-// The player's results: a speed, the graph that it comes from, and a row for each generation.
+// The player's results: a speed, the graph that it comes from, and a row and a dot for each home.
 import fields
 import extra/data_table
 
 import ./burrow { Generation }
 import ./family { Family }
 import ./graph { Graph }
-import ./speed { Answer, Reading }
+import ./speed { Answer, Reading, headline }
+import ./speed_chart { SpeedChart }
 import ./speed_range
 
 pub view Notebook(badgers: Family) {
@@ -32,6 +33,7 @@ pub view Notebook(badgers: Family) {
         for i, answer in badgers.answers_in(chosen) key i { <li>{graph.describe(answer)}</li> }
       </ol>
     }
+    <SpeedChart badgers={badgers}/>
   </section>
 }
 
@@ -41,19 +43,6 @@ view Summary(title: Str, reading: Reading, reason: Str) {
     <p class="speed" class.measured={reading is :measured(_)}>{headline(reading)}</p>
     <p class="reason">{reason}</p>
   </div>
-}
-
-fn headline(reading: Reading) -> Text {
-  match reading {
-    :too_few => "Not yet"
-    :near_chance => "Near chance"
-    :too_few_matches => "Too few matches"
-    :no_rise => "No clear slope"
-    :measured(found) => {
-      hedge = if speed.is_rough(found) { "Roughly " } else { "" }
-      "{hedge}{speed.degrees_per_second(found).with_commas()}°/s"
-    }
-  }
 }
 
 fn explain(answers: [Answer]) -> Text {

@@ -42,7 +42,7 @@ test "the speed, the graph and the table agree with sums done by hand" {
   ]
   expect tab.texts(css(".graph .time")) == ["0 s", "2 s", "4 s", "6 s", "8 s"]
   expect tab.count(css(".graph circle")) == 16
-  expect coordinates(tab, ".generation-2 circle:last-of-type", "cx cy") == [308, 25]
+  expect coordinates(tab, ".graph .generation-2 circle:last-of-type", "cx cy") == [308, 25]
   expect tab.attribute(css(".generation-3 .miss"), "transform") == "translate(206 190)"
   expect coordinates(tab, ".overall .trend", "x1 y1 x2 y2") == [70, 170, 308, 65]
   expect coordinates(tab, ".generation-1 .trend", "x1 y1 x2 y2") == [70, 175, 308, 105]

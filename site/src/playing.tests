@@ -140,4 +140,16 @@ pub fn Player.visit(self, rooms: Int, answers: [Answer]) {
 
 pub fn Player.rows(self) -> List<Text> { @tab.texts(css("tbody tr")) }
 
+// What each dot in the chart of speeds says.
+pub fn Player.dots(self) -> List<Text> {
+  count = @tab.count(css(".speed-chart .dot"))
+  expect @tab.count(css(".speed-chart .bar")) == count
+  List.filled_by(count, i => @tab.name_of(css(".speed-chart g:nth-of-type({i + 2}) .target")))
+}
+
+pub fn Player.is_dashed(self, rooms: Int) -> Bool {
+  expect @tab.count(css(".speed-chart .generation-{rooms - 4} .bar")) == 1
+  @tab.count(css(".speed-chart .generation-{rooms - 4}.rough")) == 1
+}
+
 pub fn Player.heading(self) -> Text { @tab.texts(css(".prompt h2")).join("") }
