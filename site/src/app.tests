@@ -1,6 +1,7 @@
-import test_tabs { BoundingBox, css, wait }
+import test_tabs { BoundingBox, BrowserTab, css, wait }
 
-import ./playing { Player, steady_answers }
+import ./playing { Player, back_in, mixed_answers, round_a, six_times, steady_answers }
+import ./speed { Answer }
 
 with test_tabs
 
@@ -17,7 +18,7 @@ test "the casts and both answers are in view together on a phone, a tablet and a
 
 test "random clicks, keys and reloads don't break the page" {
   set_time_limit(120s)
-  Player(answers: steady_answers(each(0, 7, 47))).tab.run_random_steps(40)
+  Player(answers: steady_answers(each(0, 7, 16, 47, 48))).tab.run_random_steps(40)
 }
 
 test "a phone on its side shows the whole of both casts, along with the answers" {
@@ -40,8 +41,16 @@ fn is_in_window(box: BoundingBox, width: Int, height: Int) -> Bool {
 test "in any window, however it was scrolled, a question shows the casts and both answers" {
   set_time_limit(120s)
   width = each(320, 390, 543, 568, 667, 844, 961, 1366)
-  player = Player(answers: steady_answers(41))
+
+  // A visit's strip is longer, so it may wrap where the stage is narrow.
+  is_visit = if width is 320 | 390 | 568 { each(false, true) } else { false }
+  player = Player(answers: steady_answers(if is_visit { 48 } else { 41 }))
   tab = player.tab
+  if is_visit {
+    tab.click("More with 10 rooms")
+    tab.press("escape")
+  }
+
   for height in [256, 320, 390, 480, 560, 580, 650, 900] {
     tab.resize(width, height)
     for (start, distance) in [("h1", -2000.0), (".notebook h2", 2000.0)] {
@@ -55,6 +64,61 @@ test "in any window, however it was scrolled, a question shows the casts and bot
 
       expect tab.bounding_box(css("#casts")).width >= 200.0
       tab.press("escape")
+    }
+  }
+}
+
+fn expect_nothing_cut_off(tab: BrowserTab) {
+  card = tab.bounding_box(css(".dig"))
+  for box in tab.bounding_boxes(css(".dig :is(h2, p, button)")) {
+    expect card.x <= box.x and box.x + box.width <= card.x + card.width
+  }
+
+  expect not tab.overflows_horizontally(css("html, .dig, .dig :is(h2, p, button, .buttons)"))
+}
+
+test "no heading or button is cut off at the end, at a new room or in a paused visit" {
+  set_time_limit(120s)
+  (width, height) = each((320, 256), (320, 640), (390, 800), (568, 320), (961, 650))
+  tab = Player(answers: steady_answers(each(40, 48))).tab
+  tab.resize(width, height)
+  expect_nothing_cut_off(tab)
+  tab.click("More with 9 rooms")
+  wait(600ms)
+  for part in [css("#casts"), "Same", "Mirror"] {
+    expect is_in_window(tab.bounding_box(part), width, height)
+  }
+
+  tab.press("escape")
+  expect tab.is_visible("Leave")
+  expect_nothing_cut_off(tab)
+}
+
+test "the suggested home shows on a laptop without scrolling" {
+  tab = Player(answers: steady_answers(48)).tab
+  tab.resize(1366, 768)
+  expect is_in_window(tab.bounding_box(css(".suggestion")), 1366, 768)
+}
+
+test "both charts' labels are legible and whole at any width, and so is a full home's row" {
+  fast = steady_answers(8).map(it => Answer { ..it, ms: 1000 + it.degrees / 10 })
+  slow = Answer { kind: :mirror, degrees: 180, ms: 45_000, is_correct: true }
+  tab = Player(
+    answers: fast + round_a(),
+    later: back_in(2, six_times(mixed_answers([]))[..23] + [slow]),
+  ).tab
+  for width in [320, 360, 390, 400, 961, 1366] {
+    tab.resize(width, 800)
+    card = tab.bounding_box(css(".notebook"))
+    for box in tab.bounding_boxes(css(".notebook svg text")) {
+      // That's the height of a line of 11 px text.
+      expect box.height.round() >= 12.0
+      expect card.x < box.x and box.x + box.width < card.x + card.width
+    }
+
+    inside = tab.bounding_box(css(".speed-chart"))
+    for cell in tab.bounding_boxes(css("tbody td")) {
+      expect cell.x + cell.width < inside.x + inside.width + 1.0
     }
   }
 }

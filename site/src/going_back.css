@@ -3,9 +3,14 @@
   grid-column: 1 / -1;
   justify-items: center;
   gap: 0.6rem;
-  padding: 0.75rem clamp(0.5rem, 2vw, 1rem) 1rem;
-  border-top: 1px solid var(--border);
+  margin-top: -0.5rem;
+  padding: 0 clamp(0.5rem, 2vw, 1rem) 1rem;
   text-align: center;
+}
+
+/* In a low window, this comes under the strip, and not under the other buttons. */
+@media (max-height: 36rem) {
+  .going-back { margin-top: 0.75rem }
 }
 
 p { margin: 0; color: var(--muted-foreground); text-wrap: balance }

@@ -1,6 +1,6 @@
-.graph { display: block; width: 100%; max-width: 30rem; margin-inline: auto }
+.graph { display: block; width: 100%; max-width: 30rem; margin-inline: auto; overflow: visible }
 
-text { fill: var(--muted-foreground); font-size: 11px }
+text { fill: var(--muted-foreground); font-size: var(--chart-text) }
 circle { fill: currentColor; stroke: var(--card) }
 
 .rule { stroke: #403024 }

@@ -1,4 +1,5 @@
 .notebook {
+  --chart-text: 12px;
   container-type: inline-size;
   display: grid;
   grid-template-columns: minmax(0, 1fr);
@@ -24,9 +25,15 @@ h2 {
 .speed.measured { color: var(--honey) }
 .reason { min-height: 3lh; color: var(--muted-foreground) }
 
-/* The reason gets room for its range, so that the table doesn't move when a home is chosen. */
 @container (width < 21rem) {
+  /* The reason gets room for its range, so that the table doesn't move when a home is chosen. */
   .reason { min-height: 4lh }
+
+  /* The charts shrink to fit, and their labels mustn't. */
+  .notebook :global(svg) { --chart-text: 15px }
+
+  /* A score such as "32 of 32" needs the room. */
+  .notebook :global(:is(td, th)) { padding-inline: 0.15rem }
 }
 
 .notebook :global(:is(thead, tr, td, th)) { --row-background: var(--card); background: var(--card) }

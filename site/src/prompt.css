@@ -1,5 +1,6 @@
 .prompt {
   display: grid;
+  grid-template-columns: minmax(0, 1fr);
   gap: 0.5rem;
   padding: 1rem 1.25rem 1.25rem;
   text-align: center;
@@ -34,6 +35,12 @@ button :global(kbd) { border-color: currentColor; background: none; color: inher
 @media (max-width: 40rem) {
   .words { min-height: 7.5rem }
   h2 { font-size: 1.2rem }
+}
+
+/* On a narrow phone, two buttons have to fit side by side. */
+@media (max-width: 24rem) {
+  .prompt { padding-inline: 0.75rem }
+  button { padding-inline: 0.5rem }
 }
 
 @media (max-height: 36rem) {

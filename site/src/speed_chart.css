@@ -10,7 +10,7 @@ h3 {
 
 svg { grid-area: 3 / 1; width: 100%; max-width: 30rem; margin-inline: auto; overflow: visible }
 
-text { fill: var(--muted-foreground); font-size: 12px }
+text { fill: var(--muted-foreground); font-size: var(--chart-text) }
 
 .rule { stroke: #403024 }
 .bar { stroke: currentColor; stroke-width: 3 }
