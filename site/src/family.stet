@@ -89,11 +89,7 @@ pub fn Family.home(self, generation: Generation) -> Burrow {
 }
 
 // What the whole game is judged by.
-pub fn Family.all_answers(self) -> List<Answer> {
-  claim result == @answers + @later.map(it => it.answer)
-
-  @answers + @later.map(it => it.answer)
-}
+pub fn Family.all_answers(self) -> List<Answer> { @answers + @later.map(it => it.answer) }
 
 // What one home is judged by, in the order that they were given.
 pub fn Family.answers_in(self, generation: Generation) -> List<Answer> {
@@ -115,6 +111,44 @@ pub fn Family.answers_of(self, round: Round) -> List<Answer> {
 fn eight_of(answers: [Answer], nth: Int) -> List<Answer> {
   end = nth * pairs_per_round
   answers[min(end - pairs_per_round, answers.size)..min(end, answers.size)]
+}
+
+// The whole game is just its six homes together, so no answer is left out or counted twice. It's
+// never longer than the table of odds in chance.stet.
+pub proof fn the_homes_make_up_the_game(family: Family, answer: Answer) {
+  claim copies(family.all_answers(), answer)
+    == generations.sum(generation => copies(family.answers_in(generation), answer))
+  claim family.all_answers().size <= 192
+
+  later_answers_split(family.later, answer)
+  first_answers_split(family.answers, answer)
+  prove copies(family.all_answers(), answer)
+    == copies(family.answers, answer) + copies(family.later.map(it => it.answer), answer)
+  prove every generation in generations {
+    copies(family.answers_in(generation), answer)
+      == copies(eight_of(family.answers, generation), answer)
+        + later_copies(family.later, generation, answer)
+  }
+}
+
+spec fn copies(answers: [Answer], answer: Answer) -> Int { answers.count(it => it == answer) }
+
+spec fn later_copies(later: [LaterAnswer], generation: Int, answer: Answer) -> Int {
+  copies(later.filter(it => it.generation == generation).map(it => it.answer), answer)
+}
+
+proof fn first_answers_split(answers: [Answer], answer: Answer) {
+  require answers.size <= 48
+  claim copies(answers, answer)
+    == generations.sum(generation => copies(eight_of(answers, generation), answer))
+}
+
+proof fn later_answers_split(later: [LaterAnswer], answer: Answer) {
+  claim later.size == generations.sum(generation => later.count(it => it.generation == generation))
+  claim copies(later.map(it => it.answer), answer)
+    == generations.sum(generation => later_copies(later, generation, answer))
+
+  if later.size > 0 { later_answers_split(later[..later.size - 1], answer) }
 }
 
 // Someone who only guesses will have one lucky generation in about one game in five. So no
@@ -201,6 +235,7 @@ pub fn Family.leave(edit self) {
 pub type Question { pub readonly pair: Pair, pub readonly game: Family }
   claim @game.answers.size < 48 or @game.visiting is not none
   claim @pair.left.burrow == @game.home(@game.round().generation)
+  claim @pair.left.burrow.rooms.size == 4 + (@game.visiting else @game.generation())
 
 // Every call deals a fresh pair, so there's nothing to gain by pausing or reloading to think. A
 // coin picks its kind, since with equal shares of each the last few could be known by counting.
@@ -256,10 +291,11 @@ pub fn Family.record(edit self, asked: Question, said: Kind, ms: Milliseconds) -
   }
 
   // An answer counts once, for the home whose casts were shown and for no other.
+  claim if result is not none { asked.pair.left.burrow == old @home(@round().generation) }
   claim if result is some(given) { is_permutation(@all_answers(), old @all_answers() + [given]) }
   claim if result is some(given) {
     every generation: Generation {
-      if asked.pair.left.burrow == @home(generation) {
+      if asked.pair.left.burrow.rooms.size == 4 + generation {
         @answers_in(generation) == (old self).answers_in(generation) + [given]
       } else {
         @answers_in(generation) == (old self).answers_in(generation)
@@ -276,6 +312,11 @@ pub fn Family.record(edit self, asked: Question, said: Kind, ms: Milliseconds) -
 
 fn Family.keep(edit self, given: Answer) {
   require not @is_finished()
+  spec home = old (@visiting else @generation())
+  claim @answers_in(home) == (old self).answers_in(home) + [given]
+  claim every other: Generation {
+    other == home or @answers_in(other) == (old self).answers_in(other)
+  }
 
   generation = @visiting else return @answers.push(given)
   if @answers_of(@round()).size == pairs_per_round - 1 { @visiting = none }

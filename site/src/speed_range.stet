@@ -42,11 +42,18 @@ fn nearest_speed(found: Trend, errors: Int) -> i128 {
 
   var reached: i128 = 0, missed: i128 = 1
   while rounds_to_at_least(found, errors, missed) {
+    invariant 0 <= reached < missed
+      and (reached == 0 or is_at_least(found, errors, 2 * reached - 1))
+
     reached = missed
     missed *= 2
   }
 
   while missed - reached > 1 {
+    invariant 0 <= reached < missed
+      and (reached == 0 or is_at_least(found, errors, 2 * reached - 1))
+    invariant not is_at_least(found, errors, 2 * missed - 1)
+
     middle = (reached + missed) / 2
     if rounds_to_at_least(found, errors, middle) { reached = middle } else { missed = middle }
   }
@@ -59,6 +66,13 @@ fn rounds_to_at_least(found: Trend, errors: Int, speed: i128) -> Bool {
 
   halves = Integer.from_i128(2 * speed - 1)
   gap = Integer.from_int(2000 * found.xx).sub(halves.mul_int(found.xy))
-  spread = Integer.from_i128(found.error_squared()).mul(halves).mul(halves)
-  gap.mul(gap.abs()).mul_int(found.count - 2).compare(spread.mul_int(errors * errors.abs())) >= 0
+  lead = gap.mul_int(found.count - 2).mul(gap.abs())
+  margin =
+    halves.mul_int(errors * errors.abs()).mul(halves).mul(Integer.from_i128(found.error_squared()))
+  prove gap.value() == 2000 * found.xx - (2 * speed - 1) * found.xy
+  prove lead.value() == (found.count - 2) * gap.value() * gap.value().abs()
+  prove margin.value()
+    == errors * errors.abs() * (2 * speed - 1) * (2 * speed - 1)
+      * (found.xx * found.yy - found.xy * found.xy)
+  lead.compare(margin) >= 0
 }
