@@ -25,12 +25,12 @@ It's written in Stet, whose pages are experimental. It has been tried only in Ch
 The owner has settled each of these.
 
 - **The speed comes from matching pairs alone,** as in the original experiment. No turn makes a mirror pair match, so its time isn't a fair measure of turning. Every speed and every line is fitted to the correct answers on matching pairs, and a line spans just their angles. Each answer is saved with what its pair was, whatever you said.
-- **Mirror pairs count toward everything else:** the score, the eight answers that a first reading needs, and the test of chance. A fair coin picks each of the 48 pairs' kinds, so a generation may have no speed of its own.
+- **Mirror pairs count toward everything else:** the score, the eight answers that a first reading needs, and the test of chance. A fair coin picks each pair's kind, so a generation may have no speed of its own.
 - **A speed needs three matching pairs answered correctly.** With fewer, the reading is "Too few matches", though "Not yet" and "Near chance" come first.
 - **One standard error is enough for a speed.** The speed is the inverse of the line's slope, so the time that it takes to see and press doesn't count, and there's none unless the slope is greater than its standard error.
 - **A speed is called rough** if it's fitted to fewer than seven answers, since a few dots can line up by luck, or if the error is over a third of the slope.
 - **The whole game's speed is one line through every generation,** with no allowance for larger homes taking longer.
-- **Near chance** means under 70% right, or a score that a coin would reach more than one time in twenty. So one generation needs 7 of 8, and a whole game 34 of 48: 33 is near chance. While the whole game is near chance, no generation has a speed either, even one with a perfect score.
+- **Near chance** means under 70% right, or a score that a coin would reach more than one time in twenty. So one round needs 7 of 8, two need 12 of 16, and a whole game 34 of 48, or 135 of 192 when every home is full. While the whole game is near chance, no generation has a speed either, even one with a perfect score.
 - **Chance is judged afresh after each answer,** so a lucky guesser may see a speed partway through a game.
 - **A mirror pair's angle** is the shortest turn to a grid position that lines up the most rooms.
 - **The rule about hidden rooms is for the views that you're asked about.** A cast that's turning, settled or on show may hide one.
@@ -53,26 +53,34 @@ The proofs are about calls that return. That digging and dealing always find som
 
 **No burrow can be turned into its own mirror image.** It's proved of every `Burrow` that none of the grid's 24 turns, with any slide, lays its mirror image on it. Those turns are proved to keep distances and handedness and to leave out no rotation of the grid, and the mirror to swap left and right. It's also proved that a "same" pair has one burrow twice, and that a "mirror" pair has a burrow and its reflection, which no such move can match. That no other angle would do it is tested, by a second method that uses only distances and handedness. Finding the turn that settles a pair is tested too, against a search of every move.
 
-**Each generation adds a room.** It's proved that each home has the rooms of the last and one more, which opens off exactly one older room, that a generation lasts eight answers, and that a pair is dealt from the current generation's home. That every home has a side passage is tested.
+**Each generation adds a room.** It's proved that each home has the rooms of the last and one more, which opens off exactly one older room, that a generation lasts eight answers of its own, and that a pair is dealt from the current generation's home, or on a visit from the home that you've gone back to. That every home has a side passage is tested.
 
 **Views that hide a whole room are rejected.** Each room, and the tunnel between every two rooms that touch, gets a round outline on the screen. It's proved for both casts of every pair, from their own rooms and poses, that no outline in front of a room covers the patch at its middle, and that a question hangs just those two views, however the player drags. The claims share with the code the arithmetic that places and sizes an outline, so that's only tested: the plaster that's drawn stays inside the outlines, and each room is on top at its own center. It's also only tested that both casts and both answers are in the window when a pair appears, at sizes from 320 by 256 up.
 
 **Only correct answers on matching pairs count toward the speed.** It's proved that a speed is the inverse of the least-squares slope of just those answers, and of correct ones with no kind, to the nearest whole number, and that a generation's speed uses just its own answers. It's also proved that changing the times and angles of mirror pairs and wrong answers, in any way, leaves the reading and its fitted line the same. The claims spell out the formulas for the slope and its standard error. That those are the right formulas is tested, by hand and against what the line leaves over, and so is the line that's graphed, with where it starts and ends.
 
-**No speed is reported near chance.** It's proved that, from eight answers on, the score on pairs of both kinds is judged near chance just when it's under 70% or a coin would reach it more than one time in twenty, by the exact odds for every length of game. There's no speed then, or from fewer than eight answers, and no generation has one while the whole game is near chance. The table of those odds is tested against printed values, and the coin that picks each pair is tested for fairness. The odds are for one look, and over a whole game a guesser has more chances to see a speed briefly.
+**No speed is reported near chance.** It's proved that, from eight answers on, the score on pairs of both kinds is judged near chance just when it's under 70% or a coin would reach it more than one time in twenty, by the exact odds for every length of game, up to 192 answers. There's no speed then, or from fewer than eight answers, and no home has one while the whole game, with its visits, is near chance. That the page then shows no range, dot or bar is only tested. The table of those odds is tested against printed values and Pascal's triangle, and the coin that picks each pair is tested for fairness. The odds are for one look, and over a whole game a guesser has more chances to see a speed briefly.
 
 **Everyone else gets a speed if their times on matching pairs rise.** It's proved that they have too few matches just when there are fewer than three answers to fit, and otherwise get a speed just when the slope is greater than its standard error. It's judged rough just when it's fitted to fewer than seven answers, or the error is over a third of the slope. A save with no kinds is proved to have at least seven behind any speed.
 
-**An answer is marked truly, and kept in the game that asked it.** It's proved that an answer is marked right just when it names the pair's kind, that it carries that kind whatever was said, that it's kept just when the game hasn't changed since that pair was dealt, and that a finished game deals no more. It's also proved that a game's saved text reads back as the same game, kinds included. Which answer each button and key gives is only tested, and so is the browser's part in reloads and other tabs.
+**A range is one standard error either way.** It's proved that its ends are the nearest whole numbers to the speeds at the slope plus and minus its error. The claim spells that out with the square root squared away. That this is the right formula, and that a speed lies within its range, is tested.
 
-**Answers are forgotten only if you agree.** It's proved that the page starts a new family only after a yes in a dialog, and the compiler allows only two other functions to write the save. Each is one line, which calls a method that's proved to keep every answer.
+**An answer is marked truly, and kept in the game that asked it.** It's proved that an answer is marked right just when it names the pair's kind, that it carries that kind whatever was said, that it's kept just when the game hasn't changed since that pair was dealt, and that a finished game deals no more except on a visit. It's also proved that a game's saved text reads back as the same game, kinds and visits included. Which answer each button and key gives is only tested, and so is the browser's part in reloads and other tabs.
 
-The angles, the timing, the rest of saving and all that the page draws or says are only tested. Page tests read back the canvas's pixels, the graph's coordinates, the table and each sentence about a speed. They also play a whole game at a known speed, play on from an old save, and play in two tabs at once. A save's limits are checked as it's read, and package.stet has the compiler refuse requests, links and addresses in markup.
+**Every answer counts once, for the home whose casts were shown.** It's proved that keeping an answer adds it once to the whole game and once to that home, and leaves every other home's answers as they were. It's also proved that the whole game's answers are just the six homes' together. That each score, graph and sentence is given the right list is only tested.
+
+**Going back never digs a room, changes an earlier answer or uses up one of the family's 48 pairs.** That's proved of starting a visit, dealing and answering in it, and leaving. It's also proved that a visit can start just between rounds, in a home that has from 8 to 31 answers, that it ends with its round unless you leave, and that the suggested home is the one that the rule names. That a round asks each angle once, even across two visits, is only tested, and so is which buttons the page offers.
+
+**Answers are forgotten only if you agree.** It's proved that the page starts a new family only after a yes in a dialog, and the compiler allows only four other functions to write the save. Each is one line, which calls a method that's proved to keep every answer.
+
+The angles, the timing, the rest of saving and all that the page draws or says are only tested. Page tests read back the canvas's pixels, both charts' coordinates, the table and each sentence about a speed. They also play a whole game at a known speed, go back to homes, play on from an old save, and play in two tabs at once. A save's limits are checked as it's read, and package.stet has the compiler refuse requests, links and addresses in markup.
 
 ## Other things that you may notice
 
 - On the graph, a filled dot is a correct answer on a matching pair, a ring is one on a mirror pair, and a cross is a wrong answer. The lines follow just the filled dots, though the time axis grows to hold every mark. Tooltips and the list of answers say which pairs were mirrors.
-- Each generation aims at the angles from 20° to 160°, in steps of 20°. Where a shortcut or a lack of clear views changes one, the true angle is what's graphed.
+- Each round aims at the angles from 20° to 160°, in steps of 20°. Where a shortcut or a lack of clear views changes one, the true angle is what's graphed.
+- A dot on the second chart also has its tooltip written over the chart when you tap it or tab to it. Choosing a home in the table doesn't change that chart.
+- A visit starts as soon as you press its button, and the badgers on the hill stay as they were. The suggestion counts an old answer with no kind as a matching pair, as speeds do.
 - A pair is put away, uncounted, if you pause, hide the tab, reload, play in another tab or take over 45 seconds. You get a fresh one afterward. A press in the first fifth of a second is ignored.
 - Before each pair, the page scrolls to the casts if it has to. In a low window, the buttons go beside them.
 - Your game is kept in this browser, and nothing is sent anywhere. If the browser is killed, it may lose the last minute's answers.
@@ -87,9 +95,9 @@ It's all in site/src.
 |-|-|
 | Shapes | grid, matching, burrow |
 | Views and pairs | camera, sight, pair |
-| Scoring | chance, trend, speed, family |
+| Scoring | chance, trend, speed, speed_range, family |
 | State | game, example |
 | Drawing the casts, on a 2D canvas | plaster, staging, framing, cast_picture, stage |
-| The rest of the page | app, scenery, progress, prompt, notebook, graph |
+| The rest of the page | app, scenery, progress, prompt, going_back, notebook, graph, speed_chart |
 
-It uses Stet's look, icons, dialog, shortcuts, data_table, gestures and space. Of the shortcuts widget, it leaves out the palette and the help sheet, since there are only four keys. This copy of Stet has no part for charts, so the graph is plain SVG.
+It uses Stet's look, icons, dialog, shortcuts, tooltips, data_table, gestures and space. Of the shortcuts widget, it leaves out the palette and the help sheet, since there are only four keys. The first graph's marks keep the browser's own tooltips, since there can be 192 of them to tab through, and the list of answers gives the same words to the keyboard. This copy of Stet has no part for charts, so both are plain SVG.
