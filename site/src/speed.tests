@@ -1,4 +1,5 @@
 import ./playing { mixed_answers, round_a, scattered_answers }
+import ./speed_range
 
 // Someone who needs a second to see and press, and turns 50 degrees a second.
 fn steady_answers() -> List<Answer> {
@@ -107,7 +108,7 @@ test "the speed is rounded to the nearest degree a second" {
 }
 
 test "the slowest and widest answers that a game can hold still get their speed" {
-  extremes = List.filled_by(48, i => Answer {
+  extremes = List.filled_by(each(48, 192), i => Answer {
     kind: :same,
     degrees: i % 2 * 180,
     ms: i % 2 * 45_000,
@@ -117,4 +118,5 @@ test "the slowest and widest answers that a game can hold still get their speed"
   expect reading(extremes) is :measured(found)
     and degrees_per_second(found) == 4
     and not is_rough(found)
+    and speed_range.of(found).describe() == "4 to 4°/s"
 }
