@@ -24,7 +24,7 @@ It's written in Stet, whose pages are experimental. It has been tried only in Ch
 
 The owner has settled each of these.
 
-- **The speed comes from matching pairs alone,** as in the original experiment. No turn makes a mirror pair match, so its time isn't a fair measure of turning. Every speed and every line is fitted to the correct answers on matching pairs, and a line spans just their angles. Each answer is saved with what its pair was, whatever you said.
+- **The speed comes from matching pairs alone,** as in the original experiment. No turn makes a mirror pair match, so its time isn't a fair measure of turning. Every speed and every line is fitted to the correct answers on matching pairs, apart from lapses, and a line spans just their angles. Each answer is saved with what its pair was, whatever you said.
 - **Mirror pairs count toward everything else:** the score, the eight answers that a first reading needs, and the test of chance. A fair coin picks each pair's kind, so a generation may have no speed of its own.
 - **A speed needs three matching pairs answered correctly.** With fewer, the reading is "Too few matches", though "Not yet" and "Near chance" come first.
 - **One standard error is enough for a speed.** The speed is the inverse of the line's slope, so the time that it takes to see and press doesn't count, and there's none unless the slope is greater than its standard error.
@@ -34,7 +34,7 @@ The owner has settled each of these.
 - **Chance is judged afresh after each answer,** so a lucky guesser may see a speed partway through a game.
 - **A mirror pair's angle** is the shortest turn to a grid position that lines up the most rooms.
 - **The rule about hidden rooms is for the views that you're asked about.** A cast that's turning, settled or on show may hide one.
-- **Answers that were saved before kinds were kept have no kind.** They count, and are drawn and listed, as matching pairs, though about half were mirrors. So an old game keeps the speeds that it showed and can be played on, but only its new answers are told apart.
+- **Answers that were saved before kinds were kept have no kind.** They count, and are drawn and listed, as matching pairs, though about half were mirrors. So an old game keeps the speeds that it showed, unless it has a lapse, and can be played on, but only its new answers are told apart.
 - **If a save can't be read,** a new game starts without a notice, and the old text is kept under the key `family.unread`.
 
 ## Going back, and speed against rooms
@@ -43,9 +43,28 @@ The owner has settled each of these.
 - **You can go back between rounds,** on the new-room screen and the closing screen, to any home whose first round is done and that isn't full. A visit plays one round under all the usual rules, and then returns to the screen that you left.
 - **A visit is saved,** so it survives reloads and other tabs follow it. If you leave early, its answers stay, and your next visit to that home asks just the angles that its round still lacks.
 - **These answers count like any others,** for their home and for the whole game. "New family" and "Play again" forget them too.
-- **The closing screen suggests a home:** of those that aren't full, the one with the fewest correct matching pairs, and the smallest on a tie.
+- **The closing screen suggests a home:** of those that aren't full, the one with the fewest correct matching pairs that aren't lapses, and the smallest on a tie.
 - **Every speed has a range:** the speeds at the slope plus and minus one standard error, each to the nearest whole number. The closing sentence leaves it out.
 - **The second chart has a dot and a bar for each home that has a speed.** The bar is its range, and is dashed if the speed is rough. The axis is scaled to the dots, and a bar that passes the top ends in an arrow.
+
+## Lapses
+
+Looking away once shouldn't spoil a game, so a very slow answer is set aside.
+
+- **A lapse is an answer that took more than 10 s, and also more than three times your usual time in that home.** It can be on either kind of pair, and right or wrong.
+- **A home's usual time is the median of its correct answers on matching pairs,** over all of its rounds, slow ones included. With an even count, that's the mean of the middle two. The owner hasn't yet said which answers the median is of. Mirror pairs and wrong answers are left out because their times would otherwise decide which answers are fitted, and they must never move a speed.
+- **Lapses are judged afresh after each answer,** and aren't saved. So an answer can become a lapse, or stop being one. Old games are judged the same way, even if that changes a speed or makes it rough, and an answer with no kind counts as a matching pair.
+- **No speed, range or line is fitted to a lapse,** for its home or for the whole game. It isn't among the matching pairs that are counted for "going by", "Too few matches", "Roughly" or the suggested home.
+- **A lapse is still an answer.** It stays in the save, fills its place in its round, and counts as right or wrong in every score and test of chance.
+- **On the graph, it's a triangle on the top edge,** and the time axis is scaled to the other answers. Its tooltip and its line in the list keep its true time.
+- **A reading's reason says how many lapses are set aside.** A home's reason counts just that home's, even while the whole game is near chance. The closing sentence doesn't mention them.
+
+**A slow answer can go unnoticed,** and is then graphed and fitted like any other:
+
+- if it took 10 s or less, however quick you usually are;
+- if your usual time in that home is 15 s or more, since a pair is put away after 45 s;
+- if it's a correct matching pair, and half or more of that home's were as slow. That's always so of the slower one while a home has just two, or of its only one, which can still spoil the whole game's speed. Going back to that home can show it up;
+- if its home has no correct matching pair yet, and so no usual time.
 
 ## The rules, and how each is kept
 
@@ -77,7 +96,7 @@ The angles, the timing, the rest of saving and all that the page draws or says a
 
 ## Other things that you may notice
 
-- On the graph, a filled dot is a correct answer on a matching pair, a ring is one on a mirror pair, and a cross is a wrong answer. The lines follow just the filled dots, though the time axis grows to hold every mark. Tooltips and the list of answers say which pairs were mirrors.
+- On the graph, a filled dot is a correct answer on a matching pair, a ring is one on a mirror pair, a cross is a wrong answer, and a triangle is a lapse of any sort. The lines follow just the filled dots, though the time axis grows to hold the rings and crosses too. Tooltips and the list of answers say which pairs were mirrors.
 - Each round aims at the angles from 20° to 160°, in steps of 20°. Where a shortcut or a lack of clear views changes one, the true angle is what's graphed.
 - A dot on the second chart also has its tooltip written over the chart when you tap it or tab to it. Choosing a home in the table doesn't change that chart.
 - A visit starts as soon as you press its button, and the badgers on the hill stay as they were. The suggestion counts an old answer with no kind as a matching pair, as speeds do.
