@@ -59,6 +59,26 @@ pub fn missing_mirrors(count: Int, take round: List<Answer>) -> List<Answer> {
   round
 }
 
+// The same answers, except that the one at this angle took this long.
+pub fn retimed(round: [Answer], degrees: Int, ms: Milliseconds) -> List<Answer> {
+  round.map(it => if it.degrees == degrees { Answer { ..it, ms } } else { it })
+}
+
+// A slow model of which of a home's answers are lapses. It finds the median without sorting, by
+// dropping the quickest and the slowest time until just one or two are left.
+pub fn lapses_by_hand(home: [Answer]) -> List<Bool> {
+  var times = home.filter(it => it.is_correct and it.kind != :mirror).map(it => Int(it.ms))
+  if times.is_empty() { return home.map(_ => false) }
+  while times.size > 2 {
+    for extreme in [times.min(), times.max()] {
+      _ = times.remove(times.find_where(it => it == extreme) else panic("it came from the list"))
+    }
+  }
+
+  usual = F64(times.sum()) / F64(times.size)
+  home.map(it => it.ms > 10_000 and F64(it.ms) > 3.0 * usual)
+}
+
 // The page wrote this before it kept kinds.
 pub const round_a_without_kinds = `{"seed":12,"answers":[`
   + `{"degrees":20,"ms":1400,"is_correct":true},{"degrees":40,"ms":3000,"is_correct":true},`

@@ -22,8 +22,14 @@ pub Answer is Json
 
 pub fn Answer.seconds(self) -> F64 { F64(@ms) / 1000.0 }
 
-// Speeds and lines come from just these answers. One with no kind counts as a matching pair.
-pub fn Answer.is_fitted(self) -> Bool { @is_correct and @kind != :mirror }
+// An answer with no kind counts as a matching pair.
+pub fn Answer.is_correct_match(self) -> Bool { @is_correct and @kind != :mirror }
+
+// Speeds and lines come from just these answers.
+pub fn Answer.is_fitted(self) -> Bool { @is_correct_match() }
+
+// Whether an answer is a lapse depends on its home's other answers, so this is never saved.
+pub data JudgedAnswer { answer: Answer, is_lapse: Bool }
 
 // With `no_rise`, the times don't clearly grow with the angle, so there's no slope to invert.
 pub type Reading = too_few | near_chance | too_few_matches | no_rise | measured(Trend)
