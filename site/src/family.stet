@@ -5,8 +5,9 @@ import random
 
 import ./burrow { Burrow, Generation, generation_count }
 import ./chance
+import ./lapse
 import ./pair { Degrees, Kind, Pair }
-import ./speed { Answer, Milliseconds, Reading }
+import ./speed { Answer, JudgedAnswer, Milliseconds, Reading }
 
 // Each round asks about each of these angles once, so that one home's speed compares with
 // another's.
@@ -151,24 +152,31 @@ proof fn later_answers_split(later: [LaterAnswer], answer: Answer) {
   if later.size > 0 { later_answers_split(later[..later.size - 1], answer) }
 }
 
+pub fn Family.judged_in(self, generation: Generation) -> List<JudgedAnswer> {
+  lapse.judge(@answers_in(generation))
+}
+
+// Larger homes take longer, so even in the whole game each answer is judged within its own home.
+pub fn Family.all_judged(self) -> List<JudgedAnswer> {
+  generations.flat_map(generation => @judged_in(generation))
+}
+
+pub fn Family.reading(self) -> Reading { speed.reading(@all_judged()) }
+
 // Someone who only guesses will have one lucky generation in about one game in five. So no
 // generation has a speed while the game as a whole is near chance.
 pub fn Family.reading_in(self, generation: Generation) -> Reading {
-  claim if speed.reading(@all_answers()) is :near_chance { result is not :measured(_) }
+  claim if @reading() is :near_chance { result is not :measured(_) }
   claim if result is :measured(_) {
     not chance.could_be_guessing(@all_answers().count(it => it.is_correct), @all_answers().size)
   }
 
-  claim if speed.reading(@all_answers()) is not :near_chance {
-    identical(result, speed.reading(@answers_in(generation)))
+  claim if @reading() is not :near_chance {
+    identical(result, speed.reading(@judged_in(generation)))
   }
 
-  own = speed.reading(@answers_in(generation))
-  if own is not :too_few and speed.reading(@all_answers()) is :near_chance {
-    :near_chance
-  } else {
-    own
-  }
+  own = speed.reading(@judged_in(generation))
+  if own is not :too_few and @reading() is :near_chance { :near_chance } else { own }
 }
 
 fn Family.is_full(self, generation: Generation) -> Bool {
@@ -192,9 +200,10 @@ pub fn Family.homes_to_go_back_to(self) -> List<Generation> {
 
 // How many of a home's answers its speed can be fitted to.
 pub fn Family.matches_in(self, generation: Generation) -> Int {
-  claim result == @answers_in(generation).count(it => it.is_correct and it.kind != :mirror)
+  claim result == @judged_in(generation)
+    .count(it => it.answer.is_correct and it.answer.kind != :mirror and not it.is_lapse)
 
-  @answers_in(generation).count(answer => answer.is_fitted())
+  @judged_in(generation).count(it => it.is_fitted())
 }
 
 // The home that a finished game knows least about, of those that can take another round.

@@ -1,3 +1,6 @@
+import ./playing { lapses_by_hand }
+import ./trend { Trend }
+
 fn Family.ask(edit self) -> Question { @deal() else panic("the game has pairs left") }
 
 // Moves the game on without the work of dealing a pair.
@@ -205,4 +208,46 @@ test "any mix of play, visits and reloads keeps each answer once, in its own hom
       expect family.answers_in(i + 1).map(it => Int(it.ms)) == times
     }
   }
+}
+
+// Each home is slower than the last, and one answer in eight or so is far slower than the rest.
+test "a whole game's lapses, speeds and counts agree with a model that takes each home alone" (
+  seed: u32,
+  count: u8,
+) {
+  var rng = random.new(seed), homes = List.filled(6, List<Answer>()), family = Family(5)
+  for _ in 0..count {
+    _ = family.go_back(rng.below(6) + 1)
+    if family.is_finished() { continue }
+    home = family.round().generation
+    degrees = rng.below(181)
+    given = Answer {
+      kind: if rng.chance(0.1) { none } else if rng.chance(0.5) { :same } else { :mirror },
+      degrees,
+      ms: if rng.chance(0.12) { rng.below(45_001) } else { home * (500 + 15 * degrees) },
+      is_correct: rng.chance(0.9),
+    }
+
+    homes[home - 1].push(given)
+    family.keep(given)
+  }
+
+  var fitted = List<Answer>()
+  for i, home in homes {
+    lapses = lapses_by_hand(home)
+    expect family.judged_in(i + 1).map(it => it.is_lapse) == lapses
+    before = fitted.size
+    for at, answer in home {
+      if answer.is_correct and answer.kind != :mirror and not lapses[at] { fitted.push(answer) }
+    }
+
+    expect family.matches_in(i + 1) == fitted.size - before
+    if family.reading_in(i + 1) is :measured(found) { expect found == fit_of(fitted[before..]) }
+  }
+
+  if family.reading() is :measured(found) { expect found == fit_of(fitted) }
+}
+
+fn fit_of(answers: [Answer]) -> Trend? {
+  trend.fit(answers.map(it => (Int(it.degrees), Int(it.ms))))
 }

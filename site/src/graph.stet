@@ -1,7 +1,7 @@
 // The graph of answer time against turning angle.
 import ./burrow { Generation }
 import ./family { Family }
-import ./speed { Answer, Reading }
+import ./speed { Answer, JudgedAnswer, Reading }
 
 // The edges of the plot, in a drawing that's 360 by 250.
 const left = 36.0
@@ -23,8 +23,8 @@ fn y_of(ms: F64, step: Int) -> F64 { bottom - (bottom - top) * ms / F64(1000 * s
 
 // Shows the `chosen` generation, or all of them with a line through the lot.
 pub view Graph(badgers: Family, chosen: Generation?) {
-  live all = badgers.all_answers()
-  live step = seconds_per_step(@all)
+  live all = badgers.all_judged()
+  live step = seconds_per_step(badgers.all_answers())
 
   <svg
     class="graph"
@@ -38,16 +38,16 @@ pub view Graph(badgers: Family, chosen: Generation?) {
     </clipPath>
     for generation in 1..=burrow.generation_count {
       if chosen is none or chosen == generation {
-        answers = badgers.answers_in(generation)
+        answers = badgers.judged_in(generation)
         <g class="generation-{generation}" class.among-all={chosen is none}>
           <TrendLine reading={badgers.reading_in(generation)} answers={answers} step={@step}/>
-          for i, answer in answers key i { <Mark answer={answer} step={@step}/> }
+          for i, judged in answers key i { <Mark answer={judged.answer} step={@step}/> }
         </g>
       }
     }
     if chosen is none {
       <g class="overall">
-        <TrendLine reading={speed.reading(@all)} answers={@all} step={@step}/>
+        <TrendLine reading={badgers.reading()} answers={@all} step={@step}/>
       </g>
     }
   </svg>
@@ -80,7 +80,7 @@ view Mark(answer: Answer, step: Int) {
   live y = y_of(F64(answer.ms), step)
 
   if answer.is_correct {
-    <circle class.ring={not answer.is_fitted()} cx={@x} cy={@y} r="3.6">
+    <circle class.ring={not answer.is_correct_match()} cx={@x} cy={@y} r="3.6">
       <title>{describe(answer)}</title>
     </circle>
   } else {
@@ -97,9 +97,9 @@ pub fn describe(answer: Answer) -> Text {
 }
 
 // There's a line only when there's a speed, and it spans the angles that it was fitted to.
-view TrendLine(reading: Reading, answers: [Answer], step: Int) {
+view TrendLine(reading: Reading, answers: [JudgedAnswer], step: Int) {
   if reading is :measured(found) {
-    angles = answers.filter(answer => answer.is_fitted()).map(answer => answer.degrees)
+    angles = answers.filter(it => it.is_fitted()).map(it => it.answer.degrees)
     from = angles.min() else panic("a speed comes from fitted answers")
     to = angles.max() else panic("a speed comes from fitted answers")
     <line

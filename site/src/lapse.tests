@@ -1,5 +1,9 @@
+import test_tabs { css }
+
 import ./pair { Kind }
-import ./playing { lapses_by_hand, retimed, round_a }
+import ./playing {
+  Player, lapses_by_hand, missing_mirrors, mixed_answers, retimed, round_a, round_a_without_kinds,
+}
 import ./speed { Milliseconds }
 
 fn matches_taking(times: [Milliseconds]) -> List<Answer> {
@@ -52,4 +56,102 @@ test "any home's lapses are those that the rule gives by hand" (drawn: List<(Ans
   home = drawn.map(((it, is_quick)) => if is_quick { Answer { ..it, ms: it.ms / 8 } } else { it })
   expect judge(home).map(it => it.answer) == home
   expect judge(home).map(it => it.is_lapse) == lapses_by_hand(home)
+}
+
+fn Player.speed(self) -> Text { @tab.texts(css(".speed")).join("") }
+
+fn Player.reason(self) -> Text { @tab.texts(css(".reason")).join("") }
+
+// A finished game that's all round A, except in one home.
+fn game_with(rooms: Int, round: [Answer]) -> List<Answer> {
+  List.filled_by(48, i => if 5 + i / 8 == rooms { round[i % 8] } else { round_a()[i % 8] })
+}
+
+test "one answer of 30 s doesn't spoil a game, before a reload or after it" with test_tabs {
+  answers = game_with(7, retimed(round_a(), 60, 30_000))
+  player = Player(answers: answers)
+  tab = player.tab
+  for _ in 0..2 {
+    expect player.speed() == "50°/s"
+    expect player.reason().starts_with("Each degree adds 20.0 ms, going by 23 matching pairs.")
+    expect tab.texts(css(".prompt p"))
+      == ["48 of 48 right, turning burrows at 50 degrees a second."]
+    expect player.rows()[2] == "7 rooms 8 of 8 Roughly 50°/s" and player.dots().size == 6
+    expect tab.texts(css(".suggestion p"))
+      == ["Try 7 rooms next. That home has 3 correct matching pairs to go by."]
+    expect player.saved().answers == answers
+    tab.reload()
+  }
+}
+
+test "an answer of 10.0 s is fitted, and one of 10.1 s isn't" with test_tabs {
+  // The graph puts 140° at x = 274, and 100° at x = 206.
+  (ms, expected, line_end) =
+    each((10_000, "Roughly 15°/s", "274"), (10_100, "Roughly 50°/s", "206"))
+  player = Player(answers: retimed(round_a(), 140, ms))
+  expect player.speed() == expected
+  expect player.tab.attribute(css(each(".overall .trend", ".generation-1 .trend")), "x2")
+    == line_end
+}
+
+test "an answer of three usual times is fitted, and a slower one isn't" with test_tabs {
+  slow = retimed(retimed(retimed(round_a(5000), 20, 3000), 60, 4000), 100, 6000)
+  expect Player(answers: retimed(slow, 140, 15_000)).speed() == "Roughly 11°/s"
+  player = Player(answers: retimed(slow, 140, 15_100))
+  expect player.dots() == ["5 rooms: Roughly 27°/s, 22 to 33°/s"]
+}
+
+test "a missed lapse counts as wrong, and two put a round near chance" with test_tabs {
+  one = retimed(missing_mirrors(1, round_a()), 40, 30_000)
+  var player = Player(answers: one)
+  expect player.rows()[0] == "5 rooms 7 of 8 Roughly 50°/s"
+
+  player = Player(answers: retimed(missing_mirrors(1, one), 80, 30_000))
+  expect player.rows()[0] == "5 rooms 6 of 8 Near chance"
+}
+
+test "a lapse can leave a home with too few matches, and that home is suggested" with test_tabs {
+  player = Player(answers: game_with(8, retimed(mixed_answers([20, 60, 140]), 60, 30_000)))
+  expect player.rows()[3] == "8 rooms 8 of 8 Too few matches"
+  expect player.tab.texts(css(".suggestion p"))
+    == ["Try 8 rooms next. That home has 2 correct matching pairs to go by."]
+  expect player.speed() == "50°/s" and player.reason().contains("going by 22 matching pairs.")
+}
+
+test "a home that's slow throughout has no lapse, even in the whole game" with test_tabs {
+  player = Player(answers: game_with(10, round_a().map(it => Answer { ..it, ms: 5 * it.ms })))
+  expect player.rows()[5] == "10 rooms 8 of 8 Roughly 10°/s"
+  expect player.reason().contains("going by 24 matching pairs.")
+}
+
+test "a lapse stops being one when a slower round raises its home's usual time" with test_tabs {
+  set_time_limit(120s)
+  player = Player(answers: retimed(round_a(), 140, 11_000))
+  expect player.speed() == "Roughly 50°/s"
+  slower = mixed_answers([40, 80, 120, 160], 8000)
+    .map(it => if it.kind == :same { Answer { ..it, ms: 2000 + 50 * it.degrees } } else { it })
+  player.visit(5, slower)
+  expect player.speed() == "15°/s" and player.dots() == ["5 rooms: 15°/s, 13 to 20°/s"]
+}
+
+test "a game that was saved without kinds has its lapse set aside too" with test_tabs {
+  player = Player()
+  player.tab.store(:local, "family", round_a_without_kinds.replace("2200", "30000"))
+  player.tab.reload()
+  expect player.speed() == "Roughly 101°/s"
+  expect player.reason().contains("going by 7 matching pairs.")
+  expect player.reason().ends_with("gives 70 to 186°/s.")
+}
+
+test "a slow answer gets its usual verdict, is saved, and fills its place in its round"
+    with test_tabs {
+  player = Player(answers: round_a()[..7])
+  player.answer(:same, ms: 30_000)
+  expect player.heading() == "Yes, it's the same burrow"
+  expect player.tab.has_text(css(".prompt p"), "You took 30.0 s.")
+  expect player.tab.count(css(".progress .right")) == 8
+  expect player.rows()[0] == "5 rooms 8 of 8 Roughly 50°/s"
+  player.tab.click("Next")
+  expect player.heading() == "Generation 2 has dug a new room"
+  expect player.saved().answers[7].ms == 30_000
 }

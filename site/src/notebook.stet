@@ -5,7 +5,7 @@ import extra/data_table
 import ./burrow { Generation }
 import ./family { Family }
 import ./graph { Graph }
-import ./speed { Answer, Reading, headline }
+import ./speed { JudgedAnswer, Reading, headline }
 import ./speed_chart { SpeedChart }
 import ./speed_range
 
@@ -22,8 +22,8 @@ pub view Notebook(badgers: Family) {
     } else {
       <Summary
         title="Your speed of mental rotation"
-        reading={speed.reading(badgers.all_answers())}
-        reason={explain(badgers.all_answers())}
+        reading={badgers.reading()}
+        reason={explain(badgers.all_judged())}
       />
     }
     <Graph badgers={badgers} chosen={@chosen}/>
@@ -45,7 +45,7 @@ view Summary(title: Str, reading: Reading, reason: Str) {
   </div>
 }
 
-fn explain(answers: [Answer]) -> Text {
+fn explain(answers: [JudgedAnswer]) -> Text {
   match speed.reading(answers) {
     :too_few => {
       missing = (speed.fewest_answers - answers.size).with_noun("more answer", "more answers")
@@ -64,20 +64,20 @@ fn explain(answers: [Answer]) -> Text {
 }
 
 fn explain_generation(badgers: Family, generation: Generation) -> Text {
-  if speed.reading(badgers.all_answers()) is :near_chance {
-    "With {score(badgers.all_answers())} right in the whole game, there's no speed to report for any home."
+  if badgers.reading() is :near_chance {
+    "With {score(badgers.all_judged())} right in the whole game, there's no speed to report for any home."
   } else {
-    explain(badgers.answers_in(generation))
+    explain(badgers.judged_in(generation))
   }
 }
 
-fn score(answers: [Answer]) -> Text { "{speed.correct_count(answers)} of {answers.size}" }
+fn score(answers: [JudgedAnswer]) -> Text { "{speed.correct_count(answers)} of {answers.size}" }
 
 pub data Row { generation: Generation, score: Text = "–", speed: Text = "–" }
 pub Row is fields.Fields
 
 fn row_for(badgers: Family, generation: Generation) -> Row {
-  answers = badgers.answers_in(generation)
+  answers = badgers.judged_in(generation)
   if answers.is_empty() { return Row { generation } }
   Row { generation, score: score(answers), speed: headline(badgers.reading_in(generation)) }
 }

@@ -1,8 +1,10 @@
 import test_tabs { BrowserTab, css }
 
 import ./playing {
-  Player, mixed_answers, round_a, round_a_without_kinds, scattered_answers, steady_answers,
+  Player, mixed_answers, reading_of, round_a, round_a_without_kinds, scattered_answers,
+  steady_answers,
 }
+import ./speed { Answer }
 
 with test_tabs
 
@@ -152,11 +154,11 @@ test "a score near chance gets no speed and no line, however neat its times" {
 
 test "flat times get no speed, and scattered ones get a rough one" {
   flat = steady_answers(8).map(it => Answer { ..it, ms: 3000 })
-  expect headline(speed.reading(flat)) == "No clear slope"
+  expect headline(reading_of(flat)) == "No clear slope"
   var scattered = steady_answers(8)
   scattered[3].ms += 3000
   scattered[4].ms += 3000
-  expect headline(speed.reading(scattered)) == "Roughly 50°/s"
+  expect headline(reading_of(scattered)) == "Roughly 50°/s"
 }
 
 test "one lucky generation gets no speed while the whole game is near chance" {

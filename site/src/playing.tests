@@ -4,8 +4,9 @@ import test_tabs { BrowserTab, css, open_blank_tab, wait }
 
 import ./burrow { Generation }
 import ./family { Family, LaterAnswer }
+import ./lapse
 import ./pair { Kind, Pair }
-import ./speed { Answer, Milliseconds }
+import ./speed { Answer, Milliseconds, Reading }
 
 pub data Player { tab: BrowserTab }
 
@@ -63,6 +64,9 @@ pub fn missing_mirrors(count: Int, take round: List<Answer>) -> List<Answer> {
 pub fn retimed(round: [Answer], degrees: Int, ms: Milliseconds) -> List<Answer> {
   round.map(it => if it.degrees == degrees { Answer { ..it, ms } } else { it })
 }
+
+// The reading from these answers, if they were all given in one home.
+pub fn reading_of(answers: [Answer]) -> Reading { speed.reading(lapse.judge(answers)) }
 
 // A slow model of which of a home's answers are lapses. It finds the median without sorting, by
 // dropping the quickest and the slowest time until just one or two are left.

@@ -5,7 +5,7 @@ import ./burrow
 import ./family
 import ./game
 import ./pair { Pair }
-import ./speed { Answer }
+import ./speed { Answer, JudgedAnswer }
 
 pub view Prompt() {
   <div class="prompt">
@@ -38,7 +38,7 @@ view RestingWords() {
     </p>
   } else if game.badgers.is_finished() {
     <h2>"The family has finished digging"</h2>
-    <p>{final_result(game.badgers.all_answers())}</p>
+    <p>{final_result(game.badgers.all_judged())}</p>
   } else if game.badgers.is_between_rounds() {
     <h2>"Generation {game.generation} has dug a new room"</h2>
     <p>
@@ -62,7 +62,7 @@ view RestingButtons() {
   }
 }
 
-fn final_result(answers: [Answer]) -> Text {
+fn final_result(answers: [JudgedAnswer]) -> Text {
   score = "{speed.correct_count(answers)} of {answers.size} right"
   match speed.reading(answers) {
     :measured(found) => {
@@ -79,7 +79,7 @@ view CopyResult() {
   var label = "Copy my result"
 
   fn copy_result() {
-    text = "Same Burrow or Mirror: {final_result(game.badgers.all_answers())}"
+    text = "Same Burrow or Mirror: {final_result(game.badgers.all_judged())}"
     @label = if await Clipboard.write(text) { "Copied" } else { "Couldn't copy" }
   }
 

@@ -2,7 +2,7 @@
 //
 // Seeing and pressing take about as long at any angle, and the rest of an answer's time goes on
 // turning. So the speed is the inverse of the slope of time against angle. No turn makes a mirror
-// pair match, so its time is left out.
+// pair match, so its time is left out, and so is a lapse's.
 import json { Json }
 
 import ./chance { could_be_guessing, is_near_chance }
@@ -25,21 +25,23 @@ pub fn Answer.seconds(self) -> F64 { F64(@ms) / 1000.0 }
 // An answer with no kind counts as a matching pair.
 pub fn Answer.is_correct_match(self) -> Bool { @is_correct and @kind != :mirror }
 
-// Speeds and lines come from just these answers.
-pub fn Answer.is_fitted(self) -> Bool { @is_correct_match() }
-
 // Whether an answer is a lapse depends on its home's other answers, so this is never saved.
 pub data JudgedAnswer { answer: Answer, is_lapse: Bool }
+
+// Speeds and lines come from just these answers.
+pub fn JudgedAnswer.is_fitted(self) -> Bool { @answer.is_correct_match() and not @is_lapse }
 
 // With `no_rise`, the times don't clearly grow with the angle, so there's no slope to invert.
 pub type Reading = too_few | near_chance | too_few_matches | no_rise | measured(Trend)
 
-pub fn correct_count(answers: [Answer]) -> Int { answers.count(answer => answer.is_correct) }
+pub fn correct_count(answers: [JudgedAnswer]) -> Int { answers.count(it => it.answer.is_correct) }
 
-pub fn reading(answers: [Answer]) -> Reading {
-  spec right = answers.filter(answer => answer.is_correct)
-  spec matches = answers.filter(answer => answer.is_correct and answer.kind is none | some(:same))
-  spec points = matches.map(answer => (Int(answer.degrees), Int(answer.ms)))
+pub fn reading(answers: [JudgedAnswer]) -> Reading {
+  spec right = answers.filter(it => it.answer.is_correct)
+  spec matches = answers.filter(
+    it => it.answer.is_correct and it.answer.kind is none | some(:same) and not it.is_lapse
+  )
+  spec points = matches.map(it => (Int(it.answer.degrees), Int(it.answer.ms)))
   claim (result is :too_few) == (answers.size < 8)
   claim (result is :near_chance)
     == (answers.size >= 8 and could_be_guessing(right.size, answers.size))
@@ -48,14 +50,15 @@ pub fn reading(answers: [Answer]) -> Reading {
   claim if answers.size >= 8 and 10 * right.size < 7 * answers.size { result is :near_chance }
   claim if 8 * right.size >= 7 * answers.size { result is not :near_chance }
 
-  // Only correct answers on matching pairs count toward the speed, and it takes three.
+  // Only correct answers on matching pairs count toward the speed, lapses aside, and it takes
+  // three.
   claim (result is :too_few_matches) == (result is not :too_few | :near_chance and matches.size < 3)
   claim if result is :measured(found) { identical(trend.fit(points), some(found)) }
   claim if result is :measured(found) { found.is_of(points) and found.xx > 0 and found.xy > 0 }
 
-  // An older save has no kinds. Its speeds all have seven dots, so none is newly rough or withheld.
-  claim if result is not :too_few | :near_chance and answers.all(answer => answer.kind is none) {
-    matches.size >= 7
+  // An older save has no kinds. Its speeds all have seven dots, less any that are lapses.
+  claim if result is not :too_few | :near_chance and answers.all(it => it.answer.kind is none) {
+    matches.size + answers.count(it => it.answer.is_correct and it.is_lapse) >= 7
   }
 
   // Everyone else gets a speed just when their slope is greater than its standard error.
@@ -66,7 +69,7 @@ pub fn reading(answers: [Answer]) -> Reading {
 
   if answers.size < fewest_answers { return :too_few }
   if is_near_chance(correct_count(answers), answers.size) { return :near_chance }
-  fitted = answers.filter(answer => answer.is_fitted())
+  fitted = answers.filter(it => it.is_fitted())
   if fitted.size < fewest_matches { return :too_few_matches }
   found = trend.fit(fitted.map(point_of)) else return :no_rise
   if found.xy > 0 and found.slope_squared() > found.error_squared() {
@@ -78,24 +81,25 @@ pub fn reading(answers: [Answer]) -> Reading {
 
 // A player is never told another speed, or shown another line, for having lingered over a mirror
 // pair or a miss, or for the angle that it came at.
-pub proof fn mirrors_and_misses_move_nothing(answers: [Answer], others: [Answer]) {
+pub proof fn mirrors_and_misses_move_nothing(answers: [JudgedAnswer], others: [JudgedAnswer]) {
   require differ_only_in_mirrors_and_misses(answers, others)
   claim identical(reading(answers), reading(others))
 
   count_and_fit_alike(answers, others)
 }
 
-spec fn differ_only_in_mirrors_and_misses(answers: [Answer], others: [Answer]) -> Bool {
-  answers.size == others.size and every i, answer in answers {
-    if answer.kind == :mirror or not answer.is_correct {
-      others[i].kind == answer.kind and others[i].is_correct == answer.is_correct
+spec fn differ_only_in_mirrors_and_misses(answers: [JudgedAnswer], others: [JudgedAnswer]) -> Bool {
+  answers.size == others.size and every i, it in answers {
+    if it.answer.kind == :mirror or not it.answer.is_correct {
+      others[i].answer.kind == it.answer.kind
+        and others[i].answer.is_correct == it.answer.is_correct
     } else {
-      others[i] == answer
+      others[i] == it
     }
   }
 }
 
-proof fn count_and_fit_alike(answers: [Answer], others: [Answer]) {
+proof fn count_and_fit_alike(answers: [JudgedAnswer], others: [JudgedAnswer]) {
   require differ_only_in_mirrors_and_misses(answers, others)
   claim correct_count(answers) == correct_count(others)
   claim answers.filter(it => it.is_fitted()) == others.filter(it => it.is_fitted())
@@ -105,7 +109,7 @@ proof fn count_and_fit_alike(answers: [Answer], others: [Answer]) {
   }
 }
 
-fn point_of(answer: Answer) -> (Int, Int) { (answer.degrees, answer.ms) }
+fn point_of(judged: JudgedAnswer) -> (Int, Int) { (judged.answer.degrees, judged.answer.ms) }
 
 // The slope is xy / xx milliseconds a degree, and this is its inverse to the nearest whole number.
 pub fn degrees_per_second(found: Trend) -> Int {

@@ -1,4 +1,4 @@
-import ./playing { mixed_answers, round_a, scattered_answers }
+import ./playing { mixed_answers, reading_of, round_a, scattered_answers }
 import ./speed_range
 
 // Someone who needs a second to see and press, and turns 50 degrees a second.
@@ -12,7 +12,7 @@ fn steady_answers() -> List<Answer> {
 }
 
 fn speed_of(answers: [Answer]) -> Int? {
-  :measured(found) = reading(answers) else return none
+  :measured(found) = reading_of(answers) else return none
   degrees_per_second(found)
 }
 
@@ -33,26 +33,43 @@ test "a mirror pair's time and angle don't move the speed or the line" (
   var answers = round_a()
   answers[each(1, 3, 5, 7)] = Answer { kind: :mirror, degrees, ms, is_correct }
   expect speed_of(answers) == 50
-  expect reading(answers) is :measured(found) and found.line.intercept == 1000.0
+  expect reading_of(answers) is :measured(found) and found.line.intercept == 1000.0
+}
+
+test "a lapse moves no speed or line, and is right or wrong in the test of chance" (
+  degrees: Degrees,
+  ms: Milliseconds,
+) {
+  others = round_a().map(answer => JudgedAnswer { answer, is_lapse: false })
+  hit = JudgedAnswer {
+    answer: Answer { kind: :same, degrees, ms, is_correct: true },
+    is_lapse: true,
+  }
+
+  miss = JudgedAnswer { ..hit, answer: Answer { ..hit.answer, is_correct: false } }
+  expect reading(others[..7] + [each(hit, miss)]) == reading(others)
+  expect reading(others[..6] + [miss, miss]) is :near_chance
+  expect reading(others[..4] + [hit, hit, hit, hit]) is :too_few_matches
 }
 
 test "a speed needs three correct matching pairs, once there are enough answers to beat chance" {
   var answers = mixed_answers([20, 60, 140])
   expect speed_of(answers) == 50
   answers[2].is_correct = false
-  expect reading(answers) is :too_few_matches
-  expect reading(answers[..7]) is :too_few
+  expect reading_of(answers) is :too_few_matches
+  expect reading_of(answers[..7]) is :too_few
   answers[1].is_correct = false
-  expect reading(answers) is :near_chance
-  expect reading(mixed_answers([])) is :too_few_matches
+  expect reading_of(answers) is :near_chance
+  expect reading_of(mixed_answers([])) is :too_few_matches
 }
 
 test "three matching pairs at one angle are enough answers, but have no slope" {
-  expect reading(mixed_answers([20, 60, 140]).map(it => Answer { ..it, degrees: 60 })) is :no_rise
+  expect reading_of(mixed_answers([20, 60, 140]).map(it => Answer { ..it, degrees: 60 }))
+    is :no_rise
 }
 
 test "there's no speed before eight answers" {
-  expect reading(steady_answers()[..each(0..8)]) is :too_few
+  expect reading_of(steady_answers()[..each(0..8)]) is :too_few
 }
 
 test "seven right of eight earns a speed, and six doesn't" {
@@ -60,15 +77,15 @@ test "seven right of eight earns a speed, and six doesn't" {
   answers[2].is_correct = false
   expect speed_of(answers) == 50
   answers[5].is_correct = false
-  expect reading(answers) is :near_chance
+  expect reading_of(answers) is :near_chance
 }
 
 test "times that are flat, falling, scattered or all at one angle give no speed" {
   steady = steady_answers()
-  expect reading(steady.map(it => Answer { ..it, ms: 2001 })) is :no_rise
-  expect reading(steady.map(it => Answer { ..it, ms: 9000 - it.ms })) is :no_rise
-  expect reading(steady.map(it => Answer { ..it, ms: 9000 - it.degrees % 40 * 300 })) is :no_rise
-  expect reading(steady.map(it => Answer { ..it, degrees: 60 })) is :no_rise
+  expect reading_of(steady.map(it => Answer { ..it, ms: 2001 })) is :no_rise
+  expect reading_of(steady.map(it => Answer { ..it, ms: 9000 - it.ms })) is :no_rise
+  expect reading_of(steady.map(it => Answer { ..it, ms: 9000 - it.degrees % 40 * 300 })) is :no_rise
+  expect reading_of(steady.map(it => Answer { ..it, degrees: 60 })) is :no_rise
 }
 
 test "a speed is never negative or endless" (times: [Milliseconds; 8]) {
@@ -79,14 +96,18 @@ test "a speed is never negative or endless" (times: [Milliseconds; 8]) {
 test "a whole game earns a speed with 34 right, which is just over 70%, and not with 33" {
   right = each(0..=48)
   answers = List.filled_by(48, i => Answer { ..steady_answers()[i % 8], is_correct: i < right })
-  if right >= 34 { expect speed_of(answers) == 50 } else { expect reading(answers) is :near_chance }
+  if right >= 34 {
+    expect speed_of(answers) == 50
+  } else {
+    expect reading_of(answers) is :near_chance
+  }
 }
 
 test "there's a speed while the slope is over one standard error, and it's rough under three" {
-  expect reading(scattered_answers(8, 748)) is :measured(firm) and not is_rough(firm)
-  expect reading(scattered_answers(8, 749)) is :measured(rough) and is_rough(rough)
+  expect reading_of(scattered_answers(8, 748)) is :measured(firm) and not is_rough(firm)
+  expect reading_of(scattered_answers(8, 749)) is :measured(rough) and is_rough(rough)
   expect speed_of(scattered_answers(8, 2244)) == 50
-  expect reading(scattered_answers(8, 2245)) is :no_rise
+  expect reading_of(scattered_answers(8, 2245)) is :no_rise
 }
 
 test "a slope that just equals its standard error gives no speed, however it rounds" {
@@ -98,7 +119,7 @@ test "a slope that just equals its standard error gives no speed, however it rou
     is_correct: it.degrees < 160,
   })
 
-  expect reading(answers) is :no_rise
+  expect reading_of(answers) is :no_rise
 }
 
 test "the speed is rounded to the nearest degree a second" {
@@ -115,7 +136,7 @@ test "the slowest and widest answers that a game can hold still get their speed"
     is_correct: true,
   })
 
-  expect reading(extremes) is :measured(found)
+  expect reading_of(extremes) is :measured(found)
     and degrees_per_second(found) == 4
     and not is_rough(found)
     and speed_range.of(found).describe() == "4 to 4°/s"

@@ -144,7 +144,7 @@ view HomeSpeed(dot: Dot, scale: Scale, ...circle) {
 }
 
 fn why_empty(badgers: Family) -> Text {
-  match speed.reading(badgers.all_answers()) {
+  match badgers.reading() {
     :too_few => "There's nothing to chart yet, since a home's speed takes at least eight answers."
     :near_chance => "There's nothing to chart while the whole game is near chance."
     else => {

@@ -1,9 +1,10 @@
+import ./lapse
 import ./pair { Degrees }
-import ./playing { round_a, scattered_answers, steady_answers }
+import ./playing { reading_of, round_a, scattered_answers, steady_answers }
 import ./speed { Answer }
 
 fn range_of(answers: [Answer]) -> Text {
-  :measured(found) = speed.reading(answers) else panic("these answers have a speed")
+  :measured(found) = reading_of(answers) else panic("these answers have a speed")
   of(found).describe()
 }
 
@@ -44,15 +45,16 @@ test "a range holds its speed, and agrees with the error that the line leaves ov
       is_correct: true,
     })
 
-  :measured(found) = speed.reading(answers) else return
-  mean = F64(answers.sum(it => Int(it.degrees))) / F64(answers.size)
+  :measured(found) = reading_of(answers) else return
+  fitted = lapse.judge(answers).filter(it => not it.is_lapse).map(it => it.answer)
+  mean = F64(fitted.sum(it => Int(it.degrees))) / F64(fitted.size)
   var squares = 0.0, width = 0.0
-  for answer in answers {
+  for answer in fitted {
     squares += (F64(answer.ms) - found.line.at(F64(answer.degrees))).powi(2)
     width += (F64(answer.degrees) - mean).powi(2)
   }
 
-  error = (squares / F64(answers.size - 2) / width).sqrt()
+  error = (squares / F64(fitted.size - 2) / width).sqrt()
   range = of(found)
   expect range.low <= speed.degrees_per_second(found) <= range.high
   expect F64(range.low).is_near(1000.0 / (found.line.slope + error), 0.5001)
