@@ -103,10 +103,14 @@ test "the suggested home shows on a laptop without scrolling" {
 test "both charts' labels are legible and whole at any width, and so is a full home's row" {
   fast = steady_answers(8).map(it => Answer { ..it, ms: 1000 + it.degrees / 10 })
   slow = Answer { kind: :mirror, degrees: 180, ms: 45_000, is_correct: true }
+
+  // That one is a lapse. This is alone in its home and isn't, so the time axis reaches 48 s.
+  lone = Answer { ..slow, kind: :same }
   tab = Player(
-    answers: fast + round_a(),
+    answers: fast + round_a() + [lone],
     later: back_in(2, six_times(mixed_answers([]))[..23] + [slow]),
   ).tab
+  expect tab.texts(css(".graph .time")).last() == "48 s"
   for width in [320, 360, 390, 400, 961, 1366] {
     tab.resize(width, 800)
     card = tab.bounding_box(css(".notebook"))

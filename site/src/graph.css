@@ -1,7 +1,7 @@
 .graph { display: block; width: 100%; max-width: 30rem; margin-inline: auto; overflow: visible }
 
 text { fill: var(--muted-foreground); font-size: var(--chart-text) }
-circle { fill: currentColor; stroke: var(--card) }
+circle, .lapse { fill: currentColor; stroke: var(--card) }
 
 .rule { stroke: #403024 }
 .ring { fill: none; stroke: currentColor; stroke-width: 1.2; pointer-events: all }

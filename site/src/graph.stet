@@ -1,7 +1,7 @@
 // The graph of answer time against turning angle.
 import ./burrow { Generation }
 import ./family { Family }
-import ./speed { Answer, JudgedAnswer, Reading }
+import ./speed { JudgedAnswer, Reading }
 
 // The edges of the plot, in a drawing that's 360 by 250.
 const left = 36.0
@@ -12,8 +12,9 @@ const bottom = 210.0
 // The time axis has four steps, each a whole number of seconds.
 const time_steps = 4
 
-fn seconds_per_step(answers: [Answer]) -> Int {
-  slowest = answers.map(answer => answer.ms).max() else 0
+// One lapse would flatten every other mark, so the axis has no room for them.
+fn seconds_per_step(answers: [JudgedAnswer]) -> Int {
+  slowest = answers.filter(it => not it.is_lapse).map(it => it.answer.ms).max() else 0
   max(slowest.ceil_div(1000 * time_steps), 1)
 }
 
@@ -24,7 +25,7 @@ fn y_of(ms: F64, step: Int) -> F64 { bottom - (bottom - top) * ms / F64(1000 * s
 // Shows the `chosen` generation, or all of them with a line through the lot.
 pub view Graph(badgers: Family, chosen: Generation?) {
   live all = badgers.all_judged()
-  live step = seconds_per_step(badgers.all_answers())
+  live step = seconds_per_step(@all)
 
   <svg
     class="graph"
@@ -41,7 +42,7 @@ pub view Graph(badgers: Family, chosen: Generation?) {
         answers = badgers.judged_in(generation)
         <g class="generation-{generation}" class.among-all={chosen is none}>
           <TrendLine reading={badgers.reading_in(generation)} answers={answers} step={@step}/>
-          for i, judged in answers key i { <Mark answer={judged.answer} step={@step}/> }
+          for i, judged in answers key i { <Mark judged={judged} step={@step}/> }
         </g>
       }
     }
@@ -60,6 +61,7 @@ view Key() {
     <span>"● matching pair, right"</span>
     <span>"○ mirror pair, right"</span>
     <span>"× wrong"</span>
+    <span>"▲ lapse"</span>
   </p>
 }
 
@@ -75,25 +77,31 @@ view Axes(step: Int) {
   <text x={x_of(90)} y={bottom + 35.0} text-anchor="middle">"Answer time by turning angle"</text>
 }
 
-view Mark(answer: Answer, step: Int) {
-  live x = x_of(answer.degrees)
-  live y = y_of(F64(answer.ms), step)
+view Mark(judged: JudgedAnswer, step: Int) {
+  live x = x_of(judged.answer.degrees)
+  live y = y_of(F64(judged.answer.ms), step)
 
-  if answer.is_correct {
-    <circle class.ring={not answer.is_correct_match()} cx={@x} cy={@y} r="3.6">
-      <title>{describe(answer)}</title>
+  if judged.is_lapse {
+    <path class="lapse" transform="translate({@x} {top})" d="M0-5L5 4H-5Z">
+      <title>{describe(judged)}</title>
+    </path>
+  } else if judged.answer.is_correct {
+    <circle class.ring={not judged.is_fitted()} cx={@x} cy={@y} r="3.6">
+      <title>{describe(judged)}</title>
     </circle>
   } else {
     <path class="miss" transform="translate({@x} {@y})" d="M-3-3L3 3M3-3L-3 3">
-      <title>{describe(answer)}</title>
+      <title>{describe(judged)}</title>
     </path>
   }
 }
 
-pub fn describe(answer: Answer) -> Text {
+pub fn describe(judged: JudgedAnswer) -> Text {
+  answer = judged.answer
   kind = if answer.kind == :mirror { ", mirror" } else { "" }
   note = if answer.is_correct { "" } else { ", wrong" }
-  "{answer.degrees}° in {answer.seconds().to_fixed(1)} s{kind}{note}"
+  aside = if judged.is_lapse { ", lapse" } else { "" }
+  "{answer.degrees}° in {answer.seconds().to_fixed(1)} s{kind}{note}{aside}"
 }
 
 // There's a line only when there's a speed, and it spans the angles that it was fitted to.

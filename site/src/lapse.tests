@@ -62,6 +62,16 @@ fn Player.speed(self) -> Text { @tab.texts(css(".speed")).join("") }
 
 fn Player.reason(self) -> Text { @tab.texts(css(".reason")).join("") }
 
+fn Player.axis_end(self) -> Text? { @tab.texts(css(".graph .time")).last() }
+
+// What each triangle's tooltip says.
+fn Player.triangles(self) -> List<Text> {
+  List.filled_by(
+    @tab.count(css(".graph .lapse")),
+    i => @tab.name_of(css(".graph :nth-child({i + 1} of .lapse)")),
+  )
+}
+
 // A finished game that's all round A, except in one home.
 fn game_with(rooms: Int, round: [Answer]) -> List<Answer> {
   List.filled_by(48, i => if 5 + i / 8 == rooms { round[i % 8] } else { round_a()[i % 8] })
@@ -79,6 +89,13 @@ test "one answer of 30 s doesn't spoil a game, before a reload or after it" with
     expect player.rows()[2] == "7 rooms 8 of 8 Roughly 50°/s" and player.dots().size == 6
     expect tab.texts(css(".suggestion p"))
       == ["Try 7 rooms next. That home has 3 correct matching pairs to go by."]
+    expect player.axis_end() == "4 s" and player.triangles() == ["60° in 30.0 s, lapse"]
+    expect tab.attribute(css(".generation-3 .lapse"), "transform") == "translate(138 10)"
+    tab.click("7 rooms")
+    expect tab.texts(css(".notebook li"))[2] == "60° in 30.0 s, lapse"
+    expect tab.count(css(".graph circle")) == 7 and player.triangles().size == 1
+    tab.click("6 rooms")
+    expect player.axis_end() == "4 s" and player.triangles().is_empty()
     expect player.saved().answers == answers
     tab.reload()
   }
@@ -89,22 +106,27 @@ test "an answer of 10.0 s is fitted, and one of 10.1 s isn't" with test_tabs {
   (ms, expected, line_end) =
     each((10_000, "Roughly 15°/s", "274"), (10_100, "Roughly 50°/s", "206"))
   player = Player(answers: retimed(round_a(), 140, ms))
-  expect player.speed() == expected
+  expect player.speed() == expected and player.triangles().is_empty() == (ms == 10_000)
   expect player.tab.attribute(css(each(".overall .trend", ".generation-1 .trend")), "x2")
     == line_end
 }
 
 test "an answer of three usual times is fitted, and a slower one isn't" with test_tabs {
   slow = retimed(retimed(retimed(round_a(5000), 20, 3000), 60, 4000), 100, 6000)
-  expect Player(answers: retimed(slow, 140, 15_000)).speed() == "Roughly 11°/s"
+  var player = Player(answers: retimed(slow, 140, 15_000))
+  expect player.speed() == "Roughly 11°/s" and player.triangles().is_empty()
   player = Player(answers: retimed(slow, 140, 15_100))
+  expect player.triangles() == ["140° in 15.1 s, lapse"]
   expect player.dots() == ["5 rooms: Roughly 27°/s, 22 to 33°/s"]
 }
 
 test "a missed lapse counts as wrong, and two put a round near chance" with test_tabs {
   one = retimed(missing_mirrors(1, round_a()), 40, 30_000)
   var player = Player(answers: one)
-  expect player.rows()[0] == "5 rooms 7 of 8 Roughly 50°/s"
+  expect player.rows()[0] == "5 rooms 7 of 8 Roughly 50°/s" and player.axis_end() == "4 s"
+  player.tab.click("5 rooms")
+  expect player.tab.texts(css(".notebook li"))[1] == "40° in 30.0 s, mirror, wrong, lapse"
+  expect player.triangles().size == 1 and player.tab.count(css(".graph .miss")) == 0
 
   player = Player(answers: retimed(missing_mirrors(1, one), 80, 30_000))
   expect player.rows()[0] == "5 rooms 6 of 8 Near chance"
@@ -122,23 +144,33 @@ test "a home that's slow throughout has no lapse, even in the whole game" with t
   player = Player(answers: game_with(10, round_a().map(it => Answer { ..it, ms: 5 * it.ms })))
   expect player.rows()[5] == "10 rooms 8 of 8 Roughly 10°/s"
   expect player.reason().contains("going by 24 matching pairs.")
+  expect player.triangles().is_empty() and player.axis_end() == "20 s"
+}
+
+test "a lapse is on the top edge, even where a slower home makes the axis reach past it"
+    with test_tabs {
+  slower = round_a().map(it => Answer { ..it, ms: 5 * it.ms })
+  player = Player(answers: retimed(round_a(), 160, 11_000) + slower)
+  expect player.axis_end() == "20 s" and player.triangles() == ["160° in 11.0 s, mirror, lapse"]
+  expect player.tab.attribute(css(".generation-1 .lapse"), "transform") == "translate(308 10)"
 }
 
 test "a lapse stops being one when a slower round raises its home's usual time" with test_tabs {
   set_time_limit(120s)
   player = Player(answers: retimed(round_a(), 140, 11_000))
-  expect player.speed() == "Roughly 50°/s"
+  expect player.speed() == "Roughly 50°/s" and player.triangles() == ["140° in 11.0 s, lapse"]
   slower = mixed_answers([40, 80, 120, 160], 8000)
     .map(it => if it.kind == :same { Answer { ..it, ms: 2000 + 50 * it.degrees } } else { it })
   player.visit(5, slower)
   expect player.speed() == "15°/s" and player.dots() == ["5 rooms: 15°/s, 13 to 20°/s"]
+  expect player.triangles().is_empty() and player.axis_end() == "12 s"
 }
 
 test "a game that was saved without kinds has its lapse set aside too" with test_tabs {
   player = Player()
   player.tab.store(:local, "family", round_a_without_kinds.replace("2200", "30000"))
   player.tab.reload()
-  expect player.speed() == "Roughly 101°/s"
+  expect player.speed() == "Roughly 101°/s" and player.triangles() == ["60° in 30.0 s, lapse"]
   expect player.reason().contains("going by 7 matching pairs.")
   expect player.reason().ends_with("gives 70 to 186°/s.")
 }

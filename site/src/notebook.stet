@@ -30,7 +30,7 @@ pub view Notebook(badgers: Family) {
     <Generations badgers={badgers} chosen={edit @chosen}/>
     if @chosen is some(chosen) {
       <ol aria-label="Your answers with {burrow.room_count(chosen)} rooms">
-        for i, answer in badgers.answers_in(chosen) key i { <li>{graph.describe(answer)}</li> }
+        for i, judged in badgers.judged_in(chosen) key i { <li>{graph.describe(judged)}</li> }
       </ol>
     }
     <SpeedChart badgers={badgers}/>

@@ -1,8 +1,8 @@
 import test_tabs { BrowserTab, css }
 
 import ./playing {
-  Player, mixed_answers, reading_of, round_a, round_a_without_kinds, scattered_answers,
-  steady_answers,
+  Player, lapses_by_hand, mixed_answers, reading_of, round_a, round_a_without_kinds,
+  scattered_answers, steady_answers,
 }
 import ./speed { Answer }
 
@@ -227,7 +227,8 @@ test "each generation's row, sentence and line tell of its own reading" {
 }
 
 test "the graph's labels are where their values are, and its height has room for a slow miss" {
-  hit = Answer { kind: :same, degrees: 45, ms: 3040, is_correct: true }
+  // The miss takes just under three times as long as this, so it isn't a lapse.
+  hit = Answer { kind: :same, degrees: 45, ms: 4040, is_correct: true }
   tab = Player(answers: [
     hit,
     Answer { kind: :same, degrees: 180, ms: 12_000, is_correct: false },
@@ -235,9 +236,9 @@ test "the graph's labels are where their values are, and its height has room for
   expect tab.texts(css(".graph text[y='226']")) == ["0°", "45°", "90°", "135°", "180°"]
   expect tab.texts(css(".graph text:is([x='112.5'], [x='342'])")) == ["45°", "180°"]
   expect tab.texts(css(".graph .time")) == ["0 s", "3 s", "6 s", "9 s", "12 s"]
-  expect coordinates(tab, ".graph circle", "cx cy") == [113, 159]
+  expect coordinates(tab, ".graph circle", "cx cy") == [113, 143]
   expect tab.attribute(css(".miss"), "transform") == "translate(342 10)"
-  expect tab.name_of(css(".graph circle")) == "45° in 3.0 s"
+  expect tab.name_of(css(".graph circle")) == "45° in 4.0 s"
 }
 
 test "a dot's angle and time can be found out with the keyboard alone" {
@@ -275,10 +276,10 @@ test "a mirror pair is a ring, or a cross if it's missed, and is listed as a mir
   expect missed.texts(css(".notebook li"))[1] == "40° in 3.0 s, mirror, wrong"
 }
 
-test "the key explains all three marks, and doesn't shrink or get cut off on a phone" {
+test "the key explains all four marks, and doesn't shrink or get cut off on a phone" {
   tab = Player(answers: round_a()).tab
   expect tab.texts(css(".key span"))
-    == ["● matching pair, right", "○ mirror pair, right", "× wrong"]
+    == ["● matching pair, right", "○ mirror pair, right", "× wrong", "▲ lapse"]
   tab.resize(1366, 800)
   widths = tab.bounding_boxes(css(".key span")).map(box => box.width)
   tab.resize(320, 640)
@@ -304,7 +305,10 @@ test "every answer is written out for the keyboard, and no tooltip says more" (a
   expect tab.count(css("main :is(title, [title])")) == answers.size
   for i, own in answers.chunks(8) {
     tab.press_in("{5 + i} rooms", "enter")
-    written = own.map(answer => {
+    lapses = lapses_by_hand(own)
+    written = List.filled_by(own.size, at => {
+      answer = own[at]
+      aside = if lapses[at] { ", lapse" } else { "" }
       note = match (answer.kind, answer.is_correct) {
         (some(:mirror), true) => ", mirror"
         (some(:mirror), false) => ", mirror, wrong"
@@ -312,13 +316,14 @@ test "every answer is written out for the keyboard, and no tooltip says more" (a
         (_, false) => ", wrong"
       }
 
-      "{answer.degrees}° in {(F64(answer.ms) / 1000.0).to_fixed(1)} s{note}"
+      "{answer.degrees}° in {(F64(answer.ms) / 1000.0).to_fixed(1)} s{note}{aside}"
     })
 
     expect tab.texts(css(".notebook li")) == written
-    expect tab.count(css(".graph .ring")) == own.count(it => it.is_correct and it.kind == :mirror)
+    expect tab.count(css(".graph .ring")) == written.count(it => it.ends_with(", mirror"))
+    expect tab.count(css(".graph .lapse")) == lapses.count(it => it)
     for nth, text in written {
-      expect tab.name_of(css(".graph :nth-child({nth + 1} of circle, .miss)")) == text
+      expect tab.name_of(css(".graph :nth-child({nth + 1} of circle, .miss, .lapse)")) == text
     }
   }
 }
