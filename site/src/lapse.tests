@@ -83,7 +83,8 @@ test "one answer of 30 s doesn't spoil a game, before a reload or after it" with
   tab = player.tab
   for _ in 0..2 {
     expect player.speed() == "50°/s"
-    expect player.reason().starts_with("Each degree adds 20.0 ms, going by 23 matching pairs.")
+    expect player.reason()
+      == "Each degree adds 20.0 ms, going by 23 matching pairs. You have 48 of 48 right. 1 lapse is set aside. One standard error either way gives 50 to 50°/s."
     expect tab.texts(css(".prompt p"))
       == ["48 of 48 right, turning burrows at 50 degrees a second."]
     expect player.rows()[2] == "7 rooms 8 of 8 Roughly 50°/s" and player.dots().size == 6
@@ -93,8 +94,11 @@ test "one answer of 30 s doesn't spoil a game, before a reload or after it" with
     expect tab.attribute(css(".generation-3 .lapse"), "transform") == "translate(138 10)"
     tab.click("7 rooms")
     expect tab.texts(css(".notebook li"))[2] == "60° in 30.0 s, lapse"
+    expect player.reason()
+      .contains("3 matching pairs. You have 8 of 8 right. 1 lapse is set aside.")
     expect tab.count(css(".graph circle")) == 7 and player.triangles().size == 1
     tab.click("6 rooms")
+    expect not player.reason().contains("lapse")
     expect player.axis_end() == "4 s" and player.triangles().is_empty()
     expect player.saved().answers == answers
     tab.reload()
@@ -130,6 +134,8 @@ test "a missed lapse counts as wrong, and two put a round near chance" with test
 
   player = Player(answers: retimed(missing_mirrors(1, one), 80, 30_000))
   expect player.rows()[0] == "5 rooms 6 of 8 Near chance"
+  expect player.reason()
+    == "With 6 of 8 right, you could be guessing, so there's no speed to report. 2 lapses are set aside."
 }
 
 test "a lapse can leave a home with too few matches, and that home is suggested" with test_tabs {
@@ -138,6 +144,9 @@ test "a lapse can leave a home with too few matches, and that home is suggested"
   expect player.tab.texts(css(".suggestion p"))
     == ["Try 8 rooms next. That home has 2 correct matching pairs to go by."]
   expect player.speed() == "50°/s" and player.reason().contains("going by 22 matching pairs.")
+  player.tab.click("8 rooms")
+  expect player.reason()
+    == "You have 8 of 8 right, but a speed needs three matching pairs answered correctly. 1 lapse is set aside."
 }
 
 test "a home that's slow throughout has no lapse, even in the whole game" with test_tabs {
@@ -172,7 +181,8 @@ test "a game that was saved without kinds has its lapse set aside too" with test
   player.tab.reload()
   expect player.speed() == "Roughly 101°/s" and player.triangles() == ["60° in 30.0 s, lapse"]
   expect player.reason().contains("going by 7 matching pairs.")
-  expect player.reason().ends_with("gives 70 to 186°/s.")
+  expect player.reason()
+    .ends_with("1 lapse is set aside. One standard error either way gives 70 to 186°/s.")
 }
 
 test "a slow answer gets its usual verdict, is saved, and fills its place in its round"
@@ -186,4 +196,23 @@ test "a slow answer gets its usual verdict, is saved, and fills its place in its
   player.tab.click("Next")
   expect player.heading() == "Generation 2 has dug a new room"
   expect player.saved().answers[7].ms == 30_000
+}
+
+test "a reason with no range ends with its lapses" with test_tabs {
+  flat = round_a().map(it => Answer { ..it, ms: 3000 })
+  (count, ending) = each((7, "needs 1 more answer."), (8, "haven't clearly taken longer."))
+  expect Player(answers: retimed(flat, 60, 30_000)[..count])
+    .reason()
+    .ends_with("{ending} 1 lapse is set aside.")
+}
+
+test "while the whole game is near chance, a home's reason counts its own lapses" with test_tabs {
+  one = retimed(missing_mirrors(3, round_a()), 60, 30_000)
+  player = Player(answers: one + retimed(one, 40, 30_000) + missing_mirrors(3, round_a()))
+  expect player.reason().ends_with("no speed to report. 3 lapses are set aside.")
+  for (rooms, aside) in [(5, " 1 lapse is set aside."), (6, " 2 lapses are set aside."), (7, "")] {
+    player.tab.click("{rooms} rooms")
+    expect player.reason()
+      == "With 15 of 24 right in the whole game, there's no speed to report for any home.{aside}"
+  }
 }

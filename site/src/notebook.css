@@ -24,10 +24,12 @@ h2 {
 .speed { font: 600 2.5rem / 1.25 var(--font-heading) }
 .speed.measured { color: var(--honey) }
 .reason { min-height: 3lh; color: var(--muted-foreground) }
+.has-lapses .reason { min-height: 4lh }
 
 @container (width < 21rem) {
-  /* The reason gets room for its range, so that the table doesn't move when a home is chosen. */
+  /* The reason gets room for its range and lapses, so that the table doesn't move when a home is chosen. */
   .reason { min-height: 4lh }
+  .has-lapses .reason { min-height: 5lh }
 
   /* The charts shrink to fit, and their labels mustn't. */
   .notebook :global(svg) { --chart-text: 15px }
@@ -43,7 +45,8 @@ h2 {
 .notebook :global(td:last-child) { white-space: normal; line-height: 1.1 }
 
 ol { columns: 2; margin: 0; padding: 0; list-style: none; color: var(--muted-foreground); font-size: 0.85rem }
-li { margin: 0; break-inside: avoid }
+/* A long line hangs, so that it still reads as one answer. */
+li { margin: 0; padding: 0 0 0 0.6rem; text-indent: -0.6rem; break-inside: avoid }
 
 button { width: 7rem; justify-content: start; vertical-align: middle }
 button[aria-pressed="true"] { box-shadow: 0 0 0 2px var(--honey) inset }

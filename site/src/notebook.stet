@@ -12,7 +12,11 @@ import ./speed_range
 pub view Notebook(badgers: Family) {
   var chosen: Generation? = none
 
-  <section class="notebook" aria-label="Your results">
+  <section
+    class="notebook"
+    class.has-lapses={badgers.all_judged().any(it => it.is_lapse)}
+    aria-label="Your results"
+  >
     if @chosen is some(chosen) {
       <Summary
         title="Your speed with {burrow.room_count(chosen)} rooms"
@@ -46,19 +50,20 @@ view Summary(title: Str, reading: Reading, reason: Str) {
 }
 
 fn explain(answers: [JudgedAnswer]) -> Text {
+  aside = lapse_note(answers)
   match speed.reading(answers) {
     :too_few => {
       missing = (speed.fewest_answers - answers.size).with_noun("more answer", "more answers")
-      "Wider turns take longer, and the slope gives your speed. The first reading needs {missing}."
+      "Wider turns take longer, and the slope gives your speed. The first reading needs {missing}.{aside}"
     }
     :near_chance =>
-      "With {score(answers)} right, you could be guessing, so there's no speed to report."
-    :too_few_matches =>
-      "You have {score(answers)} right, but a speed needs three matching pairs answered correctly."
-    :no_rise => "You have {score(answers)} right, but the wider turns haven't clearly taken longer."
+      "With {score(answers)} right, you could be guessing, so there's no speed to report.{aside}"
+    :too_few_matches => "You have {score(answers)} right, but a speed needs three matching pairs answered correctly.{aside}"
+    :no_rise =>
+      "You have {score(answers)} right, but the wider turns haven't clearly taken longer.{aside}"
     :measured(found) =>
       "Each degree adds {found.line.slope.to_fixed(1)} ms, going by {found.count} matching pairs. "
-        + "You have {score(answers)} right. "
+        + "You have {score(answers)} right.{aside} "
         + "One standard error either way gives {speed_range.of(found).describe()}."
   }
 }
@@ -66,9 +71,16 @@ fn explain(answers: [JudgedAnswer]) -> Text {
 fn explain_generation(badgers: Family, generation: Generation) -> Text {
   if badgers.reading() is :near_chance {
     "With {score(badgers.all_judged())} right in the whole game, there's no speed to report for any home."
+      + lapse_note(badgers.judged_in(generation))
   } else {
     explain(badgers.judged_in(generation))
   }
+}
+
+// This follows another sentence, so it brings its own space.
+fn lapse_note(answers: [JudgedAnswer]) -> Text {
+  count = answers.count(it => it.is_lapse)
+  if count == 0 { "" } else { " {count.with_noun("lapse is", "lapses are")} set aside." }
 }
 
 fn score(answers: [JudgedAnswer]) -> Text { "{speed.correct_count(answers)} of {answers.size}" }

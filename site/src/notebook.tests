@@ -251,7 +251,11 @@ test "a dot's angle and time can be found out with the keyboard alone" {
 
 test "the table stays put when a reason with a range gives way to a shorter one" {
   guesses = steady_answers(8).map(it => Answer { ..it, is_correct: it.degrees > 80 })
-  tab = Player(answers: scattered_answers(40, 1000) + guesses).tab
+  var answers = scattered_answers(40, 1000) + guesses
+
+  // Lapses make the reason longer still.
+  for at in 0..each(0, 10) { answers[4 * at].ms = 45_000 }
+  tab = Player(answers: answers).tab
   for width in [320, 360, 390, 480, 961, 1366] {
     tab.resize(width, 2000)
     place = tab.bounding_box("10 rooms").y
