@@ -153,15 +153,161 @@ proof fn later_answers_split(later: [LaterAnswer], answer: Answer) {
 }
 
 pub fn Family.judged_in(self, generation: Generation) -> List<JudgedAnswer> {
+  claim answers_among(result) == @answers_in(generation)
+
   lapse.judge(@answers_in(generation))
 }
 
 // Larger homes take longer, so even in the whole game each answer is judged within its own home.
 pub fn Family.all_judged(self) -> List<JudgedAnswer> {
-  generations.flat_map(generation => @judged_in(generation))
+  claim result
+    == @judged_in(1) + @judged_in(2) + @judged_in(3) + @judged_in(4) + @judged_in(5) + @judged_in(6)
+
+  // A lapse is still an answer.
+  claim is_permutation(answers_among(result), @all_answers())
+
+  judged = generations.flat_map(generation => @judged_in(generation))
+  prove judged
+    == @judged_in(1) + @judged_in(2) + @judged_in(3) + @judged_in(4) + @judged_in(5) + @judged_in(6)
+  prove answers_among(judged) == home_by_home(self)
+  proof the_homes_reorder_the_game(self)
+  judged
 }
 
-pub fn Family.reading(self) -> Reading { speed.reading(@all_judged()) }
+spec fn answers_among(judged: [JudgedAnswer]) -> [Answer] { judged.map(it => it.answer) }
+
+spec fn home_by_home(family: Family) -> [Answer] {
+  family.answers_in(1)
+    + family.answers_in(2)
+    + family.answers_in(3)
+    + family.answers_in(4)
+    + family.answers_in(5)
+    + family.answers_in(6)
+}
+
+proof fn the_homes_reorder_the_game(family: Family) {
+  claim is_permutation(home_by_home(family), family.all_answers())
+
+  prove every answer: Answer {
+    home_by_home(family).count_of(answer) == family.all_answers().count_of(answer)
+  } by {
+    the_homes_make_up_the_game(family, answer)
+    prove copies(home_by_home(family), answer) == copies(family.all_answers(), answer)
+    copies_are_counted(home_by_home(family), answer)
+    copies_are_counted(family.all_answers(), answer)
+  }
+}
+
+proof fn copies_are_counted(answers: [Answer], answer: Answer) {
+  claim copies(answers, answer) == answers.count_of(answer)
+
+  if answers.size > 0 { copies_are_counted(answers[..answers.size - 1], answer) }
+}
+
+proof fn judging_keeps_the_score(judged: [JudgedAnswer], answers: [Answer]) {
+  require is_permutation(answers_among(judged), answers)
+  claim judged.size == answers.size
+  claim judged.count(it => it.answer.is_correct) == answers.count(it => it.is_correct)
+
+  permutation_size(answers_among(judged), answers)
+  permutation_filter(answers_among(judged), answers, it => it.is_correct)
+  prove answers_among(judged).count(it => it.is_correct) == answers.count(it => it.is_correct)
+}
+
+pub fn Family.reading(self) -> Reading {
+  spec all = @all_answers()
+  claim identical(result, speed.reading(@all_judged()))
+
+  // Every answer counts in the test of chance, even a lapse.
+  claim (result is :too_few) == (all.size < 8)
+  claim (result is :near_chance)
+    == (all.size >= 8 and chance.could_be_guessing(all.count(it => it.is_correct), all.size))
+
+  proof judging_keeps_the_score(@all_judged(), all)
+  speed.reading(@all_judged())
+}
+
+// A player is never told another speed, or shown another line, for having lingered over a mirror
+// pair or a miss, or for the angle that it came at.
+pub proof fn mirrors_and_misses_move_nothing(family: Family, other: Family) {
+  require every generation: Generation {
+    lapse.differ_only_in_mirrors_and_misses(
+      family.answers_in(generation),
+      other.answers_in(generation),
+    )
+  }
+
+  claim identical(family.reading(), other.reading())
+  claim every generation: Generation {
+    identical(family.reading_in(generation), other.reading_in(generation))
+  }
+
+  prove every generation: Generation {
+    speed.count_and_fit_alike(family.judged_in(generation), other.judged_in(generation))
+  } by {
+    lapse.mirrors_and_misses_change_no_fit(
+      family.answers_in(generation),
+      other.answers_in(generation),
+    )
+  }
+
+  alike_in_each_home_is_alike_in_all(family, other)
+  speed.only_the_score_and_the_fitted_matter(family.all_judged(), other.all_judged())
+  prove every generation: Generation {
+    identical(
+      speed.reading(family.judged_in(generation)),
+      speed.reading(other.judged_in(generation)),
+    )
+  } by {
+    speed.only_the_score_and_the_fitted_matter(
+      family.judged_in(generation),
+      other.judged_in(generation),
+    )
+  }
+}
+
+proof fn alike_in_each_home_is_alike_in_all(family: Family, other: Family) {
+  require every generation: Generation {
+    speed.count_and_fit_alike(family.judged_in(generation), other.judged_in(generation))
+  }
+
+  claim speed.count_and_fit_alike(family.all_judged(), other.all_judged())
+
+  spec (a1, a2, a3) = (family.judged_in(1), family.judged_in(2), family.judged_in(3))
+  spec (a4, a5, a6) = (family.judged_in(4), family.judged_in(5), family.judged_in(6))
+  spec (b1, b2, b3) = (other.judged_in(1), other.judged_in(2), other.judged_in(3))
+  spec (b4, b5, b6) = (other.judged_in(4), other.judged_in(5), other.judged_in(6))
+  joined_alike(a1, b1, a2, b2)
+  joined_alike(a1 + a2, b1 + b2, a3, b3)
+  joined_alike(a1 + a2 + a3, b1 + b2 + b3, a4, b4)
+  joined_alike(a1 + a2 + a3 + a4, b1 + b2 + b3 + b4, a5, b5)
+  joined_alike(a1 + a2 + a3 + a4 + a5, b1 + b2 + b3 + b4 + b5, a6, b6)
+}
+
+proof fn joined_alike(
+  a: [JudgedAnswer],
+  b: [JudgedAnswer],
+  more_a: [JudgedAnswer],
+  more_b: [JudgedAnswer],
+) {
+  require speed.count_and_fit_alike(a, b) and speed.count_and_fit_alike(more_a, more_b)
+  claim speed.count_and_fit_alike(a + more_a, b + more_b)
+}
+
+// A game with no lapses reads just as it would if nobody looked for them.
+pub proof fn no_lapse_means_no_change(family: Family) {
+  require family.all_judged().all(it => not it.is_lapse)
+  claim identical(family.reading(), speed.reading(family.all_answers().map(unjudged)))
+  claim every generation: Generation {
+    family.judged_in(generation) == family.answers_in(generation).map(unjudged)
+  }
+
+  permutation_map(answers_among(family.all_judged()), family.all_answers(), unjudged)
+  prove answers_among(family.all_judged()).map(unjudged) == family.all_judged()
+  speed.order_does_not_matter(family.all_judged(), family.all_answers().map(unjudged))
+}
+
+fn unjudged(answer: Answer) -> JudgedAnswer { JudgedAnswer { answer, is_lapse: false } }
 
 // Someone who only guesses will have one lucky generation in about one game in five. So no
 // generation has a speed while the game as a whole is near chance.

@@ -6,10 +6,96 @@ const usual_times = 3
 
 // Judges all of one home's answers against that home's usual time.
 pub fn judge(home: [Answer]) -> List<JudgedAnswer> {
+  spec in_order = home
+    .filter(it => it.is_correct and it.kind is none | some(:same))
+    .map(it => Int(it.ms))
+    .sorted()
+  claim result.map(it => it.answer) == home
+  claim every it in result {
+    it.is_lapse == (it.answer.ms > 10_000 and is_over_three_medians(it.answer.ms, in_order))
+  }
+
+  // Nobody loses half of a home's matches for being slow, or loses an answer while a slower one
+  // stays.
+  claim if in_order.size > 0 { 2 * result.count(it => it.is_fitted()) > in_order.size }
+  claim every lapse in result {
+    every kept in result {
+      if lapse.is_lapse and not kept.is_lapse { kept.answer.ms < lapse.answer.ms }
+    }
+  }
+
   // Mirror pairs and misses have no say in the usual time, or they could move a speed.
   times = home.filter(answer => answer.is_correct_match()).map(answer => Int(answer.ms))
   twice_usual = twice_median(times)
+  proof most_are_kept(times, twice_usual)
+  proof kept_times_are_the_fitted(home, twice_usual)
   home.map(answer => JudgedAnswer { answer, is_lapse: is_too_slow(answer.ms, twice_usual) })
+}
+
+spec fn is_over_three_medians(ms: Int, in_order: [Int]) -> Bool {
+  half = in_order.size / 2
+  if in_order.size % 2 == 1 {
+    ms > 3 * in_order[half]
+  } else {
+    half > 0 and 2 * ms > 3 * (in_order[half - 1] + in_order[half])
+  }
+}
+
+proof fn most_are_kept(times: [Int], twice_usual: Int?) {
+  require twice_usual == twice_median(times) and every ms in times { ms >= 0 }
+  claim if times.size > 0 {
+    2 * times.count(ms => not is_too_slow(ms, twice_usual)) > times.size
+  }
+
+  if times.is_empty() { return }
+  spec in_order = times.sorted()
+  spec kept = times.size / 2 + 1
+  prove every ms in in_order { ms >= 0 }
+  prove every ms in in_order[..kept] { not is_too_slow(ms, twice_usual) }
+  prove in_order[..kept].count(ms => not is_too_slow(ms, twice_usual)) == kept
+  prove in_order.count(ms => not is_too_slow(ms, twice_usual)) >= kept
+}
+
+proof fn kept_times_are_the_fitted(home: [Answer], twice_usual: Int?) {
+  claim home
+      .map(answer => JudgedAnswer { answer, is_lapse: is_too_slow(answer.ms, twice_usual) })
+      .count(it => it.is_fitted())
+    == home
+      .filter(answer => answer.is_correct_match())
+      .map(answer => Int(answer.ms))
+      .count(ms => not is_too_slow(ms, twice_usual))
+
+  if home.size > 0 {
+    kept_times_are_the_fitted(home[..home.size - 1], twice_usual)
+  }
+}
+
+// However long a mirror pair or a miss took, the same correct matching pairs are lapses.
+pub proof fn mirrors_and_misses_change_no_fit(home: [Answer], other: [Answer]) {
+  require differ_only_in_mirrors_and_misses(home, other)
+  claim speed.count_and_fit_alike(judge(home), judge(other))
+
+  have_the_same_matches(home, other)
+}
+
+pub spec fn differ_only_in_mirrors_and_misses(answers: [Answer], others: [Answer]) -> Bool {
+  answers.size == others.size and every i, answer in answers {
+    if answer.kind == :mirror or not answer.is_correct {
+      others[i].kind == answer.kind and others[i].is_correct == answer.is_correct
+    } else {
+      others[i] == answer
+    }
+  }
+}
+
+proof fn have_the_same_matches(answers: [Answer], others: [Answer]) {
+  require differ_only_in_mirrors_and_misses(answers, others)
+  claim answers.count(it => it.is_correct) == others.count(it => it.is_correct)
+  claim answers.filter(it => it.is_correct_match()) == others.filter(it => it.is_correct_match())
+
+  if answers.size > 0 {
+    have_the_same_matches(answers[..answers.size - 1], others[..others.size - 1])
+  }
 }
 
 fn is_too_slow(ms: Int, twice_usual: Int?) -> Bool {

@@ -67,6 +67,7 @@ pub fn reading(answers: [JudgedAnswer]) -> Reading {
       == (trend.can_be_fitted(points) and trend.xy(points) > 0 and trend.lead_over(1, points) > 0)
   }
 
+  proof a_right_answer_with_no_kind_is_fitted_or_a_lapse(answers)
   if answers.size < fewest_answers { return :too_few }
   if is_near_chance(correct_count(answers), answers.size) { return :near_chance }
   fitted = answers.filter(it => it.is_fitted())
@@ -79,33 +80,65 @@ pub fn reading(answers: [JudgedAnswer]) -> Reading {
   }
 }
 
-// A player is never told another speed, or shown another line, for having lingered over a mirror
-// pair or a miss, or for the angle that it came at.
-pub proof fn mirrors_and_misses_move_nothing(answers: [JudgedAnswer], others: [JudgedAnswer]) {
-  require differ_only_in_mirrors_and_misses(answers, others)
-  claim identical(reading(answers), reading(others))
+proof fn a_right_answer_with_no_kind_is_fitted_or_a_lapse(answers: [JudgedAnswer]) {
+  claim if answers.all(it => it.answer.kind is none) {
+    answers.count(it => it.answer.is_correct)
+      == answers.count(it => it.is_fitted())
+        + answers.count(it => it.answer.is_correct and it.is_lapse)
+  }
 
-  count_and_fit_alike(answers, others)
-}
-
-spec fn differ_only_in_mirrors_and_misses(answers: [JudgedAnswer], others: [JudgedAnswer]) -> Bool {
-  answers.size == others.size and every i, it in answers {
-    if it.answer.kind == :mirror or not it.answer.is_correct {
-      others[i].answer.kind == it.answer.kind
-        and others[i].answer.is_correct == it.answer.is_correct
-    } else {
-      others[i] == it
-    }
+  if answers.size > 0 {
+    a_right_answer_with_no_kind_is_fitted_or_a_lapse(answers[..answers.size - 1])
   }
 }
 
-proof fn count_and_fit_alike(answers: [JudgedAnswer], others: [JudgedAnswer]) {
-  require differ_only_in_mirrors_and_misses(answers, others)
-  claim correct_count(answers) == correct_count(others)
-  claim answers.filter(it => it.is_fitted()) == others.filter(it => it.is_fitted())
+pub spec fn count_and_fit_alike(answers: [JudgedAnswer], others: [JudgedAnswer]) -> Bool {
+  answers.size == others.size
+    and answers.count(it => it.answer.is_correct) == others.count(it => it.answer.is_correct)
+    and answers.filter(it => it.is_fitted()) == others.filter(it => it.is_fitted())
+}
 
-  if answers.size > 0 {
-    count_and_fit_alike(answers[..answers.size - 1], others[..others.size - 1])
+// An answer that isn't fitted, such as a lapse, bears on a reading only through the score.
+pub proof fn only_the_score_and_the_fitted_matter(answers: [JudgedAnswer], others: [JudgedAnswer]) {
+  require count_and_fit_alike(answers, others)
+  claim identical(reading(answers), reading(others))
+}
+
+pub proof fn order_does_not_matter(answers: [JudgedAnswer], others: [JudgedAnswer]) {
+  require is_permutation(answers, others)
+  claim identical(reading(answers), reading(others))
+
+  spec fitted = answers.filter(it => it.is_fitted())
+  spec others_fitted = others.filter(it => it.is_fitted())
+  permutation_filter(answers, others, it => it.is_fitted())
+  permutation_map(fitted, others_fitted, point_of)
+  trend.order_does_not_matter(fitted.map(point_of), others_fitted.map(point_of))
+  is_read_from_its_fit(answers)
+  is_read_from_its_fit(others)
+  prove answers.size == others.size and fitted.size == others_fitted.size
+  prove correct_count(answers) == correct_count(others)
+  prove trend.lead_over(1, fitted.map(point_of)) == trend.lead_over(1, others_fitted.map(point_of))
+  prove (reading(answers) is :no_rise | :measured(_))
+    == (reading(others) is :no_rise | :measured(_))
+  prove if reading(answers) is :no_rise | :measured(_) {
+    identical(trend.fit(fitted.map(point_of)), trend.fit(others_fitted.map(point_of)))
+  }
+}
+
+proof fn is_read_from_its_fit(answers: [JudgedAnswer]) {
+  spec points = answers.filter(it => it.is_fitted()).map(point_of)
+  claim (reading(answers) is :too_few) == (answers.size < 8)
+  claim (reading(answers) is :near_chance)
+    == (answers.size >= 8 and could_be_guessing(correct_count(answers), answers.size))
+  claim (reading(answers) is :too_few_matches)
+    == (reading(answers) is not :too_few | :near_chance and points.size < 3)
+  claim if reading(answers) is :no_rise | :measured(_) { trend.fit(points) returns _ }
+  claim if reading(answers) is :measured(found) {
+    identical(trend.fit(points), some(found)) and found.xy > 0 and trend.lead_over(1, points) > 0
+  }
+
+  claim if reading(answers) is :no_rise {
+    not (trend.fit(points) is some(found) and found.xy > 0 and trend.lead_over(1, points) > 0)
   }
 }
 

@@ -52,6 +52,19 @@ pub fn fit(points: [(Int, Int)]) -> Trend? {
   Trend { line: Line { intercept, slope }, count, xx, xy, yy }
 }
 
+pub proof fn order_does_not_matter(points: [(Int, Int)], others: [(Int, Int)]) {
+  require is_permutation(points, others)
+  claim identical(fit(points), fit(others))
+  claim lead_over(1, points) == lead_over(1, others)
+
+  permutation_size(points, others)
+  permutation_sum(points, others, p => p.0)
+  permutation_sum(points, others, p => p.1)
+  permutation_sum(points, others, p => p.0 * p.0)
+  permutation_sum(points, others, p => p.0 * p.1)
+  permutation_sum(points, others, p => p.1 * p.1)
+}
+
 // The square of the slope, and the square of its standard error, in the same units.
 pub fn Trend.slope_squared(self) -> i128 { i128(@xy) * @xy * (@count - 2) }
 
