@@ -1,6 +1,8 @@
 // Finds the answers that took so long that the player must have looked away.
 import ./speed { Answer, JudgedAnswer }
 
+part proofs/lapse
+
 const floor_ms = 10_000
 const usual_times = 3
 
@@ -15,8 +17,7 @@ pub fn judge(home: [Answer]) -> List<JudgedAnswer> {
     it.is_lapse == (it.answer.ms > 10_000 and is_over_three_medians(it.answer.ms, in_order))
   }
 
-  // Nobody loses half of a home's matches for being slow, or loses an answer while a slower one
-  // stays.
+  // However slow a player is, most of a home's matches are kept, and just its slowest answers go.
   claim if in_order.size > 0 { 2 * result.count(it => it.is_fitted()) > in_order.size }
   claim every lapse in result {
     every kept in result {
@@ -41,35 +42,6 @@ spec fn is_over_three_medians(ms: Int, in_order: [Int]) -> Bool {
   }
 }
 
-proof fn most_are_kept(times: [Int], twice_usual: Int?) {
-  require twice_usual == twice_median(times) and every ms in times { ms >= 0 }
-  claim if times.size > 0 {
-    2 * times.count(ms => not is_too_slow(ms, twice_usual)) > times.size
-  }
-
-  if times.is_empty() { return }
-  spec in_order = times.sorted()
-  spec kept = times.size / 2 + 1
-  prove every ms in in_order { ms >= 0 }
-  prove every ms in in_order[..kept] { not is_too_slow(ms, twice_usual) }
-  prove in_order[..kept].count(ms => not is_too_slow(ms, twice_usual)) == kept
-  prove in_order.count(ms => not is_too_slow(ms, twice_usual)) >= kept
-}
-
-proof fn kept_times_are_the_fitted(home: [Answer], twice_usual: Int?) {
-  claim home
-      .map(answer => JudgedAnswer { answer, is_lapse: is_too_slow(answer.ms, twice_usual) })
-      .count(it => it.is_fitted())
-    == home
-      .filter(answer => answer.is_correct_match())
-      .map(answer => Int(answer.ms))
-      .count(ms => not is_too_slow(ms, twice_usual))
-
-  if home.size > 0 {
-    kept_times_are_the_fitted(home[..home.size - 1], twice_usual)
-  }
-}
-
 // However long a mirror pair or a miss took, the same correct matching pairs are lapses.
 pub proof fn mirrors_and_misses_change_no_fit(home: [Answer], other: [Answer]) {
   require differ_only_in_mirrors_and_misses(home, other)
@@ -85,16 +57,6 @@ pub spec fn differ_only_in_mirrors_and_misses(answers: [Answer], others: [Answer
     } else {
       others[i] == answer
     }
-  }
-}
-
-proof fn have_the_same_matches(answers: [Answer], others: [Answer]) {
-  require differ_only_in_mirrors_and_misses(answers, others)
-  claim answers.count(it => it.is_correct) == others.count(it => it.is_correct)
-  claim answers.filter(it => it.is_correct_match()) == others.filter(it => it.is_correct_match())
-
-  if answers.size > 0 {
-    have_the_same_matches(answers[..answers.size - 1], others[..others.size - 1])
   }
 }
 

@@ -9,6 +9,8 @@ import ./chance { could_be_guessing, is_near_chance }
 import ./pair { Degrees, Kind }
 import ./trend { Trend }
 
+part proofs/speed
+
 pub const fewest_answers = 8
 const fewest_matches = 3
 const fewest_firm_matches = 7
@@ -80,18 +82,6 @@ pub fn reading(answers: [JudgedAnswer]) -> Reading {
   }
 }
 
-proof fn a_right_answer_with_no_kind_is_fitted_or_a_lapse(answers: [JudgedAnswer]) {
-  claim if answers.all(it => it.answer.kind is none) {
-    answers.count(it => it.answer.is_correct)
-      == answers.count(it => it.is_fitted())
-        + answers.count(it => it.answer.is_correct and it.is_lapse)
-  }
-
-  if answers.size > 0 {
-    a_right_answer_with_no_kind_is_fitted_or_a_lapse(answers[..answers.size - 1])
-  }
-}
-
 pub spec fn count_and_fit_alike(answers: [JudgedAnswer], others: [JudgedAnswer]) -> Bool {
   answers.size == others.size
     and answers.count(it => it.answer.is_correct) == others.count(it => it.answer.is_correct)
@@ -110,36 +100,10 @@ pub proof fn order_does_not_matter(answers: [JudgedAnswer], others: [JudgedAnswe
 
   spec fitted = answers.filter(it => it.is_fitted())
   spec others_fitted = others.filter(it => it.is_fitted())
-  permutation_filter(answers, others, it => it.is_fitted())
-  permutation_map(fitted, others_fitted, point_of)
   trend.order_does_not_matter(fitted.map(point_of), others_fitted.map(point_of))
   is_read_from_its_fit(answers)
   is_read_from_its_fit(others)
-  prove answers.size == others.size and fitted.size == others_fitted.size
   prove correct_count(answers) == correct_count(others)
-  prove trend.lead_over(1, fitted.map(point_of)) == trend.lead_over(1, others_fitted.map(point_of))
-  prove (reading(answers) is :no_rise | :measured(_))
-    == (reading(others) is :no_rise | :measured(_))
-  prove if reading(answers) is :no_rise | :measured(_) {
-    identical(trend.fit(fitted.map(point_of)), trend.fit(others_fitted.map(point_of)))
-  }
-}
-
-proof fn is_read_from_its_fit(answers: [JudgedAnswer]) {
-  spec points = answers.filter(it => it.is_fitted()).map(point_of)
-  claim (reading(answers) is :too_few) == (answers.size < 8)
-  claim (reading(answers) is :near_chance)
-    == (answers.size >= 8 and could_be_guessing(correct_count(answers), answers.size))
-  claim (reading(answers) is :too_few_matches)
-    == (reading(answers) is not :too_few | :near_chance and points.size < 3)
-  claim if reading(answers) is :no_rise | :measured(_) { trend.fit(points) returns _ }
-  claim if reading(answers) is :measured(found) {
-    identical(trend.fit(points), some(found)) and found.xy > 0 and trend.lead_over(1, points) > 0
-  }
-
-  claim if reading(answers) is :no_rise {
-    not (trend.fit(points) is some(found) and found.xy > 0 and trend.lead_over(1, points) > 0)
-  }
 }
 
 fn point_of(judged: JudgedAnswer) -> (Int, Int) { (judged.answer.degrees, judged.answer.ms) }
