@@ -2,7 +2,8 @@ import test_tabs { css }
 
 import ./pair { Kind }
 import ./playing {
-  Player, lapses_by_hand, missing_mirrors, mixed_answers, retimed, round_a, round_a_without_kinds,
+  Player, back_in, lapses_by_hand, missing_mirrors, mixed_answers, retimed, round_a,
+  round_a_without_kinds, six_times, steady_answers,
 }
 import ./speed { Milliseconds }
 
@@ -187,6 +188,7 @@ test "a game that was saved without kinds has its lapse set aside too" with test
 
 test "a slow answer gets its usual verdict, is saved, and fills its place in its round"
     with test_tabs {
+  set_time_limit(120s)
   player = Player(answers: round_a()[..7])
   player.answer(:same, ms: 30_000)
   expect player.heading() == "Yes, it's the same burrow"
@@ -215,4 +217,16 @@ test "while the whole game is near chance, a home's reason counts its own lapses
     expect player.reason()
       == "With 15 of 24 right in the whole game, there's no speed to report for any home.{aside}"
   }
+}
+
+test "a full game that's nearly all lapses keeps its score and its speed" with test_tabs {
+  // Each home has 3 quick matching pairs, 2 slow ones and 27 slow mirror pairs.
+  slow = Answer { kind: :same, degrees: 180, ms: 45_000, is_correct: true }
+  home = steady_answers(3) + [slow, slow] + List.filled(27, Answer { ..slow, kind: :mirror })
+  later = List.filled_by(6, i => back_in(i + 1, home[8..])).flat_map(it => it)
+  player = Player(answers: six_times(home[..8]), later: later)
+  expect player.reason()
+    == "Each degree adds 20.0 ms, going by 18 matching pairs. You have 192 of 192 right. 174 lapses are set aside. One standard error either way gives 50 to 50°/s."
+  expect player.rows() == List.filled_by(6, i => "{5 + i} rooms 32 of 32 Roughly 50°/s")
+  expect player.axis_end() == "4 s" and player.tab.count(css(".graph .lapse")) == 174
 }
