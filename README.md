@@ -76,11 +76,13 @@ The proofs are about calls that return. That digging and dealing always find som
 
 **Views that hide a whole room are rejected.** Each room, and the tunnel between every two rooms that touch, gets a round outline on the screen. It's proved for both casts of every pair, from their own rooms and poses, that no outline in front of a room covers the patch at its middle, and that a question hangs just those two views, however the player drags. The claims share with the code the arithmetic that places and sizes an outline, so that's only tested: the plaster that's drawn stays inside the outlines, and each room is on top at its own center. It's also only tested that both casts and both answers are in the window when a pair appears, at sizes from 320 by 256 up.
 
-**Only correct answers on matching pairs count toward the speed.** It's proved that a speed is the inverse of the least-squares slope of just those answers, and of correct ones with no kind, to the nearest whole number, and that a generation's speed uses just its own answers. It's also proved that changing the times and angles of mirror pairs and wrong answers, in any way, leaves the reading and its fitted line the same. The claims spell out the formulas for the slope and its standard error. That those are the right formulas is tested, by hand and against what the line leaves over, and so is the line that's graphed, with where it starts and ends.
+**Only correct answers on matching pairs count toward the speed.** It's proved that a speed is the inverse of the least-squares slope of just those answers, and of correct ones with no kind, less any lapses, to the nearest whole number, and that a generation's speed uses just its own answers. It's also proved that changing the times and angles of mirror pairs and wrong answers, in any way, leaves every home's reading and the whole game's the same, with their fitted lines. That includes any effect on which answers are lapses. The claims spell out the formulas for the slope and its standard error. That those are the right formulas is tested, by hand and against what the line leaves over, and so is the line that's graphed, with where it starts and ends.
+
+**A lapse is set aside, and is still an answer.** It's proved that, among one home's answers, a lapse is just what the rule above says, that more than half of its correct matching pairs are always kept, and that a lapse is slower than every answer that's kept there. It's also proved that judging loses, adds and changes no answer, that lapses count in the test of chance and not toward the suggested home, and that a game with no lapses has just the readings that it would if nobody looked for them. That each home is judged against its own answers is only tested, against a slow model, and so are the triangles, the time axis and the words.
 
 **No speed is reported near chance.** It's proved that, from eight answers on, the score on pairs of both kinds is judged near chance just when it's under 70% or a coin would reach it more than one time in twenty, by the exact odds for every length of game, up to 192 answers. There's no speed then, or from fewer than eight answers, and no home has one while the whole game, with its visits, is near chance. That the page then shows no range, dot or bar is only tested. The table of those odds is tested against printed values and Pascal's triangle, and the coin that picks each pair is tested for fairness. The odds are for one look, and over a whole game a guesser has more chances to see a speed briefly.
 
-**Everyone else gets a speed if their times on matching pairs rise.** It's proved that they have too few matches just when there are fewer than three answers to fit, and otherwise get a speed just when the slope is greater than its standard error. It's judged rough just when it's fitted to fewer than seven answers, or the error is over a third of the slope. A save with no kinds is proved to have at least seven behind any speed.
+**Everyone else gets a speed if their times on matching pairs rise.** It's proved that they have too few matches just when there are fewer than three answers to fit, and otherwise get a speed just when the slope is greater than its standard error. It's judged rough just when it's fitted to fewer than seven answers, or the error is over a third of the slope. A save with no kinds is proved to have at least seven behind any speed, less one for each correct answer that's a lapse.
 
 **A range is one standard error either way.** It's proved that its ends are the nearest whole numbers to the speeds at the slope plus and minus its error. The claim spells that out with the square root squared away. That this is the right formula, and that a speed lies within its range, is tested.
 
@@ -98,6 +100,7 @@ The angles, the timing, the rest of saving and all that the page draws or says a
 
 - On the graph, a filled dot is a correct answer on a matching pair, a ring is one on a mirror pair, a cross is a wrong answer, and a triangle is a lapse of any sort. The lines follow just the filled dots, though the time axis grows to hold the rings and crosses too. Tooltips and the list of answers say which pairs were mirrors.
 - Each round aims at the angles from 20° to 160°, in steps of 20°. Where a shortcut or a lack of clear views changes one, the true angle is what's graphed.
+- Someone who takes far longer over mirror pairs than matching ones may see many of those as lapses, which moves no speed. Lapses at the same angle are drawn on top of each other, and choosing a home in the table lists its own.
 - A dot on the second chart also has its tooltip written over the chart when you tap it or tab to it. Choosing a home in the table doesn't change that chart.
 - A visit starts as soon as you press its button, and the badgers on the hill stay as they were. The suggestion counts an old answer with no kind as a matching pair, as speeds do.
 - A pair is put away, uncounted, if you pause, hide the tab, reload, play in another tab or take over 45 seconds. You get a fresh one afterward. A press in the first fifth of a second is ignored.
@@ -114,9 +117,10 @@ It's all in site/src.
 |-|-|
 | Shapes | grid, matching, burrow |
 | Views and pairs | camera, sight, pair |
-| Scoring | chance, trend, speed, speed_range, family |
+| Scoring | chance, trend, lapse, speed, speed_range, family |
 | State | game, example |
 | Drawing the casts, on a 2D canvas | plaster, staging, framing, cast_picture, stage |
 | The rest of the page | app, scenery, progress, prompt, going_back, notebook, graph, speed_chart |
+| Lemmas that some of those files use | proofs/ |
 
 It uses Stet's look, icons, dialog, shortcuts, tooltips, data_table, gestures and space. Of the shortcuts widget, it leaves out the palette and the help sheet, since there are only four keys. The first graph's marks keep the browser's own tooltips, since there can be 192 of them to tab through, and the list of answers gives the same words to the keyboard. This copy of Stet has no part for charts, so both are plain SVG.
