@@ -68,33 +68,58 @@ Looking away once shouldn't spoil a game, so a very slow answer is set aside.
 
 ## The rules, and how each is kept
 
-The proofs are about calls that return. That digging and dealing always find something, and don't refuse good burrows or views, is only tested.
+Three gaps are shared by all of these rules.
 
-**No burrow can be turned into its own mirror image.** It's proved of every `Burrow` that none of the grid's 24 turns, with any slide, lays its mirror image on it. Those turns are proved to keep distances and handedness and to leave out no rotation of the grid, and the mirror to swap left and right. It's also proved that a "same" pair has one burrow twice, and that a "mirror" pair has a burrow and its reflection, which no such move can match. That no other angle would do it is tested, by a second method that uses only distances and handedness. Finding the turn that settles a pair is tested too, against a search of every move.
+- **The proofs cover what the game works out, and not what the page shows.** The drawing, the wording, the buttons and keys, and that each score, graph and sentence is given the right answers, are only tested.
+- **An answer's time and angle are only tested.** The proofs about speeds take them as given.
+- **The proofs don't rule out a crash or a hang.** That digging and dealing always find something, and don't refuse good burrows or views, is only tested.
 
-**Each generation adds a room.** It's proved that each home has the rooms of the last and one more, which opens off exactly one older room, that a generation lasts eight answers of its own, and that a pair is dealt from the current generation's home, or on a visit from the home that you've gone back to. That every home has a side passage is tested.
+**No burrow can be turned into its own mirror image.**
+- Proved: none of the grid's 24 turns, with any slide, lays a burrow's mirror image on it. Those are true rotations, and none of the grid's is left out. The mirror swaps left and right. A "same" pair has one burrow twice, and a "mirror" pair has a burrow and its reflection.
+- Only tested: that no angle off the grid would do it either, and finding the turn that settles a pair.
 
-**Views that hide a whole room are rejected.** Each room, and the tunnel between every two rooms that touch, gets a round outline on the screen. It's proved for both casts of every pair, from their own rooms and poses, that no outline in front of a room covers the patch at its middle, and that a question hangs just those two views, however the player drags. The claims share with the code the arithmetic that places and sizes an outline, so that's only tested: the plaster that's drawn stays inside the outlines, and each room is on top at its own center. It's also only tested that both casts and both answers are in the window when a pair appears, at sizes from 320 by 256 up.
+**Each generation adds a room.**
+- Proved: each home has the rooms of the last and one more, which opens off exactly one older room. A generation lasts eight answers of its own. A pair is dealt from the current generation's home, or from the one that you've gone back to.
+- Only tested: that every home has a side passage.
 
-**Only correct answers on matching pairs count toward the speed.** It's proved that a speed is the inverse of the least-squares slope of just those answers, and of correct ones with no kind, less any lapses, to the nearest whole number, and that a generation's speed uses just its own answers. It's also proved that changing the times and angles of mirror pairs and wrong answers, in any way, leaves every home's reading and the whole game's the same, with their fitted lines. That includes any effect on which answers are lapses. The claims spell out the formulas for the slope and its standard error. That those are the right formulas is tested, by hand and against what the line leaves over, and so is the line that's graphed, with where it starts and ends.
+**Views that hide a whole room are rejected.** Each room and each tunnel gets a round outline on the screen.
+- Proved: in each cast of a pair, no outline in front of a room covers a small patch at that room's middle. The rest of the room may be covered. Dragging can't turn the casts of a question away from those views.
+- Only tested: that the outlines have the right place and size, so that the plaster stays inside them, and that one cast never covers the other. So is that both casts and both answers are in the window when a pair appears, at sizes from 320 by 256 up.
 
-**A lapse is set aside, and is still an answer.** It's proved that, among one home's answers, a lapse is just what the rule above says, that more than half of its correct matching pairs are always kept, and that a lapse is slower than every answer that's kept there. It's also proved that judging loses, adds and changes no answer, that lapses count in the test of chance and not toward the suggested home, and that a game with no lapses has just the readings that it would if nobody looked for them. That each home is judged against its own answers is only tested, against a slow model, and so are the triangles, the time axis and the words.
+**Only correct answers on matching pairs count toward the speed.** An old answer with no kind counts as a matching pair.
+- Proved: a speed is the inverse of the least-squares slope of those answers, less any lapses, to the nearest whole number. A home's speed is fitted to its own answers alone. No change to the time or angle of a mirror pair or a wrong answer can move a speed, even by changing which answers are lapses.
+- Only tested: that the formulas for the slope and its standard error are the right ones, and that the graphed line is the one that gave the speed.
 
-**No speed is reported near chance.** It's proved that, from eight answers on, the score on pairs of both kinds is judged near chance just when it's under 70% or a coin would reach it more than one time in twenty, by the exact odds for every length of game, up to 192 answers. There's no speed then, or from fewer than eight answers, and no home has one while the whole game, with its visits, is near chance. That the page then shows no range, dot or bar is only tested. The table of those odds is tested against printed values and Pascal's triangle, and the coin that picks each pair is tested for fairness. The odds are for one look, and over a whole game a guesser has more chances to see a speed briefly.
+**A lapse is set aside, and is still an answer.**
+- Proved: given one home's answers, the code that finds lapses follows the rule under "Lapses" exactly. It keeps more than half of the correct matching pairs, and each lapse is slower than every answer that it keeps. Judging loses, adds and changes no answer. Lapses count in the test of chance, and not toward the suggested home. A game with no lapses reads as it would if nobody looked for them.
+- Only tested: that the game's lapses are the ones that this code finds, with each home judged against its own answers.
 
-**Everyone else gets a speed if their times on matching pairs rise.** It's proved that they have too few matches just when there are fewer than three answers to fit, and otherwise get a speed just when the slope is greater than its standard error. It's judged rough just when it's fitted to fewer than seven answers, or the error is over a third of the slope. A save with no kinds is proved to have at least seven behind any speed, less one for each correct answer that's a lapse.
+**No speed is reported near chance.**
+- Proved: from eight answers on, a score is near chance just when it's under 70%, or a coin would reach it more than one time in twenty. There's no speed then, or from fewer than eight answers. No home has one while the whole game, with its visits, is near chance.
+- Only tested: the table of a coin's exact odds, which that proof relies on, and that the coin that picks each pair is fair.
+- Those odds are for one look. Chance is judged after every answer, so more than one guesser in twenty sees a speed at some point in a game.
 
-**A range is one standard error either way.** It's proved that its ends are the nearest whole numbers to the speeds at the slope plus and minus its error. The claim spells that out with the square root squared away. That this is the right formula, and that a speed lies within its range, is tested.
+**Everyone else gets a speed if their times on matching pairs clearly rise.**
+- Proved: they have too few matches just when there are fewer than three answers to fit. Otherwise they get a speed just when the slope is greater than its standard error. It's rough just when it's fitted to fewer than seven answers, or the error is over a third of the slope. In a save with no kinds, a speed has at least seven answers behind it, less any correct ones that are lapses.
 
-**An answer is marked truly, and kept in the game that asked it.** It's proved that an answer is marked right just when it names the pair's kind, that it carries that kind whatever was said, that it's kept just when the game hasn't changed since that pair was dealt, and that a finished game deals no more except on a visit. It's also proved that a game's saved text reads back as the same game, kinds and visits included. Which answer each button and key gives is only tested, and so is the browser's part in reloads and other tabs.
+**A range is one standard error either way.**
+- Proved: its ends are the speeds at the slope plus and minus its error, each to the nearest whole number.
+- Only tested: that the formula for those speeds is the right one, and that a speed lies within its range.
 
-**Every answer counts once, for the home whose casts were shown.** It's proved that keeping an answer adds it once to the whole game and once to that home, and leaves every other home's answers as they were. It's also proved that the whole game's answers are just the six homes' together. That each score, graph and sentence is given the right list is only tested.
+**An answer is marked truly, and counts once, for the home whose casts were shown.**
+- Proved: an answer is marked right just when it names the pair's kind, and is kept with that kind, whatever you said. The game takes it just when nothing else, such as another tab, has changed the game since that pair was dealt. It's added once to the whole game and once to that home, and no other home changes. The whole game's answers are just the six homes' together. A finished game deals no more, except on a visit.
+- Only tested: which presses count as answers. One that's too quick, too late or made after a pause doesn't.
 
-**Going back never digs a room, changes an earlier answer or uses up one of the family's 48 pairs.** That's proved of starting a visit, dealing and answering in it, and leaving. It's also proved that a visit can start just between rounds, in a home that has from 8 to 31 answers, that it ends with its round unless you leave, and that the suggested home is the one that the rule names. That a round asks each angle once, even across two visits, is only tested, and so is which buttons the page offers.
+**Going back never digs a room, changes an earlier answer or uses up one of the family's 48 pairs.**
+- Proved: that holds for starting a visit, playing it and leaving it. A visit can start just between rounds, in a home that has from 8 to 31 answers, and it ends with its round unless you leave. The suggested home is the one that the rule names.
+- Only tested: that a round asks each angle once, even across two visits.
 
-**Answers are forgotten only if you agree.** It's proved that the page starts a new family only after a yes in a dialog, and the compiler allows only four other functions to write the save. Each is one line, which calls a method that's proved to keep every answer.
+**"New family" and "Play again" forget your answers only if you agree.**
+- Proved: they do nothing to the save without a yes in a dialog. The rules for dealing, answering, going back and leaving keep every answer, and only those four steps may otherwise write the save. A game's saved text reads back as the same game, with its kinds and visits.
+- Only tested: that those four steps save just what their rules give, and that a game lasts through reloads and play in other tabs.
+- Answers can still be lost without your agreeing: if the save can't be read, if the browser is killed, or if it has no room to save. The page tells you only of the last.
 
-The angles, the timing, the rest of saving and all that the page draws or says are only tested. Page tests read back the canvas's pixels, both charts' coordinates, the table and each sentence about a speed. They also play a whole game at a known speed, go back to homes, play on from an old save, and play in two tabs at once. A save's limits are checked as it's read, and package.stet has the compiler refuse requests, links and addresses in markup.
+Page tests read back the canvas's pixels, both charts' coordinates, the table and each sentence about a speed. They also play a whole game at a known speed, go back to homes, play on from an old save, and play in two tabs at once. A save's limits are checked as it's read, and package.stet has the compiler refuse requests, links and addresses in markup.
 
 ## Other things that you may notice
 
