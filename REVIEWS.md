@@ -1,5 +1,35 @@
 # Reviews
 
+## 2027-01-09, at 771f98d
+
+**No bug found.** This review looked where the one below didn't: at the pictures, at touch and the browser's settings, and at README.md's other gaps.
+
+### What was tried
+
+All of this ran on the built page in Chromium, except the 48,000 pairs, which ran in a native build of the same code.
+
+- **Pictures.** 48,000 pairs from 1,000 families, drawn from their real meshes with a depth buffer. Every room of every question was at least half in sight.
+- **Whole games.** Two games of 192 answers by touch, with six visits left and resumed in each. Every verdict agreed with the save, and each game's first 48 pairs with the native build's kinds and angles.
+- **The slowest deals.** The five slowest of those pairs came within 0.9 s of the press, or 2 s with the processor slowed six times. That wait wasn't counted in the answer's time.
+- **Input.** Double taps, two thumbs at once, a drag that's let go off the canvas, keys with modifiers and in other layouts, and keys with the focus on the table, the chart or the canvas.
+- **The browser.** The Back button after another window has played on, blocked site data, large text at 14 window sizes, forced colors, turning a phone, the clipboard, and memory over three idle minutes. `stet release --scripts` passes, and its site plays.
+
+### For the owner to decide
+
+README.md allows each of these, but each could hurt a player. The six from the review below are still open. "Round A" is as in TICKET.md.
+
+1. **The whole game's speed can disagree with every home's, with no warning.** Take a player who needs 1 s plus 20 ms a degree, and another 0.5 s for each room past five. Their matching pairs are at 80°, 100°, 140° and 160° in the three smaller homes, and at 20°, 40°, 80° and 100° in the others. All six rows read "Roughly 50°/s", and the game reads "Roughly 123°/s", with 87 to 207°/s. With a coin picking the kinds, 12% of 5,000 simulated games by that player gave a speed under 40 or over 62.5°/s, and didn't call it rough. One line through every generation is the settled rule. Should it allow for larger homes taking longer after all?
+2. **A look away of 10 s or less still spoils a quick player's game.** Take a finished game of round A, but with matching pairs of 0.9, 1.1, 1.3 and 1.5 s, and mirrors of 1.3 s. It reads "200°/s". If one 20° pair took 9 s, it reads "No clear slope", and if one 140° pair did, "Roughly 70°/s". Neither has a lapse. Should the 10 s floor be lower for such a player?
+3. **A settled mirror pair can hang off the bottom of the stage.** Load a save with `seed` 896, 42 answers and `pairs_dealt` 42, carry on, and answer. The verdict says that 6 of the 10 rooms line up, but two of the four orange rooms are wholly or almost wholly below the edge. Dragging brings them back. A room's center ended below the edge in 198 of 24,005 mirror pairs, and so in 157 of the 1,000 games. README.md says that a settled cast may hide a room, but not that it may leave the stage.
+4. **The notice about a failed save can cover the answers while the clock runs.** Block site data, and press Start. "Your changes couldn't be saved on this device" appears with the first pair. It covers both buttons at 320 by 256, most of Same on a phone on its side (667 by 331), and most of Mirror at 1280 by 600. It stays until it's dismissed, and the time that takes is counted in the answer.
+
+### Also noticed
+
+- With a Russian keyboard layout, the S key doesn't answer. The buttons still do.
+- While the pointer rests on a dot of the second chart, Escape doesn't pause, and the clock runs on.
+- If a generation's first pair runs out of time, the page goes back to the opening or new-room screen, and doesn't say that the pair was put away.
+- With forced colors, the table's swatches vanish, so nothing says which color on the graph is which home.
+
 ## 2027-01-09, at 079104b
 
 **No bug found.**
