@@ -1,7 +1,7 @@
 import test_tabs { BrowserTab, css }
 
 import ./playing {
-  Player, lapses_by_hand, mixed_answers, reading_of, round_a, round_a_without_kinds,
+  Player, lapses_by_hand, mixed_answers, reading_of, retimed, round_a, round_a_without_kinds,
   scattered_answers, steady_answers,
 }
 import ./speed { Answer }
@@ -56,6 +56,63 @@ test "the speed, the graph and the table agree with sums done by hand" {
   // Space works the button that has the focus, and doesn't start the clock.
   tab.press("space")
   expect summary(tab)[0] == "33°/s" and tab.is_visible("Carry on")
+}
+
+test "the whole game has its homes' speed, though the larger homes take longer" {
+  answers = [5, 6, 7, 8, 9, 10].flat_map(rooms => {
+    mixed_answers(if rooms <= 7 { [80, 100, 140, 160] } else { [20, 40, 80, 100] })
+      .map(it => if it.kind == :same { Answer { ..it, ms: it.ms + 500 * (rooms - 5) } } else { it })
+  })
+
+  tab = Player(answers: answers).tab
+  expect tab.texts(css("tbody tr")) == List.filled_by(6, i => "{5 + i} rooms 8 of 8 Roughly 50°/s")
+  expect summary(tab) == [
+    "50°/s",
+    "Each degree adds 20.0 ms, going by 24 matching pairs. You have 48 of 48 right. One standard error either way gives 50 to 50°/s.",
+  ]
+  outcome = "48 of 48 right, turning burrows at 50 degrees a second."
+  expect tab.texts(css(".prompt p")) == [outcome]
+  tab.click("Copy my result")
+  expect tab.copied() == "Same Burrow or Mirror: {outcome}"
+
+  // The white line goes from 2.65 s at 20° to 5.45 s at 160°, on an axis of 8 s.
+  expect coordinates(tab, ".overall .trend", "x1 y1 x2 y2") == [70, 144, 308, 74]
+}
+
+test "two homes with different speeds share a slope, which leans to the wider spread of angles" {
+  slower = mixed_answers([20, 40, 60])
+    .map(it => if it.kind == :same { Answer { ..it, ms: 3000 + 30 * it.degrees } } else { it })
+  tab = Player(answers: round_a() + slower).tab
+  expect tab.texts(css("tbody tr"))[..2]
+    == ["5 rooms 8 of 8 Roughly 50°/s", "6 rooms 8 of 8 Roughly 33°/s"]
+  expect summary(tab) == [
+    "48°/s",
+    "Each degree adds 20.9 ms, going by 7 matching pairs. You have 16 of 16 right. One standard error either way gives 45 to 51°/s.",
+  ]
+}
+
+test "a home's only matching pair is counted, and doesn't tilt the whole game's line" {
+  tab = Player(answers: round_a() + retimed(mixed_answers([160]), 160, 9000)).tab
+  expect summary(tab) == [
+    "Roughly 50°/s",
+    "Each degree adds 20.0 ms, going by 5 matching pairs. You have 16 of 16 right. One standard error either way gives 50 to 50°/s.",
+  ]
+
+  // The line passes through 3.88 s at 96°, on an axis of 12 s.
+  expect coordinates(tab, ".overall .trend", "x1 y1 x2 y2") == [70, 171, 308, 124]
+}
+
+test "the whole game has no clear slope until it has a degree of freedom" {
+  var tab = Player(answers: mixed_answers([20, 60]) + mixed_answers([140])).tab
+  expect summary(tab)[0] == "No clear slope" and tab.count(css(".graph .trend")) == 0
+  tab = Player(answers: mixed_answers([20, 60]) + mixed_answers([100, 140])).tab
+  expect summary(tab)[0] == "Roughly 50°/s" and tab.count(css(".overall .trend")) == 1
+  expect summary(tab)[1].contains("going by 4 matching pairs.")
+}
+
+test "the whole game has no clear slope while no home has two different angles" {
+  at_one_angle = [0, 7].flat_map(i => List.filled(8, steady_answers(8)[i]))
+  expect summary(Player(answers: at_one_angle).tab)[0] == "No clear slope"
 }
 
 test "the speed and the lines come from the matching pairs, and the score from all of them" {
