@@ -227,6 +227,25 @@ pub proof fn mirrors_and_misses_move_nothing(family: Family, other: Family) {
   }
 }
 
+// Larger homes take longer, and that's never taken for turning. Adding the same time to all of one
+// home's answers leaves the whole game's speed as it was, so long as the same ones are lapses.
+pub proof fn a_slower_home_moves_no_speed(
+  family: Family,
+  other: Family,
+  home: Generation,
+  ms: Int,
+) {
+  require every generation: Generation {
+    speed.are_slower_by(
+      if generation == home { ms } else { 0 },
+      family.judged_in(generation),
+      other.judged_in(generation),
+    )
+  }
+
+  claim speed.give_the_same_speed(family.reading(), other.reading())
+}
+
 // A game with no lapses reads just as it would if nobody looked for them.
 pub proof fn no_lapse_means_no_change(family: Family) {
   require family.all_judged().all(it => not it.is_lapse)

@@ -1,4 +1,7 @@
+import vectors { Vec2, vec2 }
+
 import ./playing { lapses_by_hand }
+import ./speed_range
 import ./trend { Trend }
 
 fn Family.ask(edit self) -> Question { @deal() else panic("the game has pairs left") }
@@ -250,4 +253,63 @@ test "a whole game's lapses, speeds and counts agree with a model that takes eac
 
 fn fit_of(answers: [Answer]) -> Trend? {
   trend.fit(answers.map(it => (Int(it.degrees), Int(it.ms))))
+}
+
+// A slow model of the whole game's line, which measures each answer from its own home's means.
+type ParallelLines { slope: F64, error: F64 }
+
+fn parallel_lines(homes: [List<Answer>]) -> ParallelLines? {
+  var offsets = List<Vec2<F64>>()
+  for home in homes {
+    for answer in home { offsets.push(point_of(answer) - mean_of(home)) }
+  }
+
+  freedom = offsets.size - homes.count(home => not home.is_empty()) - 1
+  if freedom < 1 or offsets.all(it => it.x == 0.0) { return none }
+  width = offsets.sum(it => it.x * it.x)
+  slope = offsets.sum(it => it.x * it.y) / width
+  squares = offsets.sum(it => (it.y - slope * it.x).powi(2))
+  ParallelLines { slope, error: (squares / F64(freedom) / width).sqrt() }
+}
+
+fn point_of(answer: Answer) -> Vec2<F64> { vec2(F64(answer.degrees), F64(answer.ms)) }
+
+fn mean_of(answers: [Answer]) -> Vec2<F64> {
+  vec2(F64(answers.sum(it => Int(it.degrees))), F64(answers.sum(it => Int(it.ms))))
+    / F64(answers.size)
+}
+
+// Each home has its own time to see and press, and its own share of matching pairs. No answer is a
+// lapse, since none takes over 10 s.
+test "the whole game's speed is the slope that parallel lines through its homes share" (
+  seed: u32,
+  count: u8,
+) {
+  var rng = random.new(seed), fitted = List.filled(6, List<Answer>()), family = Family(5)
+  starts = List.filled_by(6, _ => rng.below(4000))
+  shares = List.filled_by(6, _ => rng.float().powi(2))
+  for _ in 0..8 + Int(count) {
+    _ = family.go_back(rng.below(6) + 1)
+    if family.is_finished() { continue }
+    (home, degrees) = (family.round().generation - 1, rng.below(181))
+    kind = if rng.chance(shares[home]) { Kind.same } else { Kind.mirror }
+    ms = starts[home] + 15 * degrees + rng.below(3000)
+    given = Answer { kind, degrees, ms, is_correct: true }
+    family.keep(given)
+    if kind == :same { fitted[home].push(given) }
+  }
+
+  all = fitted.flat_map(it => it)
+  if parallel_lines(fitted) is some(lines) and lines.slope > lines.error {
+    :measured(found) = family.reading() else panic("this slope is greater than its error")
+    expect found.line.slope.is_near(lines.slope, 1e-6) and found.count == all.size
+    expect found.line.at(mean_of(all).x).is_near(mean_of(all).y, 1e-6)
+    expect F64(speed.degrees_per_second(found)).is_near(1000.0 / lines.slope, 0.5001)
+    expect speed.is_rough(found) == (all.size < 7 or 3.0 * lines.error > lines.slope)
+    range = speed_range.of(found)
+    expect F64(range.low).is_near(1000.0 / (lines.slope + lines.error), 0.5001)
+    expect F64(range.high).is_near(1000.0 / (lines.slope - lines.error), 0.5001)
+  } else {
+    expect family.reading() == if all.size < 3 { Reading.too_few_matches } else { Reading.no_rise }
+  }
 }

@@ -106,6 +106,25 @@ pub proof fn order_does_not_matter(answers: [JudgedAnswer], others: [JudgedAnswe
   prove correct_count(answers) == correct_count(others)
 }
 
+pub spec fn are_slower_by(ms: Int, answers: [JudgedAnswer], slower: [JudgedAnswer]) -> Bool {
+  answers.size == slower.size and every i, it in answers {
+    slower[i].answer.ms == it.answer.ms + ms
+      and slower[i].answer.kind == it.answer.kind
+      and slower[i].answer.degrees == it.answer.degrees
+      and slower[i].answer.is_correct == it.answer.is_correct
+      and slower[i].is_lapse == it.is_lapse
+  }
+}
+
+// A speed, its range and whether it's rough come from a trend's whole numbers, and not its line.
+pub spec fn give_the_same_speed(reading: Reading, other: Reading) -> Bool {
+  if reading is :measured(found) and other is :measured(other_found) {
+    identical(found, Trend { ..other_found, line: found.line })
+  } else {
+    identical(reading, other)
+  }
+}
+
 fn point_of(judged: JudgedAnswer) -> (Int, Int) { (judged.answer.degrees, judged.answer.ms) }
 
 // The slope is xy / xx milliseconds a degree, and this is its inverse to the nearest whole number.
