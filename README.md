@@ -29,12 +29,13 @@ The owner has settled each of these.
 - **A speed needs three matching pairs answered correctly.** With fewer, the reading is "Too few matches", though "Not yet" and "Near chance" come first.
 - **One standard error is enough for a speed.** The speed is the inverse of the line's slope, so the time that it takes to see and press doesn't count, and there's none unless the slope is greater than its standard error.
 - **A speed is called rough** if it's fitted to fewer than seven answers, since a few dots can line up by luck, or if the error is over a third of the slope.
-- **The whole game's speed is one line through every generation,** with no allowance for larger homes taking longer.
+- **The whole game's speed allows for larger homes taking longer.** Its slope is the least-squares slope shared by parallel lines, one for each home that has a fitted answer. The white line has that slope, and passes through the fitted answers' mean angle and mean time.
+- **Its standard error comes from the scatter about those lines.** The degrees of freedom are the fitted answers, less those homes, less one. With none left, or no home with two different angles, the reading is "No clear slope". Saved games are read this way too.
 - **Near chance** means under 70% right, or a score that a coin would reach more than one time in twenty. So one round needs 7 of 8, two need 12 of 16, and a whole game 34 of 48, or 135 of 192 when every home is full. While the whole game is near chance, no generation has a speed either, even one with a perfect score.
 - **Chance is judged afresh after each answer,** so a lucky guesser may see a speed partway through a game.
 - **A mirror pair's angle** is the shortest turn to a grid position that lines up the most rooms.
 - **The rule about hidden rooms is for the views that you're asked about.** A cast that's turning, settled or on show may hide one.
-- **Answers that were saved before kinds were kept have no kind.** They count, and are drawn and listed, as matching pairs, though about half were mirrors. So an old game keeps the speeds that it showed, unless it has a lapse, and can be played on, but only its new answers are told apart.
+- **Answers that were saved before kinds were kept have no kind.** They count, and are drawn and listed, as matching pairs, though about half were mirrors. So an old game's homes keep the speeds that they showed, unless they have a lapse. It can be played on, but only its new answers are told apart.
 - **If a save can't be read,** a new game starts without a notice, and the old text is kept under the key `family.unread`.
 
 ## Going back, and speed against rooms
@@ -52,7 +53,7 @@ The owner has settled each of these.
 Looking away once shouldn't spoil a game, so a very slow answer is set aside.
 
 - **A lapse is an answer that took more than 10 s, and also more than three times your usual time in that home.** It can be on either kind of pair, and right or wrong.
-- **A home's usual time is the median of its correct answers on matching pairs,** over all of its rounds, slow ones included. With an even count, that's the mean of the middle two. The owner hasn't yet said which answers the median is of. Mirror pairs and wrong answers are left out because their times would otherwise decide which answers are fitted, and they must never move a speed.
+- **A home's usual time is the median of its correct answers on matching pairs,** over all of its rounds, slow ones included. With an even count, that's the mean of the middle two. Mirror pairs and wrong answers are left out because their times would otherwise decide which answers are fitted, and they must never move a speed.
 - **Lapses are judged afresh after each answer,** and aren't saved. So an answer can become a lapse, or stop being one. Old games are judged the same way, even if that changes a speed or makes it rough, and an answer with no kind counts as a matching pair.
 - **No speed, range or line is fitted to a lapse,** for its home or for the whole game. It isn't among the matching pairs that are counted for "going by", "Too few matches", "Roughly" or the suggested home.
 - **A lapse is still an answer.** It stays in the save, fills its place in its round, and counts as right or wrong in every score and test of chance.
@@ -63,7 +64,7 @@ Looking away once shouldn't spoil a game, so a very slow answer is set aside.
 
 - if it took 10 s or less, however quick you usually are;
 - if your usual time in that home is 15 s or more, since a pair is put away after 45 s;
-- if it's a correct matching pair, and half or more of that home's were as slow. That's always so of the slower one while a home has just two, or of its only one, which can still spoil the whole game's speed. Going back to that home can show it up;
+- if it's a correct matching pair, and half or more of that home's were as slow. That's always so of the slower one while a home has just two, which can still spoil the whole game's speed, or of its only one, which raises the white line and doesn't tilt it. Going back to that home can show it up;
 - if its home has no correct matching pair yet, and so no usual time.
 
 ## The rules, and how each is kept
@@ -87,8 +88,11 @@ Three gaps are shared by all of these rules.
 - Only tested: that the outlines have the right place and size, so that the plaster stays inside them, and that one cast never covers the other. So is that both casts and both answers are in the window when a pair appears, at sizes from 320 by 256 up.
 
 **Only correct answers on matching pairs count toward the speed.** An old answer with no kind counts as a matching pair.
-- Proved: a speed is the inverse of the least-squares slope of those answers, less any lapses, to the nearest whole number. A home's speed is fitted to its own answers alone. No change to the time or angle of a mirror pair or a wrong answer can move a speed, even by changing which answers are lapses.
+- Proved: a speed is the inverse of the least-squares slope of those answers, less any lapses, to the nearest whole number. A home's speed is fitted to its own answers alone, and the whole game's to each home's answers about that home's own means. No change to the time or angle of a mirror pair or a wrong answer can move a speed, even by changing which answers are lapses.
 - Only tested: that the formulas for the slope and its standard error are the right ones, and that the graphed line is the one that gave the speed.
+
+**A home that takes longer at every angle doesn't move the whole game's speed.**
+- Proved: adding the same time to all of one home's answers leaves the whole game's reading as it was, apart from the height of its line, so long as the same answers are lapses.
 
 **A lapse is set aside, and is still an answer.**
 - Proved: given one home's answers, the code that finds lapses follows the rule under "Lapses" exactly. It keeps more than half of the correct matching pairs, and each lapse is slower than every answer that it keeps. Judging loses, adds and changes no answer. Lapses count in the test of chance, and not toward the suggested home. A game with no lapses reads as it would if nobody looked for them.
@@ -100,7 +104,7 @@ Three gaps are shared by all of these rules.
 - Those odds are for one look. Chance is judged after every answer, so more than one guesser in twenty sees a speed at some point in a game.
 
 **Everyone else gets a speed if their times on matching pairs clearly rise.**
-- Proved: they have too few matches just when there are fewer than three answers to fit. Otherwise they get a speed just when the slope is greater than its standard error. It's rough just when it's fitted to fewer than seven answers, or the error is over a third of the slope. In a save with no kinds, a speed has at least seven answers behind it, less any correct ones that are lapses.
+- Proved: they have too few matches just when there are fewer than three answers to fit. Otherwise they get a speed just when there's a degree of freedom, some home has two different angles, and the slope is greater than its standard error. It's rough just when it's fitted to fewer than seven answers, or the error is over a third of the slope. In a save with no kinds, a speed has at least seven answers behind it, less any correct ones that are lapses.
 
 **A range is one standard error either way.**
 - Proved: its ends are the speeds at the slope plus and minus its error, each to the nearest whole number.

@@ -161,6 +161,12 @@ pub fn Family.judged_in(self, generation: Generation) -> List<JudgedAnswer> {
 }
 
 // Larger homes take longer, so even in the whole game each answer is judged within its own home.
+fn Family.judged_homes(self) -> List<List<JudgedAnswer>> {
+  claim result.size == 6 and every i, home in result { home == @judged_in(i + 1) }
+
+  generations.map(generation => @judged_in(generation))
+}
+
 pub fn Family.all_judged(self) -> List<JudgedAnswer> {
   claim result
     == @judged_in(1) + @judged_in(2) + @judged_in(3) + @judged_in(4) + @judged_in(5) + @judged_in(6)
@@ -168,7 +174,8 @@ pub fn Family.all_judged(self) -> List<JudgedAnswer> {
   // A lapse is still an answer.
   claim is_permutation(answers_among(result), @all_answers())
 
-  judged = generations.flat_map(generation => @judged_in(generation))
+  judged = @judged_homes().flat_map(home => home)
+  proof six_homes_join(@judged_homes())
   prove judged
     == @judged_in(1) + @judged_in(2) + @judged_in(3) + @judged_in(4) + @judged_in(5) + @judged_in(6)
   prove answers_among(judged) == home_by_home(self)
@@ -180,15 +187,19 @@ spec fn answers_among(judged: [JudgedAnswer]) -> [Answer] { judged.map(it => it.
 
 pub fn Family.reading(self) -> Reading {
   spec all = @all_answers()
-  claim identical(result, speed.reading(@all_judged()))
+  claim identical(result, speed.reading(@judged_homes()))
 
   // Every answer counts in the test of chance, even a lapse.
   claim (result is :too_few) == (all.size < 8)
   claim (result is :near_chance)
     == (all.size >= 8 and chance.could_be_guessing(all.count(it => it.is_correct), all.size))
 
-  proof judging_keeps_the_score(@all_judged(), all)
-  speed.reading(@all_judged())
+  homes = @judged_homes()
+  proof six_homes_join(homes)
+  proof the_homes_reorder_the_game(self)
+  prove answers_among(homes.flat_map(home => home)) == home_by_home(self)
+  proof judging_keeps_the_score(homes.flat_map(home => home), all)
+  speed.reading(homes)
 }
 
 // A player is never told another speed, or shown another line, for having lingered over a mirror
@@ -215,14 +226,12 @@ pub proof fn mirrors_and_misses_move_nothing(family: Family, other: Family) {
     )
   }
 
-  alike_in_each_home_is_alike_in_all(family, other)
-
   // So both games have the same score and the same fitted answers, and a reading uses nothing else.
-  speed.only_the_score_and_the_fitted_matter(family.all_judged(), other.all_judged())
+  speed.only_the_score_and_the_fitted_matter(family.judged_homes(), other.judged_homes())
   prove every generation: Generation {
     identical(
-      speed.reading(family.judged_in(generation)),
-      speed.reading(other.judged_in(generation)),
+      speed.reading([family.judged_in(generation)]),
+      speed.reading([other.judged_in(generation)]),
     )
   }
 }
@@ -244,19 +253,21 @@ pub proof fn a_slower_home_moves_no_speed(
   }
 
   claim speed.give_the_same_speed(family.reading(), other.reading())
+
+  spec delays = generations.map(generation => if generation == home { ms } else { 0 })
+  speed.a_delay_does_not_matter(family.judged_homes(), other.judged_homes(), delays)
 }
 
 // A game with no lapses reads just as it would if nobody looked for them.
 pub proof fn no_lapse_means_no_change(family: Family) {
   require family.all_judged().all(it => not it.is_lapse)
-  claim identical(family.reading(), speed.reading(family.all_answers().map(unjudged)))
+  claim identical(
+    family.reading(),
+    speed.reading(generations.map(generation => family.answers_in(generation).map(unjudged))),
+  )
   claim every generation: Generation {
     family.judged_in(generation) == family.answers_in(generation).map(unjudged)
   }
-
-  permutation_map(answers_among(family.all_judged()), family.all_answers(), unjudged)
-  prove answers_among(family.all_judged()).map(unjudged) == family.all_judged()
-  speed.order_does_not_matter(family.all_judged(), family.all_answers().map(unjudged))
 }
 
 fn unjudged(answer: Answer) -> JudgedAnswer { JudgedAnswer { answer, is_lapse: false } }
@@ -270,10 +281,10 @@ pub fn Family.reading_in(self, generation: Generation) -> Reading {
   }
 
   claim if @reading() is not :near_chance {
-    identical(result, speed.reading(@judged_in(generation)))
+    identical(result, speed.reading([@judged_in(generation)]))
   }
 
-  own = speed.reading(@judged_in(generation))
+  own = speed.reading([@judged_in(generation)])
   if own is not :too_few and @reading() is :near_chance { :near_chance } else { own }
 }
 

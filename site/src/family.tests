@@ -235,24 +235,23 @@ test "a whole game's lapses, speeds and counts agree with a model that takes eac
     family.keep(given)
   }
 
-  var fitted = List<Answer>()
+  var fitted = List.filled(6, List<Answer>())
   for i, home in homes {
     lapses = lapses_by_hand(home)
     expect family.judged_in(i + 1).map(it => it.is_lapse) == lapses
-    before = fitted.size
     for at, answer in home {
-      if answer.is_correct and answer.kind != :mirror and not lapses[at] { fitted.push(answer) }
+      if answer.is_correct and answer.kind != :mirror and not lapses[at] { fitted[i].push(answer) }
     }
 
-    expect family.matches_in(i + 1) == fitted.size - before
-    if family.reading_in(i + 1) is :measured(found) { expect found == fit_of(fitted[before..]) }
+    expect family.matches_in(i + 1) == fitted[i].size
+    if family.reading_in(i + 1) is :measured(found) { expect found == fit_of([fitted[i]]) }
   }
 
   if family.reading() is :measured(found) { expect found == fit_of(fitted) }
 }
 
-fn fit_of(answers: [Answer]) -> Trend? {
-  trend.fit(answers.map(it => (Int(it.degrees), Int(it.ms))))
+fn fit_of(homes: [List<Answer>]) -> Trend? {
+  trend.fit(homes.map(home => home.map(it => (Int(it.degrees), Int(it.ms)))))
 }
 
 // A slow model of the whole game's line, which measures each answer from its own home's means.

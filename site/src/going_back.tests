@@ -46,7 +46,7 @@ test "a round back with 7 rooms counts for that home and for the whole game" {
   outcome = "56 of 56 right, turning burrows at 47 degrees a second."
   expect player.heading() == closing and tab.texts(css(".prompt p")) == [outcome]
   expect player.strip() == ("Generation 6 of 6 · 10 rooms", 8)
-  expect player.speed() == ("47°/s", "45 to 49°/s.")
+  expect player.speed() == ("47°/s", "46 to 49°/s.")
   expect player.rows() == List.filled_by(6, i => if i == 2 {
     "7 rooms 16 of 16 42°/s"
   } else {
@@ -74,7 +74,7 @@ test "a visit from a new room comes back to it, and leaves that generation all o
   player.visit(5, round_b())
   expect player.heading() == "Generation 3 has dug a new room"
   expect tab.name_of(css("#casts")) == "A cast of a home with 7 rooms"
-  expect player.speed() == ("44°/s", "41 to 48°/s.")
+  expect player.speed() == ("45°/s", "42 to 48°/s.")
   expect tab.has_text(css(".reason"), "You have 24 of 24 right.") and player.dots().size == 2
 
   tab.click("Carry on")

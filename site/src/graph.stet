@@ -22,7 +22,7 @@ fn x_of(degrees: Int) -> F64 { left + (right - left) * F64(degrees) / 180.0 }
 
 fn y_of(ms: F64, step: Int) -> F64 { bottom - (bottom - top) * ms / F64(1000 * step * time_steps) }
 
-// Shows the `chosen` generation, or all of them with a line through the lot.
+// Shows the `chosen` generation, or all of them with a line at the slope that they share.
 pub view Graph(badgers: Family, chosen: Generation?) {
   live all = badgers.all_judged()
   live step = seconds_per_step(@all)

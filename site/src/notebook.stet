@@ -27,7 +27,7 @@ pub view Notebook(badgers: Family) {
       <Summary
         title="Your speed of mental rotation"
         reading={badgers.reading()}
-        reason={explain(badgers.all_judged())}
+        reason={explain(badgers.reading(), badgers.all_judged())}
       />
     }
     <Graph badgers={badgers} chosen={@chosen}/>
@@ -49,9 +49,9 @@ view Summary(title: Str, reading: Reading, reason: Str) {
   </div>
 }
 
-fn explain(answers: [JudgedAnswer]) -> Text {
+fn explain(reading: Reading, answers: [JudgedAnswer]) -> Text {
   aside = lapse_note(answers)
-  match speed.reading(answers) {
+  match reading {
     :too_few => {
       missing = (speed.fewest_answers - answers.size).with_noun("more answer", "more answers")
       "Wider turns take longer, and the slope gives your speed. The first reading needs {missing}.{aside}"
@@ -73,7 +73,7 @@ fn explain_generation(badgers: Family, generation: Generation) -> Text {
     "With {score(badgers.all_judged())} right in the whole game, there's no speed to report for any home."
       + lapse_note(badgers.judged_in(generation))
   } else {
-    explain(badgers.judged_in(generation))
+    explain(badgers.reading_in(generation), badgers.judged_in(generation))
   }
 }
 

@@ -32,7 +32,7 @@ test "the speed, the graph and the table agree with sums done by hand" {
   tab = Player(answers: steady_answers(8) + slower + [miss]).tab
   expect summary(tab) == [
     "33°/s",
-    "Each degree adds 30.0 ms, going by 16 matching pairs. You have 16 of 17 right. One standard error either way gives 28 to 41°/s.",
+    "Each degree adds 30.0 ms, going by 16 matching pairs. You have 16 of 17 right. One standard error either way gives 31 to 37°/s.",
   ]
   expect tab.texts(css("tbody tr")) == [
     "5 rooms 8 of 8 50°/s",
@@ -185,8 +185,8 @@ test "a game that was saved without kinds keeps its speed, and can be played on"
   expect tab.texts(css("tbody tr"))[..2]
     == ["5 rooms 8 of 8 Roughly 95°/s", "6 rooms 8 of 8 Roughly 50°/s"]
   expect summary(tab) == [
-    "73°/s",
-    "Each degree adds 13.6 ms, going by 12 matching pairs. You have 16 of 16 right. One standard error either way gives 60 to 94°/s.",
+    "74°/s",
+    "Each degree adds 13.5 ms, going by 12 matching pairs. You have 16 of 16 right. One standard error either way gives 60 to 96°/s.",
   ]
 }
 

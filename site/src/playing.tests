@@ -66,7 +66,7 @@ pub fn retimed(round: [Answer], degrees: Int, ms: Milliseconds) -> List<Answer> 
 }
 
 // The reading from these answers, if they were all given in one home.
-pub fn reading_of(answers: [Answer]) -> Reading { speed.reading(lapse.judge(answers)) }
+pub fn reading_of(answers: [Answer]) -> Reading { speed.reading([lapse.judge(answers)]) }
 
 // A slow model of which of a home's answers are lapses. It finds the median without sorting, by
 // dropping the quickest and the slowest time until just one or two are left.

@@ -2,10 +2,10 @@
 import widgets/shortcuts { KeyCaps }
 
 import ./burrow
-import ./family
+import ./family { Family }
 import ./game
 import ./pair { Pair }
-import ./speed { Answer, JudgedAnswer }
+import ./speed { Answer }
 
 pub view Prompt() {
   <div class="prompt">
@@ -38,7 +38,7 @@ view RestingWords() {
     </p>
   } else if game.badgers.is_finished() {
     <h2>"The family has finished digging"</h2>
-    <p>{final_result(game.badgers.all_judged())}</p>
+    <p>{final_result(game.badgers)}</p>
   } else if game.badgers.is_between_rounds() {
     <h2>"Generation {game.generation} has dug a new room"</h2>
     <p>
@@ -62,9 +62,10 @@ view RestingButtons() {
   }
 }
 
-fn final_result(answers: [JudgedAnswer]) -> Text {
+fn final_result(badgers: Family) -> Text {
+  answers = badgers.all_judged()
   score = "{speed.correct_count(answers)} of {answers.size} right"
-  match speed.reading(answers) {
+  match badgers.reading() {
     :measured(found) => {
       hedge = if speed.is_rough(found) { "roughly " } else { "" }
       "{score}, turning burrows at {hedge}{speed.degrees_per_second(found).with_commas()} degrees a second."
@@ -79,7 +80,7 @@ view CopyResult() {
   var label = "Copy my result"
 
   fn copy_result() {
-    text = "Same Burrow or Mirror: {final_result(game.badgers.all_judged())}"
+    text = "Same Burrow or Mirror: {final_result(game.badgers)}"
     @label = if await Clipboard.write(text) { "Copied" } else { "Couldn't copy" }
   }
 

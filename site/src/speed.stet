@@ -7,7 +7,7 @@ import json { Json }
 
 import ./chance { could_be_guessing, is_near_chance }
 import ./pair { Degrees, Kind }
-import ./trend { Trend }
+import ./trend { Point, Trend }
 
 part proofs/speed
 
@@ -38,12 +38,13 @@ pub type Reading = too_few | near_chance | too_few_matches | no_rise | measured(
 
 pub fn correct_count(answers: [JudgedAnswer]) -> Int { answers.count(it => it.answer.is_correct) }
 
-pub fn reading(answers: [JudgedAnswer]) -> Reading {
+// Larger homes take longer at every angle, so each of `homes` gets a line of its own, and the speed
+// comes from the slope that those lines share.
+pub fn reading(homes: [List<JudgedAnswer>]) -> Reading {
+  spec answers = homes.flat_map(home => home)
   spec right = answers.filter(it => it.answer.is_correct)
-  spec matches = answers.filter(
-    it => it.answer.is_correct and it.answer.kind is none | some(:same) and not it.is_lapse
-  )
-  spec points = matches.map(it => (Int(it.answer.degrees), Int(it.answer.ms)))
+  spec matches = matches_among(answers)
+  spec points = homes.map(fitted_points)
   claim (result is :too_few) == (answers.size < 8)
   claim (result is :near_chance)
     == (answers.size >= 8 and could_be_guessing(right.size, answers.size))
@@ -69,17 +70,30 @@ pub fn reading(answers: [JudgedAnswer]) -> Reading {
       == (trend.can_be_fitted(points) and trend.xy(points) > 0 and trend.lead_over(1, points) > 0)
   }
 
-  proof a_right_answer_with_no_kind_is_fitted_or_a_lapse(answers)
-  if answers.size < fewest_answers { return :too_few }
-  if is_near_chance(correct_count(answers), answers.size) { return :near_chance }
-  fitted = answers.filter(it => it.is_fitted())
-  if fitted.size < fewest_matches { return :too_few_matches }
-  found = trend.fit(fitted.map(point_of)) else return :no_rise
+  all = homes.flat_map(home => home)
+  proof a_right_answer_with_no_kind_is_fitted_or_a_lapse(all)
+  proof the_fitted_are_the_points(homes)
+  if all.size < fewest_answers { return :too_few }
+  if is_near_chance(correct_count(all), all.size) { return :near_chance }
+  if all.count(it => it.is_fitted()) < fewest_matches { return :too_few_matches }
+  found = trend.fit(homes.map(fitted_points)) else return :no_rise
   if found.xy > 0 and found.slope_squared() > found.error_squared() {
     :measured(found)
   } else {
     :no_rise
   }
+}
+
+spec fn matches_among(answers: [JudgedAnswer]) -> [JudgedAnswer] {
+  answers.filter(
+    it => it.answer.is_correct and it.answer.kind is none | some(:same) and not it.is_lapse
+  )
+}
+
+fn fitted_points(home: [JudgedAnswer]) -> List<Point> {
+  claim result == matches_among(home).map(it => (Int(it.answer.degrees), Int(it.answer.ms)))
+
+  home.filter(it => it.is_fitted()).map(point_of)
 }
 
 pub spec fn count_and_fit_alike(answers: [JudgedAnswer], others: [JudgedAnswer]) -> Bool {
@@ -89,21 +103,58 @@ pub spec fn count_and_fit_alike(answers: [JudgedAnswer], others: [JudgedAnswer])
 }
 
 // An answer that isn't fitted, such as a lapse, bears on a reading only through the score.
-pub proof fn only_the_score_and_the_fitted_matter(answers: [JudgedAnswer], others: [JudgedAnswer]) {
-  require count_and_fit_alike(answers, others)
-  claim identical(reading(answers), reading(others))
+pub proof fn only_the_score_and_the_fitted_matter(
+  homes: [List<JudgedAnswer>],
+  others: [List<JudgedAnswer>],
+) {
+  require homes.size == others.size
+    and every i, home in homes { count_and_fit_alike(home, others[i]) }
+  claim identical(reading(homes), reading(others))
+
+  score_alike_in_all(homes, others)
+  is_read_from_its_fit(homes)
+  is_read_from_its_fit(others)
+  prove homes.map(fitted_points) == others.map(fitted_points)
 }
 
-pub proof fn order_does_not_matter(answers: [JudgedAnswer], others: [JudgedAnswer]) {
-  require is_permutation(answers, others)
-  claim identical(reading(answers), reading(others))
+pub proof fn order_does_not_matter(homes: [List<JudgedAnswer>], others: [List<JudgedAnswer>]) {
+  require homes.size == others.size and every i, home in homes { is_permutation(home, others[i]) }
+  claim identical(reading(homes), reading(others))
 
-  spec fitted = answers.filter(it => it.is_fitted())
-  spec others_fitted = others.filter(it => it.is_fitted())
-  trend.order_does_not_matter(fitted.map(point_of), others_fitted.map(point_of))
-  is_read_from_its_fit(answers)
+  prove every i, home in homes {
+    score_alike(home, others[i]) and is_permutation(fitted_points(home), fitted_points(others[i]))
+  } by {
+    reordered_home(home, others[i])
+  }
+
+  score_alike_in_all(homes, others)
+  is_read_from_its_fit(homes)
   is_read_from_its_fit(others)
-  prove correct_count(answers) == correct_count(others)
+  trend.order_does_not_matter(homes.map(fitted_points), others.map(fitted_points))
+}
+
+// `delays` says how much longer each home's answers took.
+pub proof fn a_delay_does_not_matter(
+  homes: [List<JudgedAnswer>],
+  slower: [List<JudgedAnswer>],
+  delays: [Int],
+) {
+  require homes.size == slower.size == delays.size
+    and every i, home in homes { are_slower_by(delays[i], home, slower[i]) }
+  claim give_the_same_speed(reading(homes), reading(slower))
+
+  prove every i, home in homes {
+    score_alike(home, slower[i])
+      and trend.are_spread_alike(fitted_points(home), fitted_points(slower[i]))
+  } by {
+    delayed_home(home, slower[i], delays[i])
+    trend.height_does_not_matter(fitted_points(home), fitted_points(slower[i]), delays[i])
+  }
+
+  score_alike_in_all(homes, slower)
+  is_read_from_its_fit(homes)
+  is_read_from_its_fit(slower)
+  trend.only_the_spreads_matter(homes.map(fitted_points), slower.map(fitted_points))
 }
 
 pub spec fn are_slower_by(ms: Int, answers: [JudgedAnswer], slower: [JudgedAnswer]) -> Bool {
@@ -125,7 +176,7 @@ pub spec fn give_the_same_speed(reading: Reading, other: Reading) -> Bool {
   }
 }
 
-fn point_of(judged: JudgedAnswer) -> (Int, Int) { (judged.answer.degrees, judged.answer.ms) }
+fn point_of(judged: JudgedAnswer) -> Point { (judged.answer.degrees, judged.answer.ms) }
 
 // The slope is xy / xx milliseconds a degree, and this is its inverse to the nearest whole number.
 pub fn degrees_per_second(found: Trend) -> Int {
@@ -143,10 +194,10 @@ pub fn is_rough(found: Trend) -> Bool {
 
 pub proof fn a_rough_slope_has_few_dots_or_is_under_three_errors(
   found: Trend,
-  points: [(Int, Int)],
+  points: [List<Point>],
 ) {
   require found.is_of(points)
-  claim is_rough(found) == (points.size < 7 or trend.lead_over(3, points) < 0)
+  claim is_rough(found) == (trend.count(points) < 7 or trend.lead_over(3, points) < 0)
 }
 
 pub fn headline(reading: Reading) -> Text {

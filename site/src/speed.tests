@@ -1,3 +1,4 @@
+import ./lapse
 import ./playing { mixed_answers, reading_of, round_a, scattered_answers }
 import ./speed_range
 
@@ -47,9 +48,9 @@ test "a lapse moves no speed or line, and is right or wrong in the test of chanc
   }
 
   miss = JudgedAnswer { ..hit, answer: Answer { ..hit.answer, is_correct: false } }
-  expect reading(others[..7] + [each(hit, miss)]) == reading(others)
-  expect reading(others[..6] + [miss, miss]) is :near_chance
-  expect reading(others[..4] + [hit, hit, hit, hit]) is :too_few_matches
+  expect reading([others[..7] + [each(hit, miss)]]) == reading([others])
+  expect reading([others[..6] + [miss, miss]]) is :near_chance
+  expect reading([others[..4] + [hit, hit, hit, hit]]) is :too_few_matches
 }
 
 test "a speed needs three correct matching pairs, once there are enough answers to beat chance" {
@@ -140,4 +141,19 @@ test "the slowest and widest answers that a game can hold still get their speed"
     and degrees_per_second(found) == 4
     and not is_rough(found)
     and speed_range.of(found).describe() == "4 to 4°/s"
+}
+
+test "six full homes of the slowest and widest answers get a speed, and a range, however they scatter" {
+  // In each home, this many answers at either angle take the other angle's time.
+  (swapped, expected) = each((0, "4°/s, 4 to 4°/s"), (7, "Roughly 32°/s, 20 to 77°/s"))
+  home = List.filled_by(32, i => Answer {
+    kind: :same,
+    degrees: i % 2 * 180,
+    ms: (if i < 2 * swapped { i + 1 } else { i }) % 2 * 45_000,
+    is_correct: true,
+  })
+
+  whole = reading(List.filled(6, lapse.judge(home)))
+  expect whole is :measured(found)
+    and "{headline(whole)}, {speed_range.of(found).describe()}" == expected
 }

@@ -8,7 +8,7 @@ pub data SpeedRange { low: i128, high: i128 }
 
 pub fn of(found: Trend) -> SpeedRange {
   // Otherwise the slope less its error isn't a rise, and has no speed.
-  require found.count >= 3 and found.xx > 0 and found.xy > 0
+  require found.freedom >= 1 and found.xx > 0 and found.xy > 0
   require found.slope_squared() > found.error_squared()
   claim is_nearest(found, 1, result.low) and is_nearest(found, -1, result.high)
 
@@ -27,12 +27,12 @@ spec fn is_nearest(found: Trend, errors: Int, speed: Int) -> Bool {
     and not is_at_least(found, errors, 2 * speed + 1)
 }
 
-// That speed is 1000 xx / (xy + errors * s), where s is the root of (xx yy - xy²) / (count - 2). So
+// That speed is 1000 xx / (xy + errors * s), where s is the root of (xx yy - xy²) / freedom. So
 // it's at least `halves` / 2 when `gap` is at least halves * errors * s. Squaring both sides, and
 // keeping their signs, gets rid of the root.
 spec fn is_at_least(found: Trend, errors: Int, halves: Int) -> Bool {
   gap = 2000 * found.xx - halves * found.xy
-  (found.count - 2) * gap * gap.abs()
+  found.freedom * gap * gap.abs()
     >= errors * errors.abs() * halves * halves * (found.xx * found.yy - found.xy * found.xy)
 }
 
@@ -66,11 +66,11 @@ fn rounds_to_at_least(found: Trend, errors: Int, speed: i128) -> Bool {
 
   halves = Integer.from_i128(2 * speed - 1)
   gap = Integer.from_int(2000 * found.xx).sub(halves.mul_int(found.xy))
-  lead = gap.mul_int(found.count - 2).mul(gap.abs())
+  lead = gap.mul_int(found.freedom).mul(gap.abs())
   margin =
     halves.mul_int(errors * errors.abs()).mul(halves).mul(Integer.from_i128(found.error_squared()))
   prove gap.value() == 2000 * found.xx - (2 * speed - 1) * found.xy
-  prove lead.value() == (found.count - 2) * gap.value() * gap.value().abs()
+  prove lead.value() == found.freedom * gap.value() * gap.value().abs()
   prove margin.value()
     == errors * errors.abs() * (2 * speed - 1) * (2 * speed - 1)
       * (found.xx * found.yy - found.xy * found.xy)

@@ -27,7 +27,7 @@ test "a high end that's too large for an Int is still exact" {
   // The slope's square is just 1 more than its error's. The ends were worked out to 80 digits.
   xy = 10_000_000_000
   line = trend.Line { intercept: 0.0, slope: 0.5 }
-  expect of(Trend { line, count: 5, xx: 2 * xy - 1, xy, yy: 2 * xy + 1 }).describe()
+  expect of(Trend { line, count: 5, freedom: 3, xx: 2 * xy - 1, xy, yy: 2 * xy + 1 }).describe()
     == "1,000 to 1,199,999,999,939,999,999,999,000°/s"
 }
 

@@ -1,5 +1,5 @@
 test "matches a fit that was worked out by hand" {
-  found = fit([(1, 2), (2, 4), (3, 5), (4, 4), (5, 5)]) else panic("there are enough points")
+  found = fit([[(1, 2), (2, 4), (3, 5), (4, 4), (5, 5)]]) else panic("there are enough points")
   expect found.line.slope.is_near(0.6, 1e-9) and found.line.intercept.is_near(2.2, 1e-9)
 
   // The slope's standard error is the root of 0.08, and 0.6² is 4.5 times 0.08.
@@ -7,18 +7,18 @@ test "matches a fit that was worked out by hand" {
 }
 
 test "too few points, or points in one column, have no trend" {
-  expect fit([]) is none
-  expect fit([(1, 1), (2, 2)]) is none
-  expect fit([(7, 1), (7, 2), (7, 9)]) is none
+  expect fit([]) is none and fit([[]]) is none
+  expect fit([[(1, 1), (2, 2)]]) is none
+  expect fit([[(7, 1), (7, 2), (7, 9)]]) is none
 }
 
-type Point { x: u8, y: u16 }
+type Drawn { x: u8, y: u16 }
 
 test "a line is the one that least squares defines, and its error comes from what's left over" (
-  drawn: List<Point>,
+  drawn: List<Drawn>,
 ) {
   points = drawn.map(point => (Int(point.x), Int(point.y)))
-  found = fit(points) else return
+  found = fit([points]) else return
   mean_x = F64(points.sum(point => point.0)) / F64(points.size)
   var total = 0.0, tilt = 0.0, squares = 0.0, width = 0.0
   for (x, y) in points {

@@ -38,30 +38,10 @@ proof fn judging_keeps_the_score(judged: [JudgedAnswer], answers: [Answer]) {
   permutation_filter(answers_among(judged), answers, it => it.is_correct)
 }
 
-proof fn alike_in_each_home_is_alike_in_all(family: Family, other: Family) {
-  require every generation: Generation {
-    speed.count_and_fit_alike(family.judged_in(generation), other.judged_in(generation))
-  }
+proof fn six_homes_join(homes: [List<JudgedAnswer>]) {
+  require homes.size == 6
+  claim homes.flat_map(home => home)
+    == homes[0] + homes[1] + homes[2] + homes[3] + homes[4] + homes[5]
 
-  claim speed.count_and_fit_alike(family.all_judged(), other.all_judged())
-
-  spec (a1, a2, a3) = (family.judged_in(1), family.judged_in(2), family.judged_in(3))
-  spec (a4, a5, a6) = (family.judged_in(4), family.judged_in(5), family.judged_in(6))
-  spec (b1, b2, b3) = (other.judged_in(1), other.judged_in(2), other.judged_in(3))
-  spec (b4, b5, b6) = (other.judged_in(4), other.judged_in(5), other.judged_in(6))
-  joined_alike(a1, b1, a2, b2)
-  joined_alike(a1 + a2, b1 + b2, a3, b3)
-  joined_alike(a1 + a2 + a3, b1 + b2 + b3, a4, b4)
-  joined_alike(a1 + a2 + a3 + a4, b1 + b2 + b3 + b4, a5, b5)
-  joined_alike(a1 + a2 + a3 + a4 + a5, b1 + b2 + b3 + b4 + b5, a6, b6)
-}
-
-proof fn joined_alike(
-  a: [JudgedAnswer],
-  b: [JudgedAnswer],
-  more_a: [JudgedAnswer],
-  more_b: [JudgedAnswer],
-) {
-  require speed.count_and_fit_alike(a, b) and speed.count_and_fit_alike(more_a, more_b)
-  claim speed.count_and_fit_alike(a + more_a, b + more_b)
+  prove homes == [homes[0], homes[1], homes[2], homes[3], homes[4], homes[5]]
 }
