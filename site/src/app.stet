@@ -3,6 +3,7 @@ import icons { Icon }
 import widgets/dialog
 import widgets/shortcuts { Command }
 
+import ./backup
 import ./example
 import ./game
 import ./going_back { GoingBack }
@@ -14,7 +15,8 @@ import ./stage { Stage }
 import ./staging { Scene }
 
 // Answers are forgotten only once the player has agreed. The other four ways to write the save go
-// through Family's methods, which are proved to keep every answer.
+// through Family's methods, which are proved to keep every answer. The backup only ever puts back a
+// later save.
 claim before game.forget_answers() { dialog.confirm returned true }
 
 claim never uses Storage.set except [
@@ -23,6 +25,8 @@ claim never uses Storage.set except [
   game.start_visit,
   game.leave,
   game.forget_answers,
+  game.recover,
+  backup.keep,
 ]
 
 type Shortcut = same | mirror | pause | go_on
@@ -79,6 +83,10 @@ task bring_question_into_view {
 }
 
 view Page() {
+  if game.is_open { <Game/> }
+}
+
+view Game() {
   <main class="dark" on.keydown={press_key(event)}>
     <Header/>
     <section class="dig" aria-label="The casts">

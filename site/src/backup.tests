@@ -1,6 +1,6 @@
-import test_tabs { open_blank_tab, open_tab, wait }
+import test_tabs { css, open_blank_tab, open_tab, wait }
 
-import ./playing { Player, round_a }
+import ./playing { Player, family_with, round_a }
 
 with test_tabs
 
@@ -64,4 +64,26 @@ test "each kind of change outlasts a killed browser, however much local storage 
 
     expect player.saved() == after and player.rows() == rows
   }
+}
+
+test "a save that has moved on isn't put back, whether its backup is behind or can't be read" {
+  player = Player(answers: round_a())
+  player.answer(:same)
+  wait(2s)
+  if each(true, false) { player.tab.store_file(file_key, "\{\"stamp\":") }
+
+  // A tab that still runs an older page makes no backup.
+  newer = family_with(each(round_a() + round_a(), []), seed: 7)
+  player.tab.store(:local, "family", json.encode(newer), is_heard: false)
+  player.tab.reload()
+  expect player.saved() == newer and player.tab.count(css(".graph circle")) == newer.answers.size
+}
+
+test "an answer outlasts a killed browser whose clock has been set back" {
+  player = Player(answers: round_a())
+  player.tab.store(:local, note_key, "4000000000000")
+  stored_before = player.local_storage()
+  player.answer(:same)
+  wait(2s)
+  expect player.reopened_with(stored_before).saved().answers.size == 9
 }

@@ -2,6 +2,7 @@
 import storage
 import widgets/dialog
 
+import ./backup
 import ./burrow { Generation }
 import ./family { Family, Question, Round }
 import ./pair { Kind }
@@ -29,6 +30,11 @@ live saved = storage.slot("family", @first_family, on.outside_change: rest())
 
 pub live badgers = @saved.value
 
+// Until its backup has been read, the save may lack answers, or be of a family that was forgotten.
+pub var is_open = false
+
+var backed_up = @badgers
+
 // While a round's last pair is settled, the family has already moved on, and the page hasn't.
 live shown: Family = if @phase is :settling(asked, _) { asked.game } else { @badgers }
 
@@ -49,6 +55,24 @@ fn start_visit(generation: Generation) -> Bool { @saved.change(it => it.go_back(
 pub fn leave() { @saved.change(it => it.leave()) }
 
 fn forget_answers() { @saved.set(new_family()) }
+
+fn recover() {
+  if await backup.lost_family() is some(lost) { @saved.set(lost) }
+}
+
+task open {
+  await recover()
+  @is_open = true
+}
+
+// This follows the save itself, so it misses no change, whatever made it.
+task back_up {
+  restart on @badgers
+
+  if @badgers == @backed_up { return }
+  @backed_up = @badgers
+  _ = await backup.keep(@badgers, not @saved.has_failed)
+}
 
 pub fn go_on() {
   if @phase is :hanging_up | :asking(_, _) { return }
