@@ -1,4 +1,4 @@
-import test_tabs { BoundingBox, BrowserTab, css, wait }
+import test_tabs { BoundingBox, BrowserTab, css, role, wait }
 
 import ./playing { Player, back_in, mixed_answers, round_a, six_times, steady_answers }
 import ./speed { Answer }
@@ -124,5 +124,37 @@ test "both charts' labels are legible and whole at any width, and so is a full h
     for cell in tab.bounding_boxes(css("tbody td")) {
       expect cell.x + cell.width < inside.x + inside.width + 1.0
     }
+  }
+}
+
+const unsaved = "Your changes couldn't be saved on this device."
+
+// Whatever has words or a picture, or floats, apart from the stage and the prompt's own buttons.
+const other_parts = ":is(h1, h2, p, li, svg, button, [role=alert], [popover], #notices)"
+  + ":not(.stage *, .prompt button, .prompt button *)"
+
+fn expect_uncovered(tab: BrowserTab, parts: [Text]) {
+  others = tab.bounding_boxes(css(other_parts))
+  for part in parts {
+    box = tab.bounding_box(part)
+    expect others.filter(other => other.overlaps(box)) == []
+  }
+}
+
+test "a failed save is told of at the verdict, and its notice covers no cast or button" {
+  set_time_limit(120s)
+  (width, height) = each((320, 256), (667, 331), (1280, 600))
+  tab = Player().tab
+  tab.resize(width, height)
+  tab.set_storage_full(true)
+  tab.click("Start")
+  for _ in 0..2 {
+    wait(1s)
+    expect_uncovered(tab, [css("#casts"), "Same", "Mirror"])
+    tab.click("Same")
+    expect tab.has_text(role(:alert), unsaved)
+    expect is_in_window(tab.bounding_box(role(:alert)), width, height)
+    expect_uncovered(tab, [css("#casts"), "Next"])
+    tab.click("Next")
   }
 }
