@@ -158,3 +158,61 @@ test "a failed save is told of at the verdict, and its notice covers no cast or 
     tab.click("Next")
   }
 }
+
+const question_parts: List<Text> = [css("#casts"), "Same", "Mirror"]
+
+fn expect_told(tab: BrowserTab, width: Int, height: Int) {
+  expect tab.texts(role(:alert)) == [unsaved]
+  expect is_in_window(tab.bounding_box(role(:alert)), width, height)
+  expect_nothing_cut_off(tab)
+}
+
+test "in any window, a question is laid out alike and uncovered, whenever saving starts to fail" {
+  set_time_limit(120s)
+  (width, height) =
+    each((320, 256), (320, 640), (390, 800), (543, 320), (568, 320), (961, 580), (1366, 650))
+  tab = Player(answers: steady_answers(41)).tab
+  tab.resize(width, height)
+  var layouts = List<List<BoundingBox>>()
+
+  // Storage fills up during the first question, and has room again for the last.
+  for is_full in [true, true, false] {
+    tab.press("space")
+    wait(1s)
+    tab.set_storage_full(is_full)
+    expect_uncovered(tab, question_parts)
+    layouts.push(question_parts.map(part => tab.bounding_box(part)))
+    tab.press("s")
+    expect_uncovered(tab, [css("#casts"), "Next"])
+    expect is_in_window(tab.bounding_box(css("#casts")), width, height)
+    if is_full { expect_told(tab, width, height) } else { expect tab.count(role(:alert)) == 0 }
+  }
+
+  expect layouts[1] == layouts[0] and layouts[2] == layouts[0]
+}
+
+type Ending = answer_from_far_down | pause | leave
+
+test "a failed save is told of without scrolling, however the clock was stopped" {
+  set_time_limit(120s)
+  (width, height) = each((320, 256), (667, 331))
+  tab = Player(answers: steady_answers(48)).tab
+  tab.resize(width, height)
+  tab.set_storage_full(true)
+  tab.click("More with 10 rooms")
+  wait(1s)
+  match each(Ending.all) {
+    :answer_from_far_down => {
+      tab.scroll_by(css("#casts"), 0.0, 2000.0)
+      tab.press("s")
+    }
+    :pause => tab.press("escape")
+    :leave => {
+      tab.press("escape")
+      tab.click("Leave")
+    }
+  }
+
+  expect_told(tab, width, height)
+  expect_uncovered(tab, [css("#casts"), css(".prompt button.primary")])
+}
