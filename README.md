@@ -121,7 +121,7 @@ Three gaps are shared by all of these rules.
 **"New family" and "Play again" forget your answers only if you agree.**
 - Proved: they do nothing to the save without a yes in a dialog. The rules for dealing, answering, going back and leaving keep every answer, and only those four steps, and the two that make and put back the backup, may otherwise write to storage. A game's saved text reads back as the same game, with its kinds and visits.
 - Only tested: that those four steps save just what their rules give, and that a game lasts through reloads and play in other tabs.
-- Answers can still be lost without your agreeing: if the save can't be read, if there's no room to save, or in the ways below. The page tells you only when there's no room.
+- Answers can still be lost without your agreeing: if the save can't be read, if there's no room to save, or in the ways below. The page tells you only when the save or its backup can't be written.
 
 **Any change that's two seconds old outlasts a killed browser.** Local storage reaches the disk up to a minute late, so each change is also written to a backup, which gets there at once. The page reads the backup before it shows anything, and puts it back if the save has fallen behind, so a forgotten family isn't seen again.
 - Only tested: all of this, for each kind of change, and by killing Chromium in test/killed_browser.py.
@@ -138,7 +138,7 @@ Page tests read back the canvas's pixels, both charts' coordinates, the table an
 - A visit starts as soon as you press its button, and the badgers on the hill stay as they were. The suggestion counts an old answer with no kind as a matching pair, as speeds do.
 - A pair is put away, uncounted, if you pause, hide the tab, reload, play in another tab or take over 45 seconds. You get a fresh one afterward. A press in the first fifth of a second is ignored.
 - Before each pair, the page scrolls to the casts if it has to. In a low window, the buttons go beside them.
-- Your game is kept in this browser, and nothing is sent anywhere.
+- Your game is kept in this browser, and nothing is sent anywhere. If a change can't be saved or backed up, the page says so next to the buttons whenever the clock is stopped, and scrolls there if it has to. That goes by itself once a save works.
 - Reload any tab that's been open since before the page last changed. It still runs the old page, so playing there saves the game without the answers from going back. If it's from before kinds were kept, it drops those too, and every answer then counts as a matching pair.
 - If you've asked for reduced motion, the example and the new homes hold still. The turn that settles a pair still plays.
 
@@ -156,4 +156,4 @@ It's all in site/src.
 | The rest of the page | app, scenery, progress, prompt, going_back, notebook, graph, speed_chart |
 | Lemmas that some of those files use | proofs/ |
 
-It uses Stet's look, icons, dialog, shortcuts, tooltips, data_table, gestures and space. Of the shortcuts widget, it leaves out the palette and the help sheet, since there are only four keys. The first graph's marks keep the browser's own tooltips, since there can be 192 of them to tab through, and the list of answers gives the same words to the keyboard. This copy of Stet has no part for charts, so both are plain SVG. The save doesn't use storage's `:unsent` area, which shows a stale game until it has put back what a crash took, and loses that if you play first.
+It uses Stet's look, icons, dialog, shortcuts, tooltips, data_table, gestures and space. Of the shortcuts widget, it leaves out the palette and the help sheet, since there are only four keys. The first graph's marks keep the browser's own tooltips, since there can be 192 of them to tab through, and the list of answers gives the same words to the keyboard. This copy of Stet has no part for charts, so both are plain SVG. A failed save isn't told of by Stet's notice or a toast, which would float over the casts or the answers. The save doesn't use storage's `:unsent` area, which shows a stale game until it has put back what a crash took, and loses that if you play first.

@@ -26,7 +26,7 @@ pub var phase = Phase.resting
 var first_family = new_family()
 
 // If another tab plays on, the pair that's up here may belong to a generation that has passed.
-live saved = storage.slot("family", @first_family, on.outside_change: rest())
+live saved = storage.slot("family", @first_family, shows_notice: false, on.outside_change: rest())
 
 pub live badgers = @saved.value
 
@@ -34,6 +34,10 @@ pub live badgers = @saved.value
 pub var is_open = false
 
 var backed_up = @badgers
+var is_backup_kept = true
+
+// The prompt tells of this, since Stet's own notice would float over the casts and the answers.
+pub live has_failed_to_save = @saved.has_failed or not @is_backup_kept
 
 // While a round's last pair is settled, the family has already moved on, and the page hasn't.
 live shown: Family = if @phase is :settling(asked, _) { asked.game } else { @badgers }
@@ -71,7 +75,7 @@ task back_up {
 
   if @badgers == @backed_up { return }
   @backed_up = @badgers
-  _ = await backup.keep(@badgers, not @saved.has_failed)
+  @is_backup_kept = await backup.keep(@badgers, not @saved.has_failed)
 }
 
 pub fn go_on() {

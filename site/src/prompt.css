@@ -26,6 +26,12 @@ button {
   touch-action: manipulation;
 }
 
+/* This takes the place of a second button, or a line of its own if there already are two. */
+.unsaved { flex: 0 1 13rem; align-self: center; margin: 0; color: var(--rust); font-size: 0.85rem; line-height: 1.2 }
+.buttons:has(button + button + .unsaved) { flex-wrap: wrap; row-gap: 0.5rem }
+.buttons:has(button + button + .unsaved) button { flex: 1 1 0; max-width: 13rem }
+button + button + .unsaved { flex-basis: 100%; max-width: none }
+
 button :global(kbd) { border-color: currentColor; background: none; color: inherit; opacity: 0.8 }
 
 @media (hover: none) {

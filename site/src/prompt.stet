@@ -25,8 +25,21 @@ pub view Prompt() {
         :hanging_up | :asking(_, _) => <AnswerButtons/>
         :settling(_, _) => <GoOn label="Next"/>
       }
+      if game.has_failed_to_save and game.phase is :resting | :settling(_, _) { <Unsaved/> }
     </div>
   </div>
+}
+
+// This waits until the clock has stopped, and then goes beside the button that the player needs next.
+view Unsaved() {
+  task bring_into_view {
+    restart on game.phase
+
+    await next_draw()
+    Window.scroll_into_view("buttons")
+  }
+
+  <p class="unsaved" role="alert">"Your changes couldn't be saved on this device."</p>
 }
 
 view RestingWords() {
