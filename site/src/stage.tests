@@ -1,7 +1,9 @@
+import json
 import test_tabs { TestColor, css, wait }
 
 import ./pair { Kind, Pair }
 import ./playing { Player, steady_answers }
+import ./sight
 
 with test_tabs
 
@@ -93,4 +95,35 @@ test "settled casts turn by hand, but a drag that runs on can't turn the next qu
   tab.point_at(canvas, 460.0, 300.0)
   tab.press("up")
   expect paints(player, question) == List.filled(10, Paint.plaster)
+}
+
+test "a mirror pair whose casts end far apart settles on the stage, and stays on it when dragged" {
+  set_time_limit(120s)
+  (width, height) = each((1280, 800), (390, 800), (667, 331))
+  player = Player()
+  (tab, canvas) = (player.tab, css("#casts"))
+  tab.resize(width, height)
+  answers = json.encode(steady_answers(42))
+  tab.store(:local, "family", "\{\"seed\":896,\"answers\":{answers},\"pairs_dealt\":42}")
+  settled = Scene.settling(player.call_pair())
+  wait(1s)
+  tab.press("m")
+  wait(3s)
+  expect tab.has_text(css(".prompt p"), "only 6 of the 10 rooms line up.")
+
+  box = tab.bounding_box(canvas)
+  frame = Frame { width: box.width, height: box.height }
+  tab.point_at(canvas, 10.0, 10.0)
+  tab.pointer_down()
+  for dragged in [0.0, 60.0, 120.0, 180.0] {
+    tab.point_at(canvas, 10.0, 10.0 + dragged)
+    turn = camera.rotation(vec3(1.0, 0.0, 0.0), dragged * degrees_per_pixel)
+    for cast in settled.casts_at(3.0, hand_turn: turn) {
+      radius = sight.room_radius * frame.scale_for(cast)
+      for spot in frame.room_spots(cast) {
+        expect radius < spot.x < box.width - radius and radius < spot.y < box.height - radius
+        expect tab.color_at(canvas, spot.x, spot.y).a == 255
+      }
+    }
+  }
 }
