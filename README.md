@@ -87,6 +87,9 @@ Three gaps are shared by all of these rules.
 - Proved: in each cast of a pair, no outline in front of a room covers a small patch at that room's middle. The rest of the room may be covered. Dragging can't turn the casts of a question away from those views.
 - Only tested: that the outlines have the right place and size, so that the plaster stays inside them, and that one cast never covers the other. So is that both casts and both answers are in the window when a pair appears, at sizes from 320 by 256 up.
 
+**A settled pair is wholly on the stage, however it's dragged.** As the casts slide together, they shrink smoothly if they have to.
+- Only tested: all of this, under the drags that take a room furthest out.
+
 **Only correct answers on matching pairs count toward the speed.** An old answer with no kind counts as a matching pair.
 - Proved: a speed is the inverse of the least-squares slope of those answers, less any lapses, to the nearest whole number. A home's speed is fitted to its own answers alone, and the whole game's to each home's answers about that home's own means. No change to the time or angle of a mirror pair or a wrong answer can move a speed, even by changing which answers are lapses.
 - Only tested: that the formulas for the slope and its standard error are the right ones, and that the graphed line is the one that gave the speed.

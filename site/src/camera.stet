@@ -27,6 +27,11 @@ pub fn centers(rooms: [Cell], pose: Pose) -> List<Point> {
 // How much larger something looks here than it would at the middle of the cast.
 pub fn magnification(point: Point) -> F64 { eye_distance / (eye_distance - point.z) }
 
+// How large a ball about the pivot looks. Whatever is inside it stays within this, in any pose.
+pub fn outline_radius(radius: F64) -> F64 {
+  radius * eye_distance / (eye_distance * eye_distance - radius * radius).sqrt()
+}
+
 // Applies perspective to x and y, and keeps the depth.
 pub fn project(point: Point) -> Point {
   scale = magnification(point)

@@ -2,7 +2,6 @@
 import vectors { Vec2, vec2 }
 
 import ./camera { Point }
-import ./sight
 import ./staging { Cast }
 
 // The stage's size in CSS pixels.
@@ -11,13 +10,9 @@ pub data Frame { width: F64, height: F64 }
 // How far down the stage the ground is. The casts hang below it.
 pub fn Frame.ground(self) -> F64 { @height * 0.17 }
 
-// Pixels to a step of the grid. It doesn't depend on the pose, so a cast keeps its size as it
-// turns.
+// Pixels to a step of the grid.
 pub fn Frame.scale_for(self, cast: Cast) -> F64 {
-  pivot = camera.middle(cast.burrow.rooms)
-  distances = cast.burrow.rooms.map(room => (camera.point_of(room) - pivot).length())
-  reach = (distances.max() else panic("a burrow has rooms")) + sight.room_radius
-  0.94 * min(@width / 4.0, (@height - @ground()) / 2.0) / reach
+  min(@width / 4.0, (@height - @ground()) / 2.0) / cast.reach
 }
 
 // Where the cast's pivot is, in pixels.

@@ -16,17 +16,35 @@ const slate = vec3(120.0, 195.0, 255.0)
 const rust = vec3(255.0, 140.0, 98.0)
 const honey = vec3(255.0, 200.0, 84.0)
 
-// `place` is how far across the stage the cast hangs, from 0 to 1. `shift` moves it off its pivot.
+// How much of its reach a cast may fill. A lone one's margin also has to allow for perspective.
+const lone_fill = 0.94
+const settled_fill = 0.98
+
+// `place` is how far across the stage the cast hangs, from 0 to 1, and the stage has room for
+// `reach` steps of the grid each way from there. `shift` moves the cast off its pivot.
 pub data Cast {
   burrow: Burrow,
   pose: Pose,
   place: F64,
+  reach: F64,
   colors: List<Color>,
   shift: Point = vec3(0.0, 0.0, 0.0),
 }
 
 fn bare_cast(burrow: Burrow, pose: Pose, place: F64) -> Cast {
-  Cast { burrow, pose, place, colors: List.filled(burrow.rooms.size, bare_plaster) }
+  colors = List.filled(burrow.rooms.size, bare_plaster)
+  Cast { burrow, pose, place, reach: lone_reach(burrow), colors }
+}
+
+// This doesn't depend on the pose, so a cast keeps its size as it turns.
+fn lone_reach(burrow: Burrow) -> F64 {
+  radius_round(camera.centers(burrow.rooms, Quat.identity())) / lone_fill
+}
+
+// The smallest ball about the pivot that holds rooms with these centers.
+fn radius_round(centers: [Point]) -> F64 {
+  (centers.map(center => center.length()).max() else panic("a burrow has rooms"))
+    + sight.room_radius
 }
 
 spec fn Cast.shows(self, clear: ClearView) -> Bool {
@@ -86,28 +104,41 @@ fn settling(pair: Pair, seconds: F64) -> List<Cast> {
   slid = ease((seconds - turn_seconds(pair)) / slide_seconds)
   tinted = ease((seconds - turn_seconds(pair) - slide_seconds) / tint_seconds)
   lined_up = if pair.kind == :same { moss } else { bare_plaster }
+  reach = (1.0 - slid) * lone_reach(pair.left.burrow) + slid * settled_reach(pair)
   left = Cast {
     burrow: pair.left.burrow,
     pose: pair.left.pose,
     place: 0.25 + 0.25 * slid,
+    reach,
     colors: tints(pair.left_matches(), lined_up, slate, tinted),
+    shift: half_gap(pair) * -slid,
   }
 
   right = Cast {
     burrow: pair.right.burrow,
     pose: pair.right.pose.slerp(pair.settled_pose(), turned),
     place: 0.75 - 0.25 * slid,
+    reach,
     colors: tints(pair.right_matches(), lined_up, rust, tinted),
-    shift: pivot_gap(pair) * slid,
+    shift: half_gap(pair) * slid,
   }
 
   [left, right]
 }
 
 // Mirror images share some rooms and not others, so their middles don't end up in the same place.
-fn pivot_gap(pair: Pair) -> Point {
+// The two hang from halfway between.
+fn half_gap(pair: Pair) -> Point {
   landings = pair.right.burrow.rooms.map(room => pair.fit.apply(room))
-  pair.left.pose.rotate(camera.middle(landings) - camera.middle(pair.left.burrow.rooms))
+  pair.left.pose.rotate(camera.middle(landings) - camera.middle(pair.left.burrow.rooms)) / 2.0
+}
+
+// A drag can bring any room of either cast to the edge, so the view backs off as far as that takes.
+fn settled_reach(pair: Pair) -> F64 {
+  gap = half_gap(pair)
+  centers = camera.centers(pair.left.burrow.rooms, pair.left.pose).map(center => center - gap)
+    + camera.centers(pair.right.burrow.rooms, pair.settled_pose()).map(center => center + gap)
+  max(lone_reach(pair.left.burrow), camera.outline_radius(radius_round(centers)) / settled_fill)
 }
 
 fn tints(matches: [Bool], lined_up: Color, left_over: Color, amount: F64) -> List<Color> {
