@@ -199,6 +199,32 @@ test "an interrupted pair is put away, and the next is timed afresh" {
   expect 1900 <= player.saved().answers[1].ms <= 2000
 }
 
+const time_ran_out: List<Text> = [
+  "Time ran out",
+  "That pair was put away after 45 seconds, and doesn't count. You'll get a fresh one when you carry on.",
+]
+
+fn Player.words(self) -> List<Text> { @tab.texts(css(".words :is(h2, p)")) }
+
+test "a pair that runs out of time says so, and a pause after it doesn't" {
+  set_time_limit(120s)
+  (count, start, buttons, paused) = each<(Int, Text, List<Text>, Text)>(
+    (0, "Start", ["Start Space"], "How fast can your mind turn a burrow?"),
+    (8, "Carry on", ["Carry on Space"], "Generation 2 has dug a new room"),
+    (10, "Carry on", ["Carry on Space"], "Paused"),
+    (8, "More with 5 rooms", ["Carry on Space", "Leave"], "Paused"),
+  )
+  player = Player(answers: steady_answers(count))
+  player.tab.click(start)
+  wait(46s)
+  expect player.words() == time_ran_out and player.saved().all_answers().size == count
+  expect player.tab.texts(css(".prompt button")) == buttons
+  player.call_pair()
+  expect player.heading() == question and not player.tab.is_disabled("Same")
+  player.tab.press("escape")
+  expect player.heading() == paused
+}
+
 test "a pause before the casts appear keeps them away" {
   player = Player(answers: steady_answers(1))
   player.tab.click("Carry on")
