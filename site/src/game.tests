@@ -77,6 +77,7 @@ test "an answer counts from a fifth of a second up to 45 seconds" {
   player.tab.press("s")
   times = player.saved().answers[1..].map(answer => answer.ms)
   if counts { expect times is [time] and 0 <= ms - time <= 10 } else { expect times.is_empty() }
+  expect (player.words() == time_ran_out) == (ms > 45_000)
 }
 
 test "a press just as a later pair appears is ignored too" {
@@ -223,6 +224,43 @@ test "a pair that runs out of time says so, and a pause after it doesn't" {
   expect player.heading() == question and not player.tab.is_disabled("Same")
   player.tab.press("escape")
   expect player.heading() == paused
+}
+
+type Sequel = reload | leave | play_in_another_tab | start_over
+
+// A fresh page knows nothing but the save, so it's the model for all but the words of a time-out.
+test "wherever time runs out, only the words differ from a fresh page's, until the game moves on" {
+  set_time_limit(120s)
+  (count, is_visit, sequel) = each<(Int, Bool, Sequel)>(
+    (0, false, :play_in_another_tab),
+    (7, false, :start_over),
+    (40, false, :reload),
+    (47, false, :play_in_another_tab),
+    (16, true, :leave),
+    (48, true, :leave),
+  )
+  player = Player(answers: steady_answers(count))
+  tab = player.tab
+  if is_visit { tab.click("More with 6 rooms") } else { tab.press("space") }
+  wait(46s)
+  fresh = Player { tab: open_tab("/") }
+  expect player.words() == time_ran_out and fresh.words() != time_ran_out
+  expect tab.texts(css("button")) == fresh.tab.texts(css("button"))
+
+  match sequel {
+    :reload => tab.reload()
+    :leave => tab.click("Leave")
+    :play_in_another_tab => {
+      fresh.call_pair()
+      fresh.tab.press("escape")
+    }
+    :start_over => {
+      tab.click("New family")
+      tab.click("Forget and start over")
+    }
+  }
+
+  expect player.words() == fresh.words()
 }
 
 test "a pause before the casts appear keeps them away" {
