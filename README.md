@@ -139,7 +139,7 @@ Page tests read back the canvas's pixels, both charts' coordinates, the table an
 - Someone who takes far longer over mirror pairs than matching ones may see many of those as lapses, which moves no speed. Lapses at the same angle are drawn on top of each other, and choosing a home in the table lists its own.
 - A dot on the second chart also has its tooltip written over the chart when you tap it or tab to it. Choosing a home in the table doesn't change that chart.
 - A visit starts as soon as you press its button, and the badgers on the hill stay as they were. The suggestion counts an old answer with no kind as a matching pair, as speeds do.
-- A pair is put away, uncounted, if you pause, hide the tab, reload, play in another tab or take over 45 seconds. You get a fresh one afterward. A press in the first fifth of a second is ignored.
+- A pair is put away, uncounted, if you pause, hide the tab, reload, play in another tab or take over 45 seconds. You get a fresh one afterward. If you took too long, the heading is "Time ran out" until you reload or the game moves on. A press in the first fifth of a second is ignored.
 - Before each pair, the page scrolls to the casts if it has to. In a low window, the buttons go beside them.
 - Your game is kept in this browser, and nothing is sent anywhere. If a change can't be saved or backed up, the page says so next to the buttons whenever the clock is stopped, and scrolls there if it has to. That goes by itself once a save works.
 - Reload any tab that's been open since before the page last changed. It still runs the old page, so playing there saves the game without the answers from going back. If it's from before kinds were kept, it drops those too, and every answer then counts as a matching pair.

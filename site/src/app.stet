@@ -61,9 +61,9 @@ fn press_key(event: KeyEvent) {
 live scene: Scene = match game.phase {
   :asking(asked, _) => :question(asked.pair)
   :settling(asked, _) => :settling(asked.pair)
-  :resting if example.is_playing => example.scene
-  :resting if game.badgers.is_between_rounds() => :showcase(game.badgers.home(game.generation))
-  :resting | :hanging_up => :empty
+  :resting(_) if example.is_playing => example.scene
+  :resting(_) if game.badgers.is_between_rounds() => :showcase(game.badgers.home(game.generation))
+  :resting(_) | :hanging_up => :empty
 }
 
 live caption: Text = match @scene {
@@ -111,7 +111,7 @@ view Header() {
     <button
       class="ghost"
       aria-label="Pause"
-      disabled={game.phase is :resting | :settling(_, _)}
+      disabled={game.phase is :resting(_) | :settling(_, _)}
       on.click={game.pause()}
     >
       <Icon name={icons.pause}/><span class="wide-only">"Pause"</span>

@@ -14,14 +14,17 @@ const empty_time = 500ms
 // Nobody can have seen the casts this soon, so a quicker press is a slip of the finger.
 const quickest_answer_ms = 200
 
+// Why the clock isn't running.
+pub type Rest = paused | timed_out
+
 // `shown_at` is when the pair first showed, on the clock that frames and events share.
 pub type Phase =
-  | resting
+  | resting(Rest)
   | hanging_up
   | asking(asked: Question, shown_at: F64?)
   | settling(Question, Answer)
 
-pub var phase = Phase.resting
+pub var phase = Phase.resting(:paused)
 
 var first_family = new_family()
 
@@ -56,7 +59,10 @@ fn record(asked: Question, said: Kind, ms: Milliseconds) -> Answer? {
 
 fn start_visit(generation: Generation) -> Bool { @saved.change(it => it.go_back(generation)) }
 
-pub fn leave() { @saved.change(it => it.leave()) }
+pub fn leave() {
+  rest()
+  @saved.change(it => it.leave())
+}
 
 fn forget_answers() { @saved.set(new_family()) }
 
@@ -100,7 +106,7 @@ action ask() {
 
   // Someone who takes this long has probably walked away.
   await sleep(speed.longest_answer_ms * 1ms)
-  @phase = :resting
+  @phase = :resting(:timed_out)
 }
 
 // `time` is the time stamp of the press.
@@ -108,7 +114,7 @@ pub fn answer(said: Kind, time: F64) {
   :asking(asked, some(shown_at)) = @phase else return
   elapsed = (time - shown_at).round().to_int_clamped()
   if elapsed < quickest_answer_ms { return }
-  ms = Milliseconds.of(elapsed) else return rest()
+  ms = Milliseconds.of(elapsed) else return rest(why: :timed_out)
 
   given = record(asked, said, ms) else return rest()
   ask.stop()
@@ -136,9 +142,9 @@ pub action start_over() {
   }
 }
 
-fn rest() {
+fn rest(why: Rest = :paused) {
   ask.stop()
-  @phase = :resting
+  @phase = :resting(why)
 }
 
 task pause_when_hidden {

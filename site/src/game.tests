@@ -175,7 +175,8 @@ test "an interrupted pair is put away, and the next is timed afresh" {
   player = Player(answers: steady_answers(1))
   player.call_pair()
   wait(1s)
-  match each(Interruption.all) {
+  interruption = each(Interruption.all)
+  match interruption {
     :button => player.tab.click("Pause")
     :escape => player.tab.press("escape")
     :hidden => {
@@ -193,7 +194,8 @@ test "an interrupted pair is put away, and the next is timed afresh" {
   }
 
   player.tab.press("s")
-  expect player.heading() == "Paused" and player.saved().answers.size == 1
+  expect player.heading() == if interruption == :walked_away { "Time ran out" } else { "Paused" }
+  expect player.saved().answers.size == 1
   player.call_pair()
   wait(2s)
   player.tab.press("s")

@@ -6,7 +6,7 @@ pub view GoingBack() {
   live homes = game.badgers.homes_to_go_back_to()
   live suggested = game.badgers.suggested_home()
 
-  if game.phase is :resting and not @homes.is_empty() {
+  if game.phase is :resting(_) and not @homes.is_empty() {
     <div class="going-back" role="group" aria-label="Go back to a home">
       if @suggested is some(suggested) {
         <Suggestion generation={suggested}/>

@@ -11,7 +11,14 @@ pub view Prompt() {
   <div class="prompt">
     <div class="words" role="status">
       match game.phase {
-        :resting => <RestingWords/>
+        :resting(:paused) => <RestingWords/>
+        :resting(:timed_out) => {
+          <h2>"Time ran out"</h2>
+          <p>
+            "That pair was put away after {speed.longest_answer_ms / 1000} seconds, and doesn't count. "
+            "You'll get a fresh one when you carry on."
+          </p>
+        }
         :hanging_up | :asking(_, _) => {
           <h2>"Same burrow, or mirror image?"</h2>
           <p>"Turn one cast in your mind. Be right first, and quick second."</p>
@@ -21,11 +28,11 @@ pub view Prompt() {
     </div>
     <div id="buttons" class="buttons">
       match game.phase {
-        :resting => <RestingButtons/>
+        :resting(_) => <RestingButtons/>
         :hanging_up | :asking(_, _) => <AnswerButtons/>
         :settling(_, _) => <GoOn label="Next"/>
       }
-      if game.has_failed_to_save and game.phase is :resting | :settling(_, _) { <Unsaved/> }
+      if game.has_failed_to_save and game.phase is :resting(_) | :settling(_, _) { <Unsaved/> }
     </div>
   </div>
 }
