@@ -85,7 +85,7 @@ Three gaps are shared by all of these rules.
 
 **Views that hide a whole room are rejected.** Each room and each tunnel gets a round outline on the screen.
 - Proved: in each cast of a pair, no outline in front of a room covers a small patch at that room's middle. The rest of the room may be covered. Dragging can't turn the casts of a question away from those views.
-- Only tested: that the outlines have the right place and size, so that the plaster stays inside them, and that one cast never covers the other. So is that both casts and both answers are in the window when a pair appears, at sizes from 320 by 256 up.
+- Only tested: that the outlines have the right place and size, so that the plaster stays inside them, and that one cast never covers the other. So is that both casts and both answers are in the window when a pair appears, with nothing over them, at sizes from 320 by 256 up.
 
 **A settled pair is wholly on the stage, however it's dragged.** As the casts slide together, they shrink smoothly if they have to.
 - Only tested: all of this, under the drags that take a room furthest out.
@@ -130,7 +130,7 @@ Three gaps are shared by all of these rules.
 - Only tested: all of this, for each kind of change, and by killing Chromium in test/killed_browser.py.
 - A kill can still undo a change that's under two seconds old. It can undo about a minute's, even "New family", if the browser won't write the backup or read it back, or if they were made with only an older page open.
 
-Page tests read back the canvas's pixels, both charts' coordinates, the table and each sentence about a speed. They also play a whole game at a known speed, go back to homes, play on from an old save, and play in two tabs at once. A save's limits are checked as it's read, and package.stet has the compiler refuse requests, links and addresses in markup.
+Page tests read back the canvas's pixels, both charts' coordinates, the table and each sentence about a speed. They also play a whole game at a known speed, go back to homes, play on from an old save, run out of time and of storage, and play in two tabs at once. A save's limits are checked as it's read, and package.stet has the compiler refuse requests, links and addresses in markup.
 
 ## Other things that you may notice
 

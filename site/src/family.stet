@@ -233,6 +233,11 @@ pub proof fn mirrors_and_misses_move_nothing(family: Family, other: Family) {
       speed.reading([family.judged_in(generation)]),
       speed.reading([other.judged_in(generation)]),
     )
+  } by {
+    speed.only_the_score_and_the_fitted_matter(
+      [family.judged_in(generation)],
+      [other.judged_in(generation)],
+    )
   }
 }
 

@@ -37,7 +37,8 @@ pub view Prompt() {
   </div>
 }
 
-// This waits until the clock has stopped, and then goes beside the button that the player needs next.
+// This waits until the clock has stopped, and then goes beside the button that the player needs
+// next.
 view Unsaved() {
   task bring_into_view {
     restart on game.phase

@@ -123,8 +123,6 @@ pub proof fn order_does_not_matter(homes: [List<JudgedAnswer>], others: [List<Ju
 
   prove every i, home in homes {
     score_alike(home, others[i]) and is_permutation(fitted_points(home), fitted_points(others[i]))
-  } by {
-    reordered_home(home, others[i])
   }
 
   score_alike_in_all(homes, others)

@@ -118,6 +118,7 @@ pub proof fn order_does_not_matter(groups: [List<Point>], others: [List<Point>])
   require groups.size == others.size
     and every i, points in groups { is_permutation(points, others[i]) }
   claim identical(fit(groups), fit(others))
+  claim lead_over(1, groups) == lead_over(1, others)
 
   prove every i, points in groups { are_spread_alike(points, others[i]) } by {
     reordered_sums(points, others[i])
@@ -125,7 +126,6 @@ pub proof fn order_does_not_matter(groups: [List<Point>], others: [List<Point>])
 
   only_the_spreads_matter(groups, others)
   reordered_together(groups, others)
-  reordered_sums(groups.flat_map(points => points), others.flat_map(points => points))
 }
 
 pub spec fn are_spread_alike(points: [Point], others: [Point]) -> Bool {

@@ -42,6 +42,4 @@ proof fn six_homes_join(homes: [List<JudgedAnswer>]) {
   require homes.size == 6
   claim homes.flat_map(home => home)
     == homes[0] + homes[1] + homes[2] + homes[3] + homes[4] + homes[5]
-
-  prove homes == [homes[0], homes[1], homes[2], homes[3], homes[4], homes[5]]
 }

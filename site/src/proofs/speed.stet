@@ -57,11 +57,6 @@ proof fn score_alike_in_all(homes: [List<JudgedAnswer>], others: [List<JudgedAns
   }
 }
 
-proof fn reordered_home(home: [JudgedAnswer], other: [JudgedAnswer]) {
-  require is_permutation(home, other)
-  claim score_alike(home, other) and is_permutation(fitted_points(home), fitted_points(other))
-}
-
 proof fn delayed_home(home: [JudgedAnswer], slower: [JudgedAnswer], ms: Int) {
   require are_slower_by(ms, home, slower)
 

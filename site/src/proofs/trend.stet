@@ -58,15 +58,6 @@ proof fn raised_sums(points: [Point], raised: [Point], rise: Int) {
 proof fn reordered_sums(points: [Point], others: [Point]) {
   require is_permutation(points, others)
   claim are_spread_alike(points, others)
-  claim points.sum(p => p.0) == others.sum(p => p.0)
-    and points.sum(p => p.1) == others.sum(p => p.1)
-
-  permutation_size(points, others)
-  permutation_sum(points, others, p => p.0)
-  permutation_sum(points, others, p => p.1)
-  permutation_sum(points, others, p => p.0 * p.0)
-  permutation_sum(points, others, p => p.0 * p.1)
-  permutation_sum(points, others, p => p.1 * p.1)
 }
 
 proof fn reordered_together(groups: [List<Point>], others: [List<Point>]) {
