@@ -149,7 +149,7 @@ if not CHROMIUM:
     sys.exit(0)
 
 handler = functools.partial(QuietHandler, directory=os.environ["SITE"])
-server = http.server.ThreadingHTTPServer(("127.0.0.1", int(os.environ["PORT"])), handler)
+server = http.server.ThreadingHTTPServer(("127.0.0.1", 0), handler)
 threading.Thread(target=server.serve_forever, daemon=True).start()
 with tempfile.TemporaryDirectory(ignore_cleanup_errors=True) as profile:
     play(f"http://127.0.0.1:{server.server_port}/", profile)
