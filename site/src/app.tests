@@ -1,6 +1,7 @@
 import test_tabs { BoundingBox, BrowserTab, css, role, wait }
 
-import ./playing { Player, back_in, mixed_answers, round_a, six_times, steady_answers }
+import ./made_up { back_in, mixed_answers, round_a, six_times, steady_answers }
+import ./playing { Player }
 import ./speed { Answer }
 
 with test_tabs

@@ -1,6 +1,7 @@
 import test_tabs { css, open_blank_tab, open_tab, wait }
 
-import ./playing { Player, family_with, round_a }
+import ./made_up { family_with, round_a }
+import ./playing { Player }
 
 with test_tabs
 

@@ -1,6 +1,4 @@
-import vectors { Vec2, vec2 }
-
-import ./playing { lapses_by_hand }
+import ./slow_models { lapses_by_hand, mean_of, parallel_lines }
 import ./speed_range
 import ./trend { Trend }
 
@@ -252,30 +250,6 @@ test "a whole game's lapses, speeds and counts agree with a model that takes eac
 
 fn fit_of(homes: [List<Answer>]) -> Trend? {
   trend.fit(homes.map(home => home.map(it => (Int(it.degrees), Int(it.ms)))))
-}
-
-// A slow model of the whole game's line, which measures each answer from its own home's means.
-type ParallelLines { slope: F64, error: F64 }
-
-fn parallel_lines(homes: [List<Answer>]) -> ParallelLines? {
-  var offsets = List<Vec2<F64>>()
-  for home in homes {
-    for answer in home { offsets.push(point_of(answer) - mean_of(home)) }
-  }
-
-  freedom = offsets.size - homes.count(home => not home.is_empty()) - 1
-  if freedom < 1 or offsets.all(it => it.x == 0.0) { return none }
-  width = offsets.sum(it => it.x * it.x)
-  slope = offsets.sum(it => it.x * it.y) / width
-  squares = offsets.sum(it => (it.y - slope * it.x).powi(2))
-  ParallelLines { slope, error: (squares / F64(freedom) / width).sqrt() }
-}
-
-fn point_of(answer: Answer) -> Vec2<F64> { vec2(F64(answer.degrees), F64(answer.ms)) }
-
-fn mean_of(answers: [Answer]) -> Vec2<F64> {
-  vec2(F64(answers.sum(it => Int(it.degrees))), F64(answers.sum(it => Int(it.ms))))
-    / F64(answers.size)
 }
 
 // Each home has its own time to see and press, and its own share of matching pairs. No answer is a

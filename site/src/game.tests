@@ -1,7 +1,8 @@
 import json
 import test_tabs { css, open_tab, wait }
 
-import ./playing { Player, family_with, steady_answers }
+import ./made_up { family_with, steady_answers }
+import ./playing { Player }
 
 with test_tabs
 

@@ -1,10 +1,11 @@
 import json
 import test_tabs { css, open_tab, wait }
 
-import ./playing {
-  Player, back_in, family_with, missing_mirrors, mixed_answers, round_a, round_a_without_kinds,
-  round_b, six_times,
+import ./made_up {
+  back_in, family_with, missing_mirrors, mixed_answers, round_a, round_a_without_kinds, round_b,
+  six_times,
 }
+import ./playing { Player }
 import ./speed { Answer }
 
 with test_tabs

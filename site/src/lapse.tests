@@ -1,10 +1,12 @@
 import test_tabs { css }
 
-import ./pair { Kind }
-import ./playing {
-  Player, back_in, lapses_by_hand, missing_mirrors, mixed_answers, retimed, round_a,
-  round_a_without_kinds, six_times, steady_answers,
+import ./made_up {
+  back_in, game_with, missing_mirrors, mixed_answers, retimed, round_a, round_a_without_kinds,
+  six_times, steady_answers,
 }
+import ./pair { Kind }
+import ./playing { Player }
+import ./slow_models { lapses_by_hand }
 import ./speed { Milliseconds }
 
 fn matches_taking(times: [Milliseconds]) -> List<Answer> {
@@ -71,11 +73,6 @@ fn Player.triangles(self) -> List<Text> {
     @tab.count(css(".graph .lapse")),
     i => @tab.name_of(css(".graph :nth-child({i + 1} of .lapse)")),
   )
-}
-
-// A finished game that's all round A, except in one home.
-fn game_with(rooms: Int, round: [Answer]) -> List<Answer> {
-  List.filled_by(48, i => if 5 + i / 8 == rooms { round[i % 8] } else { round_a()[i % 8] })
 }
 
 test "one answer of 30 s doesn't spoil a game, before a reload or after it" with test_tabs {

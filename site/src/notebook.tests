@@ -1,9 +1,11 @@
 import test_tabs { BrowserTab, css }
 
-import ./playing {
-  Player, lapses_by_hand, mixed_answers, reading_of, retimed, round_a, round_a_without_kinds,
-  scattered_answers, steady_answers,
+import ./made_up {
+  mixed_answers, reading_of, retimed, round_a, round_a_without_kinds, scattered_answers,
+  steady_answers,
 }
+import ./playing { Player }
+import ./slow_models { lapses_by_hand }
 import ./speed { Answer }
 
 with test_tabs

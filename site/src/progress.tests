@@ -1,6 +1,7 @@
 import test_tabs { css, wait }
 
-import ./playing { Player, steady_answers }
+import ./made_up { steady_answers }
+import ./playing { Player }
 
 test "the strip and the badgers stay with a generation until its last pair is settled"
     with test_tabs {

@@ -1,6 +1,7 @@
 import test_tabs { css, wait }
 
-import ./playing { Player, mixed_answers, round_a, scattered_answers, six_times, steady_answers }
+import ./made_up { mixed_answers, round_a, scattered_answers, six_times, steady_answers }
+import ./playing { Player }
 
 with test_tabs
 

@@ -1,5 +1,5 @@
 import ./lapse
-import ./playing { mixed_answers, reading_of, round_a, scattered_answers }
+import ./made_up { mixed_answers, reading_of, round_a, scattered_answers }
 import ./speed_range
 
 // Someone who needs a second to see and press, and turns 50 degrees a second.

@@ -1,8 +1,9 @@
 import test_tabs { BrowserTab, css, role, wait }
 
-import ./playing {
-  Player, back_in, missing_mirrors, mixed_answers, round_a, round_b, six_times, steady_answers,
+import ./made_up {
+  back_in, family_with, missing_mirrors, mixed_answers, round_a, round_b, six_times, steady_answers,
 }
+import ./playing { Player }
 import ./speed { Answer }
 
 with test_tabs
@@ -73,7 +74,7 @@ test "any speed fits under the top of the axis, and reaches at least half of the
   ms_a_degree: u8,
 ) {
   answers = steady_answers(8).map(it => Answer { ..it, ms: (Int(ms_a_degree) + 1) * it.degrees })
-  dots = dots_of(playing.family_with(answers))
+  dots = dots_of(family_with(answers))
   scale = Scale.fitting(dots)
   expect top + 20.0 < scale.y_of(speed.degrees_per_second(dots[0].found)) <= (top + bottom) / 2.0
 }

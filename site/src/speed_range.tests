@@ -1,6 +1,6 @@
 import ./lapse
+import ./made_up { reading_of, round_a, scattered_answers, steady_answers }
 import ./pair { Degrees }
-import ./playing { reading_of, round_a, scattered_answers, steady_answers }
 import ./speed { Answer }
 
 fn range_of(answers: [Answer]) -> Text {

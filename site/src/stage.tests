@@ -1,8 +1,9 @@
 import json
 import test_tabs { TestColor, css, wait }
 
+import ./made_up { steady_answers }
 import ./pair { Kind, Pair }
-import ./playing { Player, steady_answers }
+import ./playing { Player }
 import ./sight
 
 with test_tabs
