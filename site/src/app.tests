@@ -1,7 +1,7 @@
 import test_tabs { BoundingBox, BrowserTab, css, role, wait }
 
 import ./made_up { back_in, mixed_answers, round_a, six_times, steady_answers }
-import ./playing { Player }
+import ./playing { Player, question_heading }
 import ./speed { Answer }
 
 with test_tabs
@@ -58,7 +58,7 @@ test "in any window, however it was scrolled, a question shows the casts and bot
       tab.scroll_by(css(start), 0.0, distance)
       tab.press("space")
       wait(600ms)
-      expect player.heading() == "Same burrow, or mirror image?"
+      expect player.heading() == question_heading
       for part in [css("#casts"), "Same", "Mirror"] {
         expect is_in_window(tab.bounding_box(part), width, height)
       }

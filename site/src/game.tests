@@ -2,11 +2,9 @@ import json
 import test_tabs { css, open_tab, wait }
 
 import ./made_up { family_with, steady_answers }
-import ./playing { Player }
+import ./playing { Player, question_heading }
 
 with test_tabs
-
-const question = "Same burrow, or mirror image?"
 
 test "each button and key is judged against the pair, and timed from when it appeared" {
   set_time_limit(120s)
@@ -62,7 +60,7 @@ test "presses that are early, held down or repeated don't count" {
   player.tab.key_repeat("s")
   player.tab.key_up("s")
   player.tab.press("space")
-  expect player.heading() == question and player.saved().answers.is_empty()
+  expect player.heading() == question_heading and player.saved().answers.is_empty()
   player.tab.press("m")
   player.tab.press("s")
   expect player.saved().answers.size == 1
@@ -87,7 +85,7 @@ test "a press just as a later pair appears is ignored too" {
   wait(1s)
   player.tab.press("s")
   player.call_pair()
-  expect player.heading() == question and not player.tab.is_disabled("Same")
+  expect player.heading() == question_heading and not player.tab.is_disabled("Same")
   player.tab.press("s")
   expect player.saved().answers.size == 1
 }
@@ -125,7 +123,7 @@ test "two tabs that play at once take turns, and no answer is lost or counted tw
   player.tab.press("s")
   other.tab.press("s")
   expect player.saved().answers.size == 3 and player.heading() == "Paused"
-  expect player.tab.texts(css("tbody tr")) == other.tab.texts(css("tbody tr"))
+  expect player.rows() == other.rows()
 }
 
 test "each pair's kind outlasts reloads and another tab's saves, and an old answer gains none" {
@@ -224,7 +222,7 @@ test "a pair that runs out of time says so, and a pause after it doesn't" {
   expect player.words() == time_ran_out and player.saved().all_answers().size == count
   expect player.tab.texts(css(".prompt button")) == buttons
   player.call_pair()
-  expect player.heading() == question and not player.tab.is_disabled("Same")
+  expect player.heading() == question_heading and not player.tab.is_disabled("Same")
   player.tab.press("escape")
   expect player.heading() == paused
 }

@@ -2,16 +2,15 @@ import json
 import test_tabs { css, open_tab, wait }
 
 import ./made_up {
-  back_in, family_with, missing_mirrors, mixed_answers, round_a, round_a_without_kinds, round_b,
-  six_times,
+  back_in, family_with, game_with, missing_mirrors, mixed_answers, round_a, round_a_without_kinds,
+  round_b, six_times,
 }
-import ./playing { Player }
+import ./playing { Player, question_heading }
 import ./speed { Answer }
 
 with test_tabs
 
 const closing = "The family has finished digging"
-const question = "Same burrow, or mirror image?"
 
 fn Player.offers(self) -> List<Text> { @tab.texts(css(".going-back button")) }
 
@@ -23,18 +22,13 @@ fn Player.strip(self) -> (Text, Int) {
   (@tab.texts(css(".progress p")).join(""), @tab.count(css(".progress :is(.right, .wrong)")))
 }
 
-// The speed that's on show, and the range that its reason ends with.
-fn Player.speed(self) -> (Text, Text?) {
-  (_, range) = @tab.texts(css(".reason"))[0].cut_text(" One standard error either way gives ")
-  (@tab.texts(css(".speed"))[0], range.map(it => "{it}"))
-}
-
 test "a round back with 7 rooms counts for that home and for the whole game" {
   set_time_limit(120s)
   player = Player(answers: six_times(round_a()))
   tab = player.tab
   tab.click("More with 7 rooms")
-  expect player.heading() == question and player.strip() == ("Back with 7 rooms · round 2 of 4", 0)
+  expect player.heading() == question_heading
+    and player.strip() == ("Back with 7 rooms · round 2 of 4", 0)
   for count in 1..=8 {
     angle = player.angle_due()
     player.play(round_b().filter(it => it.degrees == angle))
@@ -47,7 +41,7 @@ test "a round back with 7 rooms counts for that home and for the whole game" {
   outcome = "56 of 56 right, turning burrows at 47 degrees a second."
   expect player.heading() == closing and tab.texts(css(".prompt p")) == [outcome]
   expect player.strip() == ("Generation 6 of 6 · 10 rooms", 8)
-  expect player.speed() == ("47°/s", "46 to 49°/s.")
+  expect player.speed() == "47°/s" and player.range() == "46 to 49°/s."
   expect player.rows() == List.filled_by(6, i => if i == 2 {
     "7 rooms 16 of 16 42°/s"
   } else {
@@ -62,7 +56,7 @@ test "a round back with 7 rooms counts for that home and for the whole game" {
   expect tab.count(css(".graph circle")) == 56 and tab.texts(css(".graph .time")).last() == "8 s"
   expect tab.attribute(css(".overall .trend"), "x2") == "308"
   tab.click("7 rooms")
-  expect player.speed() == ("42°/s", "39 to 47°/s.")
+  expect player.speed() == "42°/s" and player.range() == "39 to 47°/s."
   expect tab.count(css(".notebook li")) == 16 and tab.count(css(".graph circle")) == 16
 }
 
@@ -75,8 +69,8 @@ test "a visit from a new room comes back to it, and leaves that generation all o
   player.visit(5, round_b())
   expect player.heading() == "Generation 3 has dug a new room"
   expect tab.name_of(css("#casts")) == "A cast of a home with 7 rooms"
-  expect player.speed() == ("45°/s", "42 to 48°/s.")
-  expect tab.has_text(css(".reason"), "You have 24 of 24 right.") and player.dots().size == 2
+  expect player.speed() == "45°/s" and player.range() == "42 to 48°/s."
+  expect player.reason().contains("You have 24 of 24 right.") and player.dots().size == 2
 
   tab.click("Carry on")
   expect player.call_pair().left.burrow.rooms.size == 7
@@ -111,8 +105,7 @@ test "a visit outlasts a reload, and one that's left is finished with the angles
 
 test "the closing screen suggests the home with the fewest matches, and the smallest on a tie" {
   set_time_limit(120s)
-  a = six_times(round_a())
-  player = Player(answers: a[..24] + mixed_answers([20, 140]) + a[32..])
+  player = Player(answers: game_with(8, mixed_answers([20, 140])))
   expect player.rows()[3] == "8 rooms 8 of 8 Too few matches" and player.dots().size == 5
   expect player.suggestion()
     == ["Try 8 rooms next. That home has 2 correct matching pairs to go by.", "More with 8 rooms"]
@@ -122,7 +115,7 @@ test "the closing screen suggests the home with the fewest matches, and the smal
   expect player.suggestion()
     == ["Try 5 rooms next. That home has 4 correct matching pairs to go by.", "More with 5 rooms"]
   player.tab.click("8 rooms")
-  expect player.speed() == ("Roughly 43°/s", "39 to 48°/s.")
+  expect player.speed() == "Roughly 43°/s" and player.range() == "39 to 48°/s."
 }
 
 test "a missed matching pair counts for nothing in the suggestion, and a full home is passed over" {
@@ -148,21 +141,27 @@ test "one miss on a visit can put the whole game near chance, and one hit can br
   player =
     Player(answers: [0, 0, 3, 3, 4, 4].flat_map(misses => missing_mirrors(misses, round_a())))
   tab = player.tab
-  expect player.speed() == ("50°/s", "50 to 50°/s.") and tab.has_text(css(".reason"), "34 of 48")
+  expect player.speed() == "50°/s"
+    and player.range() == "50 to 50°/s."
+    and player.reason().contains("34 of 48")
   dots = player.dots()
   expect dots == ["5 rooms: Roughly 50°/s, 50 to 50°/s", "6 rooms: Roughly 50°/s, 50 to 50°/s"]
   tab.click("More with 5 rooms")
   player.answer(:same, is_correct: false)
-  expect player.speed() == ("Near chance", none) and tab.has_text(css(".reason"), "34 of 49")
+  expect player.speed() == "Near chance"
+    and player.range() is none
+    and player.reason().contains("34 of 49")
   expect player.rows().all(row => row.ends_with("Near chance")) and player.dots().is_empty()
   expect not tab.has_text(css("main"), "°/s") and tab.count(css(".graph .trend")) == 0
   tab.click("6 rooms")
-  expect tab.has_text(css(".reason"), "With 34 of 49 right in the whole game")
+  expect player.reason().contains("With 34 of 49 right in the whole game")
   tab.click("6 rooms")
 
   tab.click("Next")
   player.answer(:mirror)
-  expect player.speed() == ("50°/s", "50 to 50°/s.") and tab.has_text(css(".reason"), "35 of 50")
+  expect player.speed() == "50°/s"
+    and player.range() == "50 to 50°/s."
+    and player.reason().contains("35 of 50")
   expect player.dots() == dots
 }
 
@@ -182,7 +181,7 @@ test "a home is offered until it has 32 answers, and a game holds 192" {
   player.tab.click("Next")
   for _ in 0..2 {
     expect player.heading() == closing and player.tab.count(css(".going-back")) == 0
-    expect player.speed() == ("42°/s", "41 to 43°/s.")
+    expect player.speed() == "42°/s" and player.range() == "41 to 43°/s."
     expect player.tab.is_visible("192 of 192 right, turning burrows at 42 degrees a second.")
     player.tab.reload()
   }
@@ -203,9 +202,9 @@ test "a home in a game that was saved without kinds can be gone back to" {
   player = Player()
   player.tab.store(:local, "family", round_a_without_kinds)
   player.tab.reload()
-  expect player.speed() == ("Roughly 95°/s", "69 to 156°/s.")
+  expect player.speed() == "Roughly 95°/s" and player.range() == "69 to 156°/s."
   player.visit(5, round_b())
-  expect player.speed() == ("64°/s", "51 to 84°/s.")
+  expect player.speed() == "64°/s" and player.range() == "51 to 84°/s."
 }
 
 test "another tab follows a visit, and answers from both at once count once, for that home" {
@@ -240,7 +239,7 @@ test "an answer isn't kept if another tab has moved to a different home, unheard
   if each(true, false) { expect moved.go_back(2) }
   player.tab.store(:local, "family", json.encode(moved), is_heard: false)
   player.tab.press("s")
-  expect player.saved() == moved and player.heading() != question
+  expect player.saved() == moved and player.heading() != question_heading
 }
 
 test "an offer that another tab has overtaken starts no visit" {
@@ -273,7 +272,7 @@ test "the keyboard can start a visit and leave it, and a held key does no more t
   player = Player(answers: round_a())
   tab = player.tab
   for (control, heading) in [
-    ("More with 5 rooms", question),
+    ("More with 5 rooms", question_heading),
     ("Leave", "Generation 2 has dug a new room"),
   ] {
     tab.press("escape")

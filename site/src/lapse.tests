@@ -1,8 +1,8 @@
 import test_tabs { css }
 
 import ./made_up {
-  back_in, game_with, missing_mirrors, mixed_answers, retimed, round_a, round_a_without_kinds,
-  six_times, steady_answers,
+  back_in, flat, game_with, missing_mirrors, mixed_answers, retimed, retimed_matches, round_a,
+  round_a_without_kinds, six_times, steady_answers,
 }
 import ./pair { Kind }
 import ./playing { Player }
@@ -60,10 +60,6 @@ test "any home's lapses are those that the rule gives by hand" (drawn: List<(Ans
   expect judge(home).map(it => it.answer) == home
   expect judge(home).map(it => it.is_lapse) == lapses_by_hand(home)
 }
-
-fn Player.speed(self) -> Text { @tab.texts(css(".speed")).join("") }
-
-fn Player.reason(self) -> Text { @tab.texts(css(".reason")).join("") }
 
 fn Player.axis_end(self) -> Text? { @tab.texts(css(".graph .time")).last() }
 
@@ -166,8 +162,7 @@ test "a lapse stops being one when a slower round raises its home's usual time" 
   set_time_limit(120s)
   player = Player(answers: retimed(round_a(), 140, 11_000))
   expect player.speed() == "Roughly 50°/s" and player.triangles() == ["140° in 11.0 s, lapse"]
-  slower = mixed_answers([40, 80, 120, 160], 8000)
-    .map(it => if it.kind == :same { Answer { ..it, ms: 2000 + 50 * it.degrees } } else { it })
+  slower = retimed_matches(mixed_answers([40, 80, 120, 160], 8000), degrees => 2000 + 50 * degrees)
   player.visit(5, slower)
   expect player.speed() == "15°/s" and player.dots() == ["5 rooms: 15°/s, 13 to 20°/s"]
   expect player.triangles().is_empty() and player.axis_end() == "12 s"
@@ -198,9 +193,8 @@ test "a slow answer gets its usual verdict, is saved, and fills its place in its
 }
 
 test "a reason with no range ends with its lapses" with test_tabs {
-  flat = round_a().map(it => Answer { ..it, ms: 3000 })
   (count, ending) = each((7, "needs 1 more answer."), (8, "haven't clearly taken longer."))
-  expect Player(answers: retimed(flat, 60, 30_000)[..count])
+  expect Player(answers: retimed(flat(round_a()), 60, 30_000)[..count])
     .reason()
     .ends_with("{ending} 1 lapse is set aside.")
 }

@@ -43,8 +43,7 @@ pub fn round_a(mirror_ms: Milliseconds = 3000) -> List<Answer> {
 
 // Its matching pairs are at the angles where round A has mirrors, and go at 40 degrees a second.
 pub fn round_b() -> List<Answer> {
-  mixed_answers([40, 80, 120, 160])
-    .map(it => if it.kind == :same { Answer { ..it, ms: 1000 + 25 * it.degrees } } else { it })
+  retimed_matches(mixed_answers([40, 80, 120, 160]), degrees => 1000 + 25 * degrees)
 }
 
 pub fn missing_mirrors(count: Int, take round: List<Answer>) -> List<Answer> {
@@ -59,6 +58,16 @@ pub fn missing_mirrors(count: Int, take round: List<Answer>) -> List<Answer> {
 // The same answers, except that the one at this angle took this long.
 pub fn retimed(round: [Answer], degrees: Int, ms: Milliseconds) -> List<Answer> {
   round.map(it => if it.degrees == degrees { Answer { ..it, ms } } else { it })
+}
+
+// The same answers, except that each matching pair took as long as its angle gives.
+pub fn retimed_matches(round: [Answer], ms_at: fn(Int) -> Int) -> List<Answer> {
+  round.map(it => if it.kind == :same { Answer { ..it, ms: ms_at(it.degrees) } } else { it })
+}
+
+// The same answers, except that they all took as long.
+pub fn flat(answers: [Answer], ms: Milliseconds = 3000) -> List<Answer> {
+  answers.map(it => Answer { ..it, ms })
 }
 
 // The reading from these answers, if they were all given in one home.

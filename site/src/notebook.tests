@@ -1,17 +1,14 @@
 import test_tabs { BrowserTab, css }
 
 import ./made_up {
-  mixed_answers, reading_of, retimed, round_a, round_a_without_kinds, scattered_answers,
-  steady_answers,
+  flat, mixed_answers, reading_of, retimed, retimed_matches, round_a, round_a_without_kinds,
+  scattered_answers, steady_answers,
 }
 import ./playing { Player }
 import ./slow_models { lapses_by_hand }
 import ./speed { Answer }
 
 with test_tabs
-
-// The speed, and the sentence under it.
-fn summary(tab: BrowserTab) -> List<Text> { tab.texts(css(".speed, .reason")) }
 
 // The graph puts 0° at x = 36 with 1.7 to a degree, and 0 s at y = 210 with the top at y = 10.
 fn coordinates(tab: BrowserTab, selector: Str, names: Str) -> List<Int?> {
@@ -21,22 +18,23 @@ fn coordinates(tab: BrowserTab, selector: Str, names: Str) -> List<Int?> {
 }
 
 test "before any answers, there's no speed and nothing is plotted" {
-  tab = Player().tab
-  expect summary(tab)[0] == "Not yet" and summary(tab)[1].ends_with("needs 8 more answers.")
+  player = Player()
+  tab = player.tab
+  expect player.speed() == "Not yet" and player.reason().ends_with("needs 8 more answers.")
   expect tab.count(css(".graph circle, .graph .trend")) == 0
   expect tab.is_disabled("5 rooms")
 }
 
 test "the speed, the graph and the table agree with sums done by hand" {
   // The second generation takes 40 ms a degree, so the two together take 30.
-  slower = steady_answers(8).map(it => Answer { ..it, ms: 1000 + 40 * it.degrees })
+  slower = retimed_matches(steady_answers(8), degrees => 1000 + 40 * degrees)
   miss = Answer { kind: :same, degrees: 100, ms: 800, is_correct: false }
-  tab = Player(answers: steady_answers(8) + slower + [miss]).tab
-  expect summary(tab) == [
-    "33°/s",
-    "Each degree adds 30.0 ms, going by 16 matching pairs. You have 16 of 17 right. One standard error either way gives 31 to 37°/s.",
-  ]
-  expect tab.texts(css("tbody tr")) == [
+  player = Player(answers: steady_answers(8) + slower + [miss])
+  tab = player.tab
+  expect player.speed() == "33°/s"
+  expect player.reason()
+    == "Each degree adds 30.0 ms, going by 16 matching pairs. You have 16 of 17 right. One standard error either way gives 31 to 37°/s."
+  expect player.rows() == [
     "5 rooms 8 of 8 50°/s",
     "6 rooms 8 of 8 25°/s",
     "7 rooms 0 of 1 Not yet",
@@ -52,26 +50,26 @@ test "the speed, the graph and the table agree with sums done by hand" {
   expect coordinates(tab, ".generation-1 .trend", "x1 y1 x2 y2") == [70, 175, 308, 105]
 
   tab.click("6 rooms")
-  expect summary(tab)[0] == "25°/s" and tab.count(css(".graph circle")) == 8
+  expect player.speed() == "25°/s" and tab.count(css(".graph circle")) == 8
   expect coordinates(tab, ".trend", "x1 y1 x2 y2") == [70, 165, 308, 25]
 
   // Space works the button that has the focus, and doesn't start the clock.
   tab.press("space")
-  expect summary(tab)[0] == "33°/s" and tab.is_visible("Carry on")
+  expect player.speed() == "33°/s" and tab.is_visible("Carry on")
 }
 
 test "the whole game has its homes' speed, though the larger homes take longer" {
   answers = [5, 6, 7, 8, 9, 10].flat_map(rooms => {
-    mixed_answers(if rooms <= 7 { [80, 100, 140, 160] } else { [20, 40, 80, 100] })
-      .map(it => if it.kind == :same { Answer { ..it, ms: it.ms + 500 * (rooms - 5) } } else { it })
+    round = mixed_answers(if rooms <= 7 { [80, 100, 140, 160] } else { [20, 40, 80, 100] })
+    retimed_matches(round, degrees => 1000 + 20 * degrees + 500 * (rooms - 5))
   })
 
-  tab = Player(answers: answers).tab
-  expect tab.texts(css("tbody tr")) == List.filled_by(6, i => "{5 + i} rooms 8 of 8 Roughly 50°/s")
-  expect summary(tab) == [
-    "50°/s",
-    "Each degree adds 20.0 ms, going by 24 matching pairs. You have 48 of 48 right. One standard error either way gives 50 to 50°/s.",
-  ]
+  player = Player(answers: answers)
+  tab = player.tab
+  expect player.rows() == List.filled_by(6, i => "{5 + i} rooms 8 of 8 Roughly 50°/s")
+  expect player.speed() == "50°/s"
+  expect player.reason()
+    == "Each degree adds 20.0 ms, going by 24 matching pairs. You have 48 of 48 right. One standard error either way gives 50 to 50°/s."
   outcome = "48 of 48 right, turning burrows at 50 degrees a second."
   expect tab.texts(css(".prompt p")) == [outcome]
   tab.click("Copy my result")
@@ -82,97 +80,92 @@ test "the whole game has its homes' speed, though the larger homes take longer" 
 }
 
 test "two homes with different speeds share a slope, which leans to the wider spread of angles" {
-  slower = mixed_answers([20, 40, 60])
-    .map(it => if it.kind == :same { Answer { ..it, ms: 3000 + 30 * it.degrees } } else { it })
-  tab = Player(answers: round_a() + slower).tab
-  expect tab.texts(css("tbody tr"))[..2]
-    == ["5 rooms 8 of 8 Roughly 50°/s", "6 rooms 8 of 8 Roughly 33°/s"]
-  expect summary(tab) == [
-    "48°/s",
-    "Each degree adds 20.9 ms, going by 7 matching pairs. You have 16 of 16 right. One standard error either way gives 45 to 51°/s.",
-  ]
+  slower = retimed_matches(mixed_answers([20, 40, 60]), degrees => 3000 + 30 * degrees)
+  player = Player(answers: round_a() + slower)
+  expect player.rows()[..2] == ["5 rooms 8 of 8 Roughly 50°/s", "6 rooms 8 of 8 Roughly 33°/s"]
+  expect player.speed() == "48°/s"
+  expect player.reason()
+    == "Each degree adds 20.9 ms, going by 7 matching pairs. You have 16 of 16 right. One standard error either way gives 45 to 51°/s."
 }
 
 test "a home's only matching pair is counted, and doesn't tilt the whole game's line" {
-  tab = Player(answers: round_a() + retimed(mixed_answers([160]), 160, 9000)).tab
-  expect summary(tab) == [
-    "Roughly 50°/s",
-    "Each degree adds 20.0 ms, going by 5 matching pairs. You have 16 of 16 right. One standard error either way gives 50 to 50°/s.",
-  ]
+  player = Player(answers: round_a() + retimed(mixed_answers([160]), 160, 9000))
+  tab = player.tab
+  expect player.speed() == "Roughly 50°/s"
+  expect player.reason()
+    == "Each degree adds 20.0 ms, going by 5 matching pairs. You have 16 of 16 right. One standard error either way gives 50 to 50°/s."
 
   // The line passes through 3.88 s at 96°, on an axis of 12 s.
   expect coordinates(tab, ".overall .trend", "x1 y1 x2 y2") == [70, 171, 308, 124]
 }
 
 test "the whole game has no clear slope until it has a degree of freedom" {
-  var tab = Player(answers: mixed_answers([20, 60]) + mixed_answers([140])).tab
-  expect summary(tab)[0] == "No clear slope" and tab.count(css(".graph .trend")) == 0
-  tab = Player(answers: mixed_answers([20, 60]) + mixed_answers([100, 140])).tab
-  expect summary(tab)[0] == "Roughly 50°/s" and tab.count(css(".overall .trend")) == 1
-  expect summary(tab)[1].contains("going by 4 matching pairs.")
+  var player = Player(answers: mixed_answers([20, 60]) + mixed_answers([140]))
+  expect player.speed() == "No clear slope" and player.tab.count(css(".graph .trend")) == 0
+  player = Player(answers: mixed_answers([20, 60]) + mixed_answers([100, 140]))
+  expect player.speed() == "Roughly 50°/s" and player.tab.count(css(".overall .trend")) == 1
+  expect player.reason().contains("going by 4 matching pairs.")
 }
 
 test "the whole game has no clear slope while no home has two different angles" {
   at_one_angle = [0, 7].flat_map(i => List.filled(8, steady_answers(8)[i]))
-  expect summary(Player(answers: at_one_angle).tab)[0] == "No clear slope"
+  expect Player(answers: at_one_angle).speed() == "No clear slope"
 }
 
 test "the speed and the lines come from the matching pairs, and the score from all of them" {
-  tab = Player(answers: round_a()).tab
-  expected: List<Text> = [
-    "Roughly 50°/s",
-    "Each degree adds 20.0 ms, going by 4 matching pairs. You have 8 of 8 right. One standard error either way gives 50 to 50°/s.",
-  ]
-  expect summary(tab) == expected
-  expect tab.texts(css("tbody tr"))[0] == "5 rooms 8 of 8 Roughly 50°/s"
+  player = Player(answers: round_a())
+  tab = player.tab
+  reason = "Each degree adds 20.0 ms, going by 4 matching pairs. You have 8 of 8 right. One standard error either way gives 50 to 50°/s."
+  expect player.speed() == "Roughly 50°/s" and player.reason() == reason
+  expect player.rows()[0] == "5 rooms 8 of 8 Roughly 50°/s"
 
   // Both lines go from 1.4 s at 20° to 3.8 s at 140°.
   expect coordinates(tab, ".overall .trend", "x1 y1 x2 y2") == [70, 140, 274, 20]
   expect coordinates(tab, ".generation-1 .trend", "x1 y1 x2 y2") == [70, 140, 274, 20]
   tab.click("5 rooms")
-  expect summary(tab) == expected
+  expect player.speed() == "Roughly 50°/s" and player.reason() == reason
 }
 
 test "missed mirror pairs count toward chance, though every matching pair was right" {
   var answers = round_a()
   answers[1].is_correct = false
-  expect summary(Player(answers: answers).tab) == [
-    "Roughly 50°/s",
-    "Each degree adds 20.0 ms, going by 4 matching pairs. You have 7 of 8 right. One standard error either way gives 50 to 50°/s.",
-  ]
+  var player = Player(answers: answers)
+  expect player.speed() == "Roughly 50°/s"
+  expect player.reason()
+    == "Each degree adds 20.0 ms, going by 4 matching pairs. You have 7 of 8 right. One standard error either way gives 50 to 50°/s."
   answers[3].is_correct = false
-  tab = Player(answers: answers).tab
-  expect summary(tab)[0] == "Near chance" and tab.count(css(".graph .trend")) == 0
+  player = Player(answers: answers)
+  expect player.speed() == "Near chance" and player.tab.count(css(".graph .trend")) == 0
 }
 
 test "two matching pairs are too few for a speed or a line, and three are enough" {
-  tab = Player(answers: mixed_answers([20, 140])).tab
-  expect summary(tab) == [
-    "Too few matches",
-    "You have 8 of 8 right, but a speed needs three matching pairs answered correctly.",
-  ]
-  expect tab.texts(css("tbody tr"))[0] == "5 rooms 8 of 8 Too few matches"
+  player = Player(answers: mixed_answers([20, 140]))
+  tab = player.tab
+  expect player.speed() == "Too few matches"
+  expect player.reason()
+    == "You have 8 of 8 right, but a speed needs three matching pairs answered correctly."
+  expect player.rows()[0] == "5 rooms 8 of 8 Too few matches"
   expect tab.count(css(".graph .trend")) == 0
-  expect summary(Player(answers: mixed_answers([20, 60, 140])).tab)[0] == "Roughly 50°/s"
+  expect Player(answers: mixed_answers([20, 60, 140])).speed() == "Roughly 50°/s"
 }
 
 test "a generation with too few matches lends them to the whole game, and chance comes first" {
   sparse = mixed_answers([20, 140])
-  tab = Player(answers: sparse + sparse).tab
-  expect summary(tab)[0] == "Roughly 50°/s" and tab.count(css(".graph .trend")) == 1
+  player = Player(answers: sparse + sparse)
+  tab = player.tab
+  expect player.speed() == "Roughly 50°/s" and tab.count(css(".graph .trend")) == 1
   tab.click("6 rooms")
-  expect summary(tab)[0] == "Too few matches" and tab.count(css(".graph .trend")) == 0
+  expect player.speed() == "Too few matches" and tab.count(css(".graph .trend")) == 0
 
   misses = sparse.map(it => Answer { ..it, is_correct: false })
-  expect Player(answers: sparse + misses).tab.texts(css("tbody tr"))[0]
-    == "5 rooms 8 of 8 Near chance"
+  expect Player(answers: sparse + misses).rows()[0] == "5 rooms 8 of 8 Near chance"
 }
 
 test "a speed from six matching pairs is rough however neat they are, and one from seven isn't" {
   (last_match, expected) = each((120, "Roughly 50°/s"), (140, "50°/s"))
   answers = steady_answers(8)
     .map(it => Answer { ..it, kind: if it.degrees > last_match { :mirror } else { :same } })
-  expect summary(Player(answers: answers).tab)[0] == expected
+  expect Player(answers: answers).speed() == expected
 }
 
 test "a game that was saved without kinds keeps its speed, and can be played on" {
@@ -181,15 +174,13 @@ test "a game that was saved without kinds keeps its speed, and can be played on"
   tab = player.tab
   tab.store(:local, "family", round_a_without_kinds)
   tab.reload()
-  expect summary(tab)[0] == "Roughly 95°/s" and tab.count(css(".graph circle:not(.ring)")) == 8
+  expect player.speed() == "Roughly 95°/s" and tab.count(css(".graph circle:not(.ring)")) == 8
 
   player.play(round_a())
-  expect tab.texts(css("tbody tr"))[..2]
-    == ["5 rooms 8 of 8 Roughly 95°/s", "6 rooms 8 of 8 Roughly 50°/s"]
-  expect summary(tab) == [
-    "74°/s",
-    "Each degree adds 13.5 ms, going by 12 matching pairs. You have 16 of 16 right. One standard error either way gives 60 to 96°/s.",
-  ]
+  expect player.rows()[..2] == ["5 rooms 8 of 8 Roughly 95°/s", "6 rooms 8 of 8 Roughly 50°/s"]
+  expect player.speed() == "74°/s"
+  expect player.reason()
+    == "Each degree adds 13.5 ms, going by 12 matching pairs. You have 16 of 16 right. One standard error either way gives 60 to 96°/s."
 }
 
 test "times that rise only on the mirror pairs have no clear slope" {
@@ -199,21 +190,22 @@ test "times that rise only on the mirror pairs have no clear slope" {
     Answer { ..it, ms: 3000 }
   })
 
-  expect summary(Player(answers: answers).tab)[0] == "No clear slope"
+  expect Player(answers: answers).speed() == "No clear slope"
 }
 
 test "a score near chance gets no speed and no line, however neat its times" {
-  tab = Player(answers: steady_answers(8)
-    .map(it => Answer { ..it, is_correct: it.degrees > 60 })).tab
-  expect summary(tab)
-    == ["Near chance", "With 5 of 8 right, you could be guessing, so there's no speed to report."]
+  player =
+    Player(answers: steady_answers(8).map(it => Answer { ..it, is_correct: it.degrees > 60 }))
+  tab = player.tab
+  expect player.speed() == "Near chance"
+  expect player.reason()
+    == "With 5 of 8 right, you could be guessing, so there's no speed to report."
   expect tab.count(css(".graph circle")) == 5 and tab.count(css(".graph .miss")) == 3
   expect tab.count(css(".graph .trend")) == 0 and not tab.has_text(css("main"), "°/s")
 }
 
 test "flat times get no speed, and scattered ones get a rough one" {
-  flat = steady_answers(8).map(it => Answer { ..it, ms: 3000 })
-  expect headline(reading_of(flat)) == "No clear slope"
+  expect headline(reading_of(flat(steady_answers(8)))) == "No clear slope"
   var scattered = steady_answers(8)
   scattered[3].ms += 3000
   scattered[4].ms += 3000
@@ -222,20 +214,25 @@ test "flat times get no speed, and scattered ones get a rough one" {
 
 test "one lucky generation gets no speed while the whole game is near chance" {
   guesses = steady_answers(24).map(it => Answer { ..it, is_correct: it.degrees > 80 })
-  tab = Player(answers: steady_answers(8) + guesses).tab
+  player = Player(answers: steady_answers(8) + guesses)
+  tab = player.tab
   expect tab.count(css(".graph .trend")) == 0 and not tab.has_text(css("main"), "°/s")
   tab.click("5 rooms")
-  expect summary(tab)[0] == "Near chance" and summary(tab)[1].starts_with("With 20 of 32 right")
+  expect player.speed() == "Near chance" and player.reason().starts_with("With 20 of 32 right")
 }
 
 test "each generation's row, sentence and line tell of its own reading" {
-  flat = steady_answers(8).map(it => Answer { ..it, ms: 3000 })
   guessed = steady_answers(8).map(it => Answer { ..it, is_correct: it.degrees > 40 })
   one_miss = steady_answers(7) + [Answer { kind: :same, degrees: 160, ms: 300, is_correct: false }]
-  tab = Player(
-    answers: scattered_answers(8, 1000) + flat + guessed + one_miss + steady_answers(7)
-  ).tab
-  expect tab.texts(css("tbody tr")) == [
+  player = Player(
+    answers: scattered_answers(8, 1000)
+      + flat(steady_answers(8))
+      + guessed
+      + one_miss
+      + steady_answers(7)
+  )
+  tab = player.tab
+  expect player.rows() == [
     "5 rooms 8 of 8 Roughly 50°/s",
     "6 rooms 8 of 8 No clear slope",
     "7 rooms 6 of 8 Near chance",
@@ -278,7 +275,8 @@ test "each generation's row, sentence and line tell of its own reading" {
   ] {
     tab.click("{rooms} rooms")
     expect tab.texts(css(".notebook h2")) == ["Your speed with {rooms} rooms"]
-    expect summary(tab) == [speed, reason] and tab.count(css(".graph .trend")) == lines
+    expect player.speed() == speed and player.reason() == reason
+    expect tab.count(css(".graph .trend")) == lines
   }
 
   // The last line stops at 140°, since the answer at 160° was wrong.

@@ -7,6 +7,8 @@ import ./made_up { family_with }
 import ./pair { Kind, Pair }
 import ./speed { Answer }
 
+pub const question_heading = "Same burrow, or mirror image?"
+
 pub data Player { tab: BrowserTab }
 
 pub fn Player.new(answers: [Answer] = [], later: [LaterAnswer] = [], seed: u32 = 12) -> Player {
@@ -31,7 +33,7 @@ pub fn Player.call_pair(self) -> ignorable Pair {
 }
 
 // Puts pairs away until one is of this kind, and answers that one.
-pub fn Player.answer(self, kind: Kind, is_correct: Bool = true, ms: Int = 1000) {
+pub fn Player.answer(self, kind: Kind, is_correct: Bool = true, ms: Int = 1000) -> ignorable Pair {
   var dealt = @call_pair()
   while dealt.kind != kind {
     @tab.press("escape")
@@ -42,6 +44,7 @@ pub fn Player.answer(self, kind: Kind, is_correct: Bool = true, ms: Int = 1000) 
     == "Two casts of {dealt.left.burrow.rooms.size} rooms, side by side"
   wait(1ms * ms)
   @tab.press(if (kind == :same) == is_correct { "s" } else { "m" })
+  dealt
 }
 
 // Only a matching pair is sure to be dealt at the angle that's due.
@@ -69,6 +72,17 @@ pub fn Player.visit(self, rooms: Int, answers: [Answer]) {
   @tab.click("Next")
 }
 
+// The notebook's headline, such as "Roughly 50°/s" or "Near chance".
+pub fn Player.speed(self) -> Text { @text_of(".speed") }
+
+// The sentences under that headline.
+pub fn Player.reason(self) -> Text { @text_of(".reason") }
+
+// The range that the reason ends with, if it has one.
+pub fn Player.range(self) -> Text? {
+  @reason().cut_text(" One standard error either way gives ").1.map(it => "{it}")
+}
+
 pub fn Player.rows(self) -> List<Text> { @tab.texts(css("tbody tr")) }
 
 // What each dot in the chart of speeds says.
@@ -83,4 +97,9 @@ pub fn Player.is_dashed(self, rooms: Int) -> Bool {
   @tab.count(css(".speed-chart .generation-{rooms - 4}.rough")) == 1
 }
 
-pub fn Player.heading(self) -> Text { @tab.texts(css(".prompt h2")).join("") }
+pub fn Player.heading(self) -> Text { @text_of(".prompt h2") }
+
+fn Player.text_of(self, selector: Str) -> Text {
+  [text] = @tab.texts(css(selector)) else panic("just one element should match {selector}")
+  text
+}

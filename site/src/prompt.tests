@@ -1,6 +1,6 @@
 import test_tabs { css, wait }
 
-import ./made_up { mixed_answers, round_a, scattered_answers, six_times, steady_answers }
+import ./made_up { flat, mixed_answers, round_a, scattered_answers, six_times, steady_answers }
 import ./playing { Player }
 
 with test_tabs
@@ -26,18 +26,20 @@ test "a whole game at 100 degrees a second ends by saying so" {
 }
 
 test "a game at 50 degrees a second says so everywhere, however long its mirror pairs took" {
-  tab = Player(answers: six_times(round_a(each(3000, 9000)))).tab
+  player = Player(answers: six_times(round_a(each(3000, 9000))))
+  tab = player.tab
   outcome = "48 of 48 right, turning burrows at 50 degrees a second."
-  expect tab.texts(css(".speed")) == ["50°/s"] and tab.texts(css(".prompt p")) == [outcome]
-  expect tab.texts(css("tbody tr")) == List.filled_by(6, i => "{5 + i} rooms 8 of 8 Roughly 50°/s")
+  expect player.speed() == "50°/s" and tab.texts(css(".prompt p")) == [outcome]
+  expect player.rows() == List.filled_by(6, i => "{5 + i} rooms 8 of 8 Roughly 50°/s")
   tab.click("Copy my result")
   expect tab.copied() == "Same Burrow or Mirror: {outcome}"
 }
 
 test "a game that ends with too few matches says what a speed needs" {
-  tab = Player(answers: mixed_answers([20, 140]) + six_times(mixed_answers([]))[8..]).tab
+  player = Player(answers: mixed_answers([20, 140]) + six_times(mixed_answers([]))[8..])
+  tab = player.tab
   outcome = "48 of 48 right, but a speed needs three matching pairs answered correctly."
-  expect tab.texts(css(".speed")) == ["Too few matches"]
+  expect player.speed() == "Too few matches"
   expect tab.texts(css(".prompt p")) == [outcome]
   tab.click("Copy my result")
   expect tab.copied() == "Same Burrow or Mirror: {outcome}"
@@ -50,13 +52,12 @@ test "a game of guesses ends with no speed" {
 }
 
 test "a rough speed, or the lack of a slope, is told as such on the page and in the copy" {
-  flat = steady_answers(48).map(it => Answer { ..it, ms: 3000 })
   (answers, outcome) = each(
     (
       scattered_answers(48, 2500),
       "48 of 48 right, turning burrows at roughly 50 degrees a second.",
     ),
-    (flat, "48 of 48 right, but with no clear slope to give a speed."),
+    (flat(steady_answers(48)), "48 of 48 right, but with no clear slope to give a speed."),
   )
   tab = Player(answers: answers).tab
   expect tab.texts(css(".prompt p")) == [outcome]

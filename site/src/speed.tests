@@ -1,16 +1,6 @@
 import ./lapse
-import ./made_up { mixed_answers, reading_of, round_a, scattered_answers }
+import ./made_up { flat, mixed_answers, reading_of, round_a, scattered_answers, steady_answers }
 import ./speed_range
-
-// Someone who needs a second to see and press, and turns 50 degrees a second.
-fn steady_answers() -> List<Answer> {
-  List.filled_by(8, i => Answer {
-    kind: :same,
-    degrees: 20 * (i + 1),
-    ms: 1400 + 400 * i,
-    is_correct: true,
-  })
-}
 
 fn speed_of(answers: [Answer]) -> Int? {
   :measured(found) = reading_of(answers) else return none
@@ -18,12 +8,13 @@ fn speed_of(answers: [Answer]) -> Int? {
 }
 
 test "the speed leaves out the time that's the same at every angle" {
-  expect speed_of(steady_answers()) == 50
-  expect speed_of(steady_answers().reversed()) == 50
+  expect speed_of(steady_answers(8)) == 50
+  expect speed_of(steady_answers(8).reversed()) == 50
 }
 
 test "a wrong answer's time doesn't move the speed" (degrees: Degrees, ms: Milliseconds) {
-  expect speed_of(steady_answers() + [Answer { kind: :same, degrees, ms, is_correct: false }]) == 50
+  expect speed_of(steady_answers(8) + [Answer { kind: :same, degrees, ms, is_correct: false }])
+    == 50
 }
 
 test "a mirror pair's time and angle don't move the speed or the line" (
@@ -70,11 +61,11 @@ test "three matching pairs at one angle are enough answers, but have no slope" {
 }
 
 test "there's no speed before eight answers" {
-  expect reading_of(steady_answers()[..each(0..8)]) is :too_few
+  expect reading_of(steady_answers(8)[..each(0..8)]) is :too_few
 }
 
 test "seven right of eight earns a speed, and six doesn't" {
-  var answers = steady_answers()
+  var answers = steady_answers(8)
   answers[2].is_correct = false
   expect speed_of(answers) == 50
   answers[5].is_correct = false
@@ -82,21 +73,21 @@ test "seven right of eight earns a speed, and six doesn't" {
 }
 
 test "times that are flat, falling, scattered or all at one angle give no speed" {
-  steady = steady_answers()
-  expect reading_of(steady.map(it => Answer { ..it, ms: 2001 })) is :no_rise
+  steady = steady_answers(8)
+  expect reading_of(flat(steady, 2001)) is :no_rise
   expect reading_of(steady.map(it => Answer { ..it, ms: 9000 - it.ms })) is :no_rise
   expect reading_of(steady.map(it => Answer { ..it, ms: 9000 - it.degrees % 40 * 300 })) is :no_rise
   expect reading_of(steady.map(it => Answer { ..it, degrees: 60 })) is :no_rise
 }
 
 test "a speed is never negative or endless" (times: [Milliseconds; 8]) {
-  answers = List.filled_by(8, i => Answer { ..steady_answers()[i], ms: times[i] })
+  answers = List.filled_by(8, i => Answer { ..steady_answers(8)[i], ms: times[i] })
   if speed_of(answers) is some(found) { expect 0 < found < Int.max_value() }
 }
 
 test "a whole game earns a speed with 34 right, which is just over 70%, and not with 33" {
   right = each(0..=48)
-  answers = List.filled_by(48, i => Answer { ..steady_answers()[i % 8], is_correct: i < right })
+  answers = List.filled_by(48, i => Answer { ..steady_answers(8)[i % 8], is_correct: i < right })
   if right >= 34 {
     expect speed_of(answers) == 50
   } else {
@@ -114,7 +105,7 @@ test "there's a speed while the slope is over one standard error, and it's rough
 test "a slope that just equals its standard error gives no speed, however it rounds" {
   // One slow answer that's a standard deviation above the mean angle makes an exact tie.
   slow_ms = 2000 + 100 * each(1..=20)
-  answers = steady_answers().map(it => Answer {
+  answers = steady_answers(8).map(it => Answer {
     ..it,
     ms: if it.degrees == 120 { slow_ms } else { 2000 },
     is_correct: it.degrees < 160,
@@ -125,7 +116,7 @@ test "a slope that just equals its standard error gives no speed, however it rou
 
 test "the speed is rounded to the nearest degree a second" {
   (ms_a_degree, rounded) = each((3, 333), (6, 167), (16, 63), (250, 4))
-  expect speed_of(steady_answers().map(it => Answer { ..it, ms: ms_a_degree * it.degrees }))
+  expect speed_of(steady_answers(8).map(it => Answer { ..it, ms: ms_a_degree * it.degrees }))
     == rounded
 }
 

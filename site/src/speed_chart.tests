@@ -1,7 +1,8 @@
 import test_tabs { BrowserTab, css, role, wait }
 
 import ./made_up {
-  back_in, family_with, missing_mirrors, mixed_answers, round_a, round_b, six_times, steady_answers,
+  back_in, family_with, flat, game_with, missing_mirrors, mixed_answers, round_a, round_b,
+  steady_answers,
 }
 import ./playing { Player }
 import ./speed { Answer }
@@ -34,9 +35,8 @@ fn low_dot_and_high(tab: BrowserTab, rooms: Int) -> List<Int?> {
 }
 
 test "each dot is over its rooms and level with its speed, and its bar spans its range" {
-  a = six_times(round_a())
   player = Player(
-    answers: a[..24] + mixed_answers([20, 140]) + a[32..],
+    answers: game_with(8, mixed_answers([20, 140])),
     later: back_in(3, round_b()) + back_in(6, round_b()[..3]),
   )
   tab = player.tab
@@ -61,8 +61,8 @@ test "each dot is over its rooms and level with its speed, and its bar spans its
 test "the axis is scaled to the dots, and a bar that passes its top ends in an arrow" {
   player = Player(answers: wild_round())
   tab = player.tab
-  expect tab.texts(css(".speed")) == ["Roughly 71°/s"]
-  expect tab.texts(css(".reason"))[0].ends_with("either way gives 37 to 786°/s.")
+  expect player.speed() == "Roughly 71°/s"
+  expect player.range() == "37 to 786°/s."
   expect tab.texts(css(".speed-label")) == ["0", "25", "50", "75", "100"]
   expect low_dot_and_high(tab, 5) == [37, 71, 100] and player.is_dashed(5)
   arrow = tab.bounding_box(css(".arrow"))
@@ -122,7 +122,6 @@ test "a dot is read out over the chart when it's tapped, or tabbed to from far a
 }
 
 test "an empty chart says why it's empty" {
-  flat = round_a().map(it => Answer { ..it, ms: 3000 })
   each_has = "There's nothing to chart, since each home that you've played through has"
   (answers, reason) = each(
     (
@@ -134,7 +133,10 @@ test "an empty chart says why it's empty" {
       "There's nothing to chart while the whole game is near chance.",
     ),
     (mixed_answers([20, 140]) + round_a()[..3], "{each_has} too few matches."),
-    (flat + missing_mirrors(2, round_a()), "{each_has} no clear slope or a score near chance."),
+    (
+      flat(round_a()) + missing_mirrors(2, round_a()),
+      "{each_has} no clear slope or a score near chance.",
+    ),
   )
   player = Player(answers: answers)
   expect player.dots().is_empty() and player.tab.texts(css(".speed-chart p")) == [reason]

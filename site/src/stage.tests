@@ -37,16 +37,9 @@ test "a question shows every room at any size of window, until it's paused" {
   expect paints(player, question) == List.filled(20, Paint.nothing)
 }
 
-// Answers a pair of this kind, and waits until the casts are still.
+// Says "Same" to a pair of this kind, and waits until the casts are still.
 fn settle(player: Player, kind: Kind) -> Pair {
-  var dealt = player.call_pair()
-  while dealt.kind != kind {
-    player.tab.press("escape")
-    dealt = player.call_pair()
-  }
-
-  wait(1s)
-  player.tab.press("s")
+  dealt = player.answer(kind, is_correct: kind == :same)
   wait(3s)
   dealt
 }
