@@ -1,7 +1,7 @@
 import json
 import test_tabs { css, open_tab, wait }
 
-import ./made_up { family_with, steady_answers }
+import ./made_up { family_with, round_a, steady_answers }
 import ./playing { Player, question_heading }
 
 with test_tabs
@@ -77,6 +77,19 @@ test "an answer counts from a fifth of a second up to 45 seconds" {
   times = player.saved().answers[1..].map(answer => answer.ms)
   if counts { expect times is [time] and 0 <= ms - time <= 10 } else { expect times.is_empty() }
   expect (player.words() == time_ran_out) == (ms > 45_000)
+}
+
+test "a slow answer gets its usual verdict, is saved, and fills its place in its round" {
+  set_time_limit(120s)
+  player = Player(answers: round_a()[..7])
+  player.answer(:same, ms: 30_000)
+  expect player.heading() == "Yes, it's the same burrow"
+  expect player.tab.has_text(css(".prompt p"), "You took 30.0 s.")
+  expect player.tab.count(css(".progress .right")) == 8
+  expect player.rows()[0] == "5 rooms 8 of 8 Roughly 50°/s"
+  player.tab.click("Next")
+  expect player.heading() == "Generation 2 has dug a new room"
+  expect player.saved().answers[7].ms == 30_000
 }
 
 test "a press just as a later pair appears is ignored too" {

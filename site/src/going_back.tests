@@ -6,7 +6,6 @@ import ./made_up {
   round_b, six_times,
 }
 import ./playing { Player, question_heading }
-import ./speed { Answer }
 
 with test_tabs
 
@@ -185,16 +184,6 @@ test "a home is offered until it has 32 answers, and a game holds 192" {
     expect player.tab.is_visible("192 of 192 right, turning burrows at 42 degrees a second.")
     player.tab.reload()
   }
-}
-
-test "a full game is near chance with 134 right, and isn't with 135" {
-  (right, outcome) = each(
-    (134, "134 of 192 right, which is too near chance to give a speed."),
-    (135, "135 of 192 right, turning burrows at 50 degrees a second."),
-  )
-  all = List.filled_by(192, i => Answer { ..round_a()[i % 8], is_correct: i < right })
-  later = List.filled_by(6, i => back_in(i + 1, all[48 + 24 * i..72 + 24 * i])).flat_map(it => it)
-  expect Player(answers: all[..48], later: later).tab.texts(css(".prompt p")) == [outcome]
 }
 
 test "a home in a game that was saved without kinds can be gone back to" {

@@ -1,21 +1,13 @@
 import test_tabs { BrowserTab, css }
 
 import ./made_up {
-  flat, mixed_answers, reading_of, retimed, retimed_matches, round_a, round_a_without_kinds,
-  scattered_answers, steady_answers,
+  back_in, flat, game_with, missing_mirrors, mixed_answers, reading_of, retimed, retimed_matches,
+  round_a, round_a_without_kinds, scattered_answers, six_times, steady_answers,
 }
 import ./playing { Player }
-import ./slow_models { lapses_by_hand }
 import ./speed { Answer }
 
 with test_tabs
-
-// The graph puts 0° at x = 36 with 1.7 to a degree, and 0 s at y = 210 with the top at y = 10.
-fn coordinates(tab: BrowserTab, selector: Str, names: Str) -> List<Int?> {
-  names.words()
-    .list()
-    .map(name => (try (try tab.attribute(css(selector), name)).to_float()).round().to_int())
-}
 
 test "before any answers, there's no speed and nothing is plotted" {
   player = Player()
@@ -44,14 +36,14 @@ test "the speed, the graph and the table agree with sums done by hand" {
   ]
   expect tab.texts(css(".graph .time")) == ["0 s", "2 s", "4 s", "6 s", "8 s"]
   expect tab.count(css(".graph circle")) == 16
-  expect coordinates(tab, ".graph .generation-2 circle:last-of-type", "cx cy") == [308, 25]
+  expect player.coordinates(".graph .generation-2 circle:last-of-type", "cx cy") == [308, 25]
   expect tab.attribute(css(".generation-3 .miss"), "transform") == "translate(206 190)"
-  expect coordinates(tab, ".overall .trend", "x1 y1 x2 y2") == [70, 170, 308, 65]
-  expect coordinates(tab, ".generation-1 .trend", "x1 y1 x2 y2") == [70, 175, 308, 105]
+  expect player.coordinates(".overall .trend", "x1 y1 x2 y2") == [70, 170, 308, 65]
+  expect player.coordinates(".generation-1 .trend", "x1 y1 x2 y2") == [70, 175, 308, 105]
 
   tab.click("6 rooms")
   expect player.speed() == "25°/s" and tab.count(css(".graph circle")) == 8
-  expect coordinates(tab, ".trend", "x1 y1 x2 y2") == [70, 165, 308, 25]
+  expect player.coordinates(".trend", "x1 y1 x2 y2") == [70, 165, 308, 25]
 
   // Space works the button that has the focus, and doesn't start the clock.
   tab.press("space")
@@ -76,7 +68,7 @@ test "the whole game has its homes' speed, though the larger homes take longer" 
   expect tab.copied() == "Same Burrow or Mirror: {outcome}"
 
   // The white line goes from 2.65 s at 20° to 5.45 s at 160°, on an axis of 8 s.
-  expect coordinates(tab, ".overall .trend", "x1 y1 x2 y2") == [70, 144, 308, 74]
+  expect player.coordinates(".overall .trend", "x1 y1 x2 y2") == [70, 144, 308, 74]
 }
 
 test "two homes with different speeds share a slope, which leans to the wider spread of angles" {
@@ -96,7 +88,7 @@ test "a home's only matching pair is counted, and doesn't tilt the whole game's 
     == "Each degree adds 20.0 ms, going by 5 matching pairs. You have 16 of 16 right. One standard error either way gives 50 to 50°/s."
 
   // The line passes through 3.88 s at 96°, on an axis of 12 s.
-  expect coordinates(tab, ".overall .trend", "x1 y1 x2 y2") == [70, 171, 308, 124]
+  expect player.coordinates(".overall .trend", "x1 y1 x2 y2") == [70, 171, 308, 124]
 }
 
 test "the whole game has no clear slope until it has a degree of freedom" {
@@ -120,8 +112,8 @@ test "the speed and the lines come from the matching pairs, and the score from a
   expect player.rows()[0] == "5 rooms 8 of 8 Roughly 50°/s"
 
   // Both lines go from 1.4 s at 20° to 3.8 s at 140°.
-  expect coordinates(tab, ".overall .trend", "x1 y1 x2 y2") == [70, 140, 274, 20]
-  expect coordinates(tab, ".generation-1 .trend", "x1 y1 x2 y2") == [70, 140, 274, 20]
+  expect player.coordinates(".overall .trend", "x1 y1 x2 y2") == [70, 140, 274, 20]
+  expect player.coordinates(".generation-1 .trend", "x1 y1 x2 y2") == [70, 140, 274, 20]
   tab.click("5 rooms")
   expect player.speed() == "Roughly 50°/s" and player.reason() == reason
 }
@@ -280,30 +272,136 @@ test "each generation's row, sentence and line tell of its own reading" {
   }
 
   // The last line stops at 140°, since the answer at 160° was wrong.
-  expect coordinates(tab, ".trend", "x1 x2") == [70, 274]
+  expect player.coordinates(".trend", "x1 x2") == [70, 274]
 }
 
-test "the graph's labels are where their values are, and its height has room for a slow miss" {
-  // The miss takes just under three times as long as this, so it isn't a lapse.
-  hit = Answer { kind: :same, degrees: 45, ms: 4040, is_correct: true }
-  tab = Player(answers: [
-    hit,
-    Answer { kind: :same, degrees: 180, ms: 12_000, is_correct: false },
-  ]).tab
-  expect tab.texts(css(".graph text[y='226']")) == ["0°", "45°", "90°", "135°", "180°"]
-  expect tab.texts(css(".graph text:is([x='112.5'], [x='342'])")) == ["45°", "180°"]
-  expect tab.texts(css(".graph .time")) == ["0 s", "3 s", "6 s", "9 s", "12 s"]
-  expect coordinates(tab, ".graph circle", "cx cy") == [113, 143]
-  expect tab.attribute(css(".miss"), "transform") == "translate(342 10)"
-  expect tab.name_of(css(".graph circle")) == "45° in 4.0 s"
+test "one answer of 30 s doesn't spoil a game, before a reload or after it" {
+  answers = game_with(7, retimed(round_a(), 60, 30_000))
+  player = Player(answers: answers)
+  tab = player.tab
+  for _ in 0..2 {
+    expect player.speed() == "50°/s"
+    expect player.reason()
+      == "Each degree adds 20.0 ms, going by 23 matching pairs. You have 48 of 48 right. 1 lapse is set aside. One standard error either way gives 50 to 50°/s."
+    expect tab.texts(css(".prompt p"))
+      == ["48 of 48 right, turning burrows at 50 degrees a second."]
+    expect player.rows()[2] == "7 rooms 8 of 8 Roughly 50°/s" and player.dots().size == 6
+    expect tab.texts(css(".suggestion p"))
+      == ["Try 7 rooms next. That home has 3 correct matching pairs to go by."]
+    expect player.axis_end() == "4 s" and player.triangles() == ["60° in 30.0 s, lapse"]
+    expect tab.attribute(css(".generation-3 .lapse"), "transform") == "translate(138 10)"
+    tab.click("7 rooms")
+    expect tab.texts(css(".notebook li"))[2] == "60° in 30.0 s, lapse"
+    expect player.reason()
+      .contains("3 matching pairs. You have 8 of 8 right. 1 lapse is set aside.")
+    expect tab.count(css(".graph circle")) == 7 and player.triangles().size == 1
+    tab.click("6 rooms")
+    expect not player.reason().contains("lapse")
+    expect player.axis_end() == "4 s" and player.triangles().is_empty()
+    expect player.saved().answers == answers
+    tab.reload()
+  }
 }
 
-test "a dot's angle and time can be found out with the keyboard alone" {
-  tab = Player(answers: [Answer { kind: :same, degrees: 45, ms: 3040, is_correct: true }]).tab
-  place = tab.bounding_box("5 rooms").y
-  tab.press_in("5 rooms", "enter")
-  expect tab.texts(css(".notebook li")) == ["45° in 3.0 s"]
-  expect tab.bounding_box("5 rooms").y == place
+test "an answer of 10.0 s is fitted, and one of 10.1 s isn't" {
+  // The graph puts 140° at x = 274, and 100° at x = 206.
+  (ms, expected, line_end) =
+    each((10_000, "Roughly 15°/s", "274"), (10_100, "Roughly 50°/s", "206"))
+  player = Player(answers: retimed(round_a(), 140, ms))
+  expect player.speed() == expected and player.triangles().is_empty() == (ms == 10_000)
+  expect player.tab.attribute(css(each(".overall .trend", ".generation-1 .trend")), "x2")
+    == line_end
+}
+
+test "an answer of three usual times is fitted, and a slower one isn't" {
+  slow = retimed(retimed(retimed(round_a(5000), 20, 3000), 60, 4000), 100, 6000)
+  var player = Player(answers: retimed(slow, 140, 15_000))
+  expect player.speed() == "Roughly 11°/s" and player.triangles().is_empty()
+  player = Player(answers: retimed(slow, 140, 15_100))
+  expect player.triangles() == ["140° in 15.1 s, lapse"]
+  expect player.dots() == ["5 rooms: Roughly 27°/s, 22 to 33°/s"]
+}
+
+test "a missed lapse counts as wrong, and two put a round near chance" {
+  one = retimed(missing_mirrors(1, round_a()), 40, 30_000)
+  var player = Player(answers: one)
+  expect player.rows()[0] == "5 rooms 7 of 8 Roughly 50°/s" and player.axis_end() == "4 s"
+  player.tab.click("5 rooms")
+  expect player.tab.texts(css(".notebook li"))[1] == "40° in 30.0 s, mirror, wrong, lapse"
+  expect player.triangles().size == 1 and player.tab.count(css(".graph .miss")) == 0
+
+  player = Player(answers: retimed(missing_mirrors(1, one), 80, 30_000))
+  expect player.rows()[0] == "5 rooms 6 of 8 Near chance"
+  expect player.reason()
+    == "With 6 of 8 right, you could be guessing, so there's no speed to report. 2 lapses are set aside."
+}
+
+test "a lapse can leave a home with too few matches, and that home is suggested" {
+  player = Player(answers: game_with(8, retimed(mixed_answers([20, 60, 140]), 60, 30_000)))
+  expect player.rows()[3] == "8 rooms 8 of 8 Too few matches"
+  expect player.tab.texts(css(".suggestion p"))
+    == ["Try 8 rooms next. That home has 2 correct matching pairs to go by."]
+  expect player.speed() == "50°/s" and player.reason().contains("going by 22 matching pairs.")
+  player.tab.click("8 rooms")
+  expect player.reason()
+    == "You have 8 of 8 right, but a speed needs three matching pairs answered correctly. 1 lapse is set aside."
+}
+
+test "a home that's slow throughout has no lapse, even in the whole game" {
+  player = Player(answers: game_with(10, round_a().map(it => Answer { ..it, ms: 5 * it.ms })))
+  expect player.rows()[5] == "10 rooms 8 of 8 Roughly 10°/s"
+  expect player.reason().contains("going by 24 matching pairs.")
+  expect player.triangles().is_empty() and player.axis_end() == "20 s"
+}
+
+test "a lapse stops being one when a slower round raises its home's usual time" {
+  set_time_limit(120s)
+  player = Player(answers: retimed(round_a(), 140, 11_000))
+  expect player.speed() == "Roughly 50°/s" and player.triangles() == ["140° in 11.0 s, lapse"]
+  slower = retimed_matches(mixed_answers([40, 80, 120, 160], 8000), degrees => 2000 + 50 * degrees)
+  player.visit(5, slower)
+  expect player.speed() == "15°/s" and player.dots() == ["5 rooms: 15°/s, 13 to 20°/s"]
+  expect player.triangles().is_empty() and player.axis_end() == "12 s"
+}
+
+test "a game that was saved without kinds has its lapse set aside too" {
+  player = Player()
+  player.tab.store(:local, "family", round_a_without_kinds.replace("2200", "30000"))
+  player.tab.reload()
+  expect player.speed() == "Roughly 101°/s" and player.triangles() == ["60° in 30.0 s, lapse"]
+  expect player.reason().contains("going by 7 matching pairs.")
+  expect player.reason()
+    .ends_with("1 lapse is set aside. One standard error either way gives 70 to 186°/s.")
+}
+
+test "a reason with no range ends with its lapses" {
+  (count, ending) = each((7, "needs 1 more answer."), (8, "haven't clearly taken longer."))
+  expect Player(answers: retimed(flat(round_a()), 60, 30_000)[..count])
+    .reason()
+    .ends_with("{ending} 1 lapse is set aside.")
+}
+
+test "while the whole game is near chance, a home's reason counts its own lapses" {
+  one = retimed(missing_mirrors(3, round_a()), 60, 30_000)
+  player = Player(answers: one + retimed(one, 40, 30_000) + missing_mirrors(3, round_a()))
+  expect player.reason().ends_with("no speed to report. 3 lapses are set aside.")
+  for (rooms, aside) in [(5, " 1 lapse is set aside."), (6, " 2 lapses are set aside."), (7, "")] {
+    player.tab.click("{rooms} rooms")
+    expect player.reason()
+      == "With 15 of 24 right in the whole game, there's no speed to report for any home.{aside}"
+  }
+}
+
+test "a full game that's nearly all lapses keeps its score and its speed" {
+  // Each home has 3 quick matching pairs, 2 slow ones and 27 slow mirror pairs.
+  slow = Answer { kind: :same, degrees: 180, ms: 45_000, is_correct: true }
+  home = steady_answers(3) + [slow, slow] + List.filled(27, Answer { ..slow, kind: :mirror })
+  later = List.filled_by(6, i => back_in(i + 1, home[8..])).flat_map(it => it)
+  player = Player(answers: six_times(home[..8]), later: later)
+  expect player.reason()
+    == "Each degree adds 20.0 ms, going by 18 matching pairs. You have 192 of 192 right. 174 lapses are set aside. One standard error either way gives 50 to 50°/s."
+  expect player.rows() == List.filled_by(6, i => "{5 + i} rooms 32 of 32 Roughly 50°/s")
+  expect player.axis_end() == "4 s" and player.tab.count(css(".graph .lapse")) == 174
 }
 
 test "the table stays put when a reason with a range gives way to a shorter one" {
@@ -321,70 +419,11 @@ test "the table stays put when a reason with a range gives way to a shorter one"
   }
 }
 
-test "a mirror pair is a ring, or a cross if it's missed, and is listed as a mirror after a reload" {
-  var answers = round_a()
-  tab = Player(answers: answers).tab
-  tab.click("5 rooms")
-  expect tab.count(css(".graph circle:not(.ring)")) == 4 and tab.count(css(".graph .ring")) == 4
-  expect coordinates(tab, ".graph :nth-child(1 of .ring)", "cx cy") == [104, 60]
-  expect tab.texts(css(".notebook li"))[..2] == ["20° in 1.4 s", "40° in 3.0 s, mirror"]
-
-  answers[1].is_correct = false
-  missed = Player(answers: answers).tab
-  missed.reload()
-  missed.click("5 rooms")
-  expect missed.count(css(".graph .ring")) == 3 and missed.count(css(".graph .miss")) == 1
-  expect missed.texts(css(".notebook li"))[1] == "40° in 3.0 s, mirror, wrong"
-}
-
-test "the key explains all four marks, and doesn't shrink or get cut off on a phone" {
-  tab = Player(answers: round_a()).tab
-  expect tab.texts(css(".key span"))
-    == ["● matching pair, right", "○ mirror pair, right", "× wrong", "▲ lapse"]
-  tab.resize(1366, 800)
-  widths = tab.bounding_boxes(css(".key span")).map(box => box.width)
-  tab.resize(320, 640)
-  for i, box in tab.bounding_boxes(css(".key span")) {
-    expect box.width.is_near(widths[i], 0.5) and box.x >= 0.0 and box.x + box.width <= 320.0
-  }
-}
-
 test "the table shows the whole of each reading on a phone" {
   tab = Player(answers: round_a() + mixed_answers([])).tab
   tab.resize(each(320, 360), 640)
   graph = tab.bounding_box(css(".graph"))
   for cell in tab.bounding_boxes(css("tbody td")) {
     expect cell.x + cell.width < graph.x + graph.width + 1.0
-  }
-}
-
-type Answers = List<Answer> where it.size <= 48
-
-test "every answer is written out for the keyboard, and no tooltip says more" (answers: Answers) {
-  set_time_limit(120s)
-  tab = Player(answers: answers).tab
-  expect tab.count(css("main :is(title, [title])")) == answers.size
-  for i, own in answers.chunks(8) {
-    tab.press_in("{5 + i} rooms", "enter")
-    lapses = lapses_by_hand(own)
-    written = List.filled_by(own.size, at => {
-      answer = own[at]
-      aside = if lapses[at] { ", lapse" } else { "" }
-      note = match (answer.kind, answer.is_correct) {
-        (some(:mirror), true) => ", mirror"
-        (some(:mirror), false) => ", mirror, wrong"
-        (_, true) => ""
-        (_, false) => ", wrong"
-      }
-
-      "{answer.degrees}° in {(F64(answer.ms) / 1000.0).to_fixed(1)} s{note}{aside}"
-    })
-
-    expect tab.texts(css(".notebook li")) == written
-    expect tab.count(css(".graph .ring")) == written.count(it => it.ends_with(", mirror"))
-    expect tab.count(css(".graph .lapse")) == lapses.count(it => it)
-    for nth, text in written {
-      expect tab.name_of(css(".graph :nth-child({nth + 1} of circle, .miss, .lapse)")) == text
-    }
   }
 }

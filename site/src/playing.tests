@@ -85,6 +85,23 @@ pub fn Player.range(self) -> Text? {
 
 pub fn Player.rows(self) -> List<Text> { @tab.texts(css("tbody tr")) }
 
+// The graph puts 0° at x = 36 with 1.7 to a degree, and 0 s at y = 210 with the top at y = 10.
+pub fn Player.coordinates(self, selector: Str, names: Str) -> List<Int?> {
+  names.words()
+    .list()
+    .map(name => (try (try @tab.attribute(css(selector), name)).to_float()).round().to_int())
+}
+
+pub fn Player.axis_end(self) -> Text? { @tab.texts(css(".graph .time")).last() }
+
+// What each triangle's tooltip says.
+pub fn Player.triangles(self) -> List<Text> {
+  List.filled_by(
+    @tab.count(css(".graph .lapse")),
+    i => @tab.name_of(css(".graph :nth-child({i + 1} of .lapse)")),
+  )
+}
+
 // What each dot in the chart of speeds says.
 pub fn Player.dots(self) -> List<Text> {
   count = @tab.count(css(".speed-chart .dot"))

@@ -1,6 +1,8 @@
 import test_tabs { css, wait }
 
-import ./made_up { flat, mixed_answers, round_a, scattered_answers, six_times, steady_answers }
+import ./made_up {
+  back_in, flat, mixed_answers, round_a, scattered_answers, six_times, steady_answers,
+}
 import ./playing { Player }
 
 with test_tabs
@@ -49,6 +51,16 @@ test "a game of guesses ends with no speed" {
   guesses = steady_answers(48).map(it => Answer { ..it, is_correct: it.degrees > 80 })
   expect Player(answers: guesses).tab
     .is_visible("24 of 48 right, which is too near chance to give a speed.")
+}
+
+test "a full game is near chance with 134 right, and isn't with 135" {
+  (right, outcome) = each(
+    (134, "134 of 192 right, which is too near chance to give a speed."),
+    (135, "135 of 192 right, turning burrows at 50 degrees a second."),
+  )
+  all = List.filled_by(192, i => Answer { ..round_a()[i % 8], is_correct: i < right })
+  later = List.filled_by(6, i => back_in(i + 1, all[48 + 24 * i..72 + 24 * i])).flat_map(it => it)
+  expect Player(answers: all[..48], later: later).tab.texts(css(".prompt p")) == [outcome]
 }
 
 test "a rough speed, or the lack of a slope, is told as such on the page and in the copy" {
