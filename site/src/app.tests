@@ -1,5 +1,6 @@
-import test_tabs { BoundingBox, BrowserTab, css, role, wait }
+import test_tabs { css, wait }
 
+import ./layout { expect_nothing_cut_off, is_in_window }
 import ./made_up { back_in, mixed_answers, round_a, six_times, steady_answers }
 import ./playing { Player, question_heading }
 import ./speed { Answer }
@@ -31,14 +32,6 @@ test "a phone on its side shows the whole of both casts, along with the answers"
   expect player.tab.bounding_box(css("#casts")).y >= 0.0 and button.y + button.height <= 340.0
 }
 
-fn is_in_window(box: BoundingBox, width: Int, height: Int) -> Bool {
-  // Scrolling goes by whole pixels, and layout doesn't.
-  box.x > -1.0
-    and box.y > -1.0
-    and box.x + box.width < F64(width + 1)
-    and box.y + box.height < F64(height + 1)
-}
-
 test "in any window, however it was scrolled, a question shows the casts and both answers" {
   set_time_limit(120s)
   width = each(320, 390, 543, 568, 667, 844, 961, 1366)
@@ -67,15 +60,6 @@ test "in any window, however it was scrolled, a question shows the casts and bot
       tab.press("escape")
     }
   }
-}
-
-fn expect_nothing_cut_off(tab: BrowserTab) {
-  card = tab.bounding_box(css(".dig"))
-  for box in tab.bounding_boxes(css(".dig :is(h2, p, button)")) {
-    expect card.x <= box.x and box.x + box.width <= card.x + card.width
-  }
-
-  expect not tab.overflows_horizontally(css("html, .dig, .dig :is(h2, p, button, .buttons)"))
 }
 
 test "no heading or button is cut off at the end, at a new room or in a paused visit" {
@@ -126,94 +110,4 @@ test "both charts' labels are legible and whole at any width, and so is a full h
       expect cell.x + cell.width < inside.x + inside.width + 1.0
     }
   }
-}
-
-const unsaved = "Your changes couldn't be saved on this device."
-
-// Whatever has words or a picture, or floats, apart from the stage and the prompt's own buttons.
-const other_parts = ":is(h1, h2, p, li, svg, button, [role=alert], [popover], #notices)"
-  + ":not(.stage *, .prompt button, .prompt button *)"
-
-fn expect_uncovered(tab: BrowserTab, parts: [Text]) {
-  others = tab.bounding_boxes(css(other_parts))
-  for part in parts {
-    box = tab.bounding_box(part)
-    expect others.filter(other => other.overlaps(box)) == []
-  }
-}
-
-test "a failed save is told of at the verdict, and its notice covers no cast or button" {
-  set_time_limit(120s)
-  (width, height) = each((320, 256), (667, 331), (1280, 600))
-  tab = Player().tab
-  tab.resize(width, height)
-  tab.set_storage_full(true)
-  tab.click("Start")
-  for _ in 0..2 {
-    wait(1s)
-    expect_uncovered(tab, [css("#casts"), "Same", "Mirror"])
-    tab.click("Same")
-    expect tab.has_text(role(:alert), unsaved)
-    expect is_in_window(tab.bounding_box(role(:alert)), width, height)
-    expect_uncovered(tab, [css("#casts"), "Next"])
-    tab.click("Next")
-  }
-}
-
-const question_parts: List<Text> = [css("#casts"), "Same", "Mirror"]
-
-fn expect_told(tab: BrowserTab, width: Int, height: Int) {
-  expect tab.texts(role(:alert)) == [unsaved]
-  expect is_in_window(tab.bounding_box(role(:alert)), width, height)
-  expect_nothing_cut_off(tab)
-}
-
-test "in any window, a question is laid out alike and uncovered, whenever saving starts to fail" {
-  set_time_limit(120s)
-  (width, height) =
-    each((320, 256), (320, 640), (390, 800), (543, 320), (568, 320), (961, 580), (1366, 650))
-  tab = Player(answers: steady_answers(41)).tab
-  tab.resize(width, height)
-  var layouts = List<List<BoundingBox>>()
-
-  // Storage fills up during the first question, and has room again for the last.
-  for is_full in [true, true, false] {
-    tab.press("space")
-    wait(1s)
-    tab.set_storage_full(is_full)
-    expect_uncovered(tab, question_parts)
-    layouts.push(question_parts.map(part => tab.bounding_box(part)))
-    tab.press("s")
-    expect_uncovered(tab, [css("#casts"), "Next"])
-    expect is_in_window(tab.bounding_box(css("#casts")), width, height)
-    if is_full { expect_told(tab, width, height) } else { expect tab.count(role(:alert)) == 0 }
-  }
-
-  expect layouts[1] == layouts[0] and layouts[2] == layouts[0]
-}
-
-type Ending = answer_from_far_down | pause | leave
-
-test "a failed save is told of without scrolling, however the clock was stopped" {
-  set_time_limit(120s)
-  (width, height) = each((320, 256), (667, 331))
-  tab = Player(answers: steady_answers(48)).tab
-  tab.resize(width, height)
-  tab.set_storage_full(true)
-  tab.click("More with 10 rooms")
-  wait(1s)
-  match each(Ending.all) {
-    :answer_from_far_down => {
-      tab.scroll_by(css("#casts"), 0.0, 2000.0)
-      tab.press("s")
-    }
-    :pause => tab.press("escape")
-    :leave => {
-      tab.press("escape")
-      tab.click("Leave")
-    }
-  }
-
-  expect_told(tab, width, height)
-  expect_uncovered(tab, [css("#casts"), css(".prompt button.primary")])
 }

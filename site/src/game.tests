@@ -285,25 +285,6 @@ test "a pause before the casts appear keeps them away" {
   expect player.heading() == "Paused"
 }
 
-test "the game can be played when its save is damaged, or there's no room to save" {
-  player = Player()
-  if each(true, false) {
-    player.tab.store(:local, "family", `{"seed": 1, "answers": [{"degrees": 999}]}`)
-  } else {
-    player.tab.set_storage_full(true)
-  }
-
-  player.tab.click("Start")
-  wait(1s)
-  player.tab.click("Same")
-  player.tab.click("Next")
-  wait(1s)
-  player.tab.click("Same")
-  player.tab.click("Next")
-  player.tab.press("escape")
-  expect player.heading() == "Paused" and player.tab.count(css(".graph :is(circle, .miss)")) == 2
-}
-
 test "a verdict stays up for as long as the player likes" {
   player = Player()
   dealt = player.call_pair()

@@ -1,0 +1,116 @@
+import test_tabs { BoundingBox, BrowserTab, css, role, wait }
+
+import ./layout { expect_nothing_cut_off, is_in_window }
+import ./made_up { steady_answers }
+import ./playing { Player }
+
+with test_tabs
+
+test "the game can be played when its save is damaged, or there's no room to save" {
+  player = Player()
+  if each(true, false) {
+    player.tab.store(:local, "family", `{"seed": 1, "answers": [{"degrees": 999}]}`)
+  } else {
+    player.tab.set_storage_full(true)
+  }
+
+  player.tab.click("Start")
+  wait(1s)
+  player.tab.click("Same")
+  player.tab.click("Next")
+  wait(1s)
+  player.tab.click("Same")
+  player.tab.click("Next")
+  player.tab.press("escape")
+  expect player.heading() == "Paused" and player.tab.count(css(".graph :is(circle, .miss)")) == 2
+}
+
+const unsaved = "Your changes couldn't be saved on this device."
+
+// Whatever has words or a picture, or floats, apart from the stage and the prompt's own buttons.
+const other_parts = ":is(h1, h2, p, li, svg, button, [role=alert], [popover], #notices)"
+  + ":not(.stage *, .prompt button, .prompt button *)"
+
+fn expect_uncovered(tab: BrowserTab, parts: [Text]) {
+  others = tab.bounding_boxes(css(other_parts))
+  for part in parts {
+    box = tab.bounding_box(part)
+    expect others.filter(other => other.overlaps(box)) == []
+  }
+}
+
+test "a failed save is told of at the verdict, and its notice covers no cast or button" {
+  set_time_limit(120s)
+  (width, height) = each((320, 256), (667, 331), (1280, 600))
+  tab = Player().tab
+  tab.resize(width, height)
+  tab.set_storage_full(true)
+  tab.click("Start")
+  for _ in 0..2 {
+    wait(1s)
+    expect_uncovered(tab, [css("#casts"), "Same", "Mirror"])
+    tab.click("Same")
+    expect tab.has_text(role(:alert), unsaved)
+    expect is_in_window(tab.bounding_box(role(:alert)), width, height)
+    expect_uncovered(tab, [css("#casts"), "Next"])
+    tab.click("Next")
+  }
+}
+
+const question_parts: List<Text> = [css("#casts"), "Same", "Mirror"]
+
+fn expect_told(tab: BrowserTab, width: Int, height: Int) {
+  expect tab.texts(role(:alert)) == [unsaved]
+  expect is_in_window(tab.bounding_box(role(:alert)), width, height)
+  expect_nothing_cut_off(tab)
+}
+
+test "in any window, a question is laid out alike and uncovered, whenever saving starts to fail" {
+  set_time_limit(120s)
+  (width, height) =
+    each((320, 256), (320, 640), (390, 800), (543, 320), (568, 320), (961, 580), (1366, 650))
+  tab = Player(answers: steady_answers(41)).tab
+  tab.resize(width, height)
+  var layouts = List<List<BoundingBox>>()
+
+  // Storage fills up during the first question, and has room again for the last.
+  for is_full in [true, true, false] {
+    tab.press("space")
+    wait(1s)
+    tab.set_storage_full(is_full)
+    expect_uncovered(tab, question_parts)
+    layouts.push(question_parts.map(part => tab.bounding_box(part)))
+    tab.press("s")
+    expect_uncovered(tab, [css("#casts"), "Next"])
+    expect is_in_window(tab.bounding_box(css("#casts")), width, height)
+    if is_full { expect_told(tab, width, height) } else { expect tab.count(role(:alert)) == 0 }
+  }
+
+  expect layouts[1] == layouts[0] and layouts[2] == layouts[0]
+}
+
+type Ending = answer_from_far_down | pause | leave
+
+test "a failed save is told of without scrolling, however the clock was stopped" {
+  set_time_limit(120s)
+  (width, height) = each((320, 256), (667, 331))
+  tab = Player(answers: steady_answers(48)).tab
+  tab.resize(width, height)
+  tab.set_storage_full(true)
+  tab.click("More with 10 rooms")
+  wait(1s)
+  match each(Ending.all) {
+    :answer_from_far_down => {
+      tab.scroll_by(css("#casts"), 0.0, 2000.0)
+      tab.press("s")
+    }
+    :pause => tab.press("escape")
+    :leave => {
+      tab.press("escape")
+      tab.click("Leave")
+    }
+  }
+
+  expect_told(tab, width, height)
+  expect_uncovered(tab, [css("#casts"), css(".prompt button.primary")])
+}
