@@ -49,6 +49,25 @@ table verdict(said: Kind, truth: Kind) -> Str {
   :same   | :mirror => "No, they're mirror images"
 }
 
+test "a seed deals the same first round every time, if no pair is put away" {
+  set_time_limit(120s)
+  player = Player(seed: 12)
+  for _ in 0..8 {
+    player.call_pair()
+    wait(1s)
+    player.tab.press("s")
+  }
+
+  expect player.pairs_answered() == [
+    "same at 40°", "same at 100°", "mirror at 120°", "same at 20°", "same at 60°", "mirror at 120°",
+    "same at 80°", "same at 160°",
+  ]
+}
+
+fn Player.pairs_answered(self) -> List<Text> {
+  @saved().all_answers().map(it => "{it.kind?.name else "no kind"} at {it.degrees}°")
+}
+
 test "presses that are early, held down or repeated don't count" {
   player = Player()
   player.tab.key_down("s")

@@ -117,6 +117,17 @@ test "the closing screen suggests the home with the fewest matches, and the smal
   expect player.speed() == "Roughly 43°/s" and player.range() == "39 to 48°/s."
 }
 
+test "a home with one matching pair, or none, is suggested, and the whole game keeps its speed" {
+  (matching, has, going_by) = each<(List<Int>, Text, Int)>(
+    ([60], "1 correct matching pair", 21),
+    ([], "0 correct matching pairs", 20),
+  )
+  player = Player(answers: game_with(7, mixed_answers(matching)))
+  expect player.suggestion()[0] == "Try 7 rooms next. That home has {has} to go by."
+  expect player.speed() == "50°/s"
+    and player.reason().contains("going by {going_by} matching pairs.")
+}
+
 test "a missed matching pair counts for nothing in the suggestion, and a full home is passed over" {
   var answers = mixed_answers([]) + six_times(round_a())[8..]
   answers[32].is_correct = false

@@ -1,7 +1,8 @@
 import test_tabs { css, wait }
 
 import ./made_up {
-  back_in, flat, mixed_answers, round_a, scattered_answers, six_times, steady_answers,
+  back_in, flat, mixed_answers, retimed_matches, round_a, scattered_answers, six_times,
+  steady_answers,
 }
 import ./playing { Player }
 
@@ -35,6 +36,18 @@ test "a game at 50 degrees a second says so everywhere, however long its mirror 
   expect player.rows() == List.filled_by(6, i => "{5 + i} rooms 8 of 8 Roughly 50°/s")
   tab.click("Copy my result")
   expect tab.copied() == "Same Burrow or Mirror: {outcome}"
+}
+
+test "a speed in the thousands has its comma everywhere, and the button says that it has copied" {
+  quick = retimed_matches(round_a(mirror_ms: 1000), degrees => 1000 + degrees / 2)
+  player = Player(answers: six_times(quick))
+  tab = player.tab
+  expect player.speed() == "2,000°/s" and player.reason().starts_with("Each degree adds 0.5 ms,")
+  expect player.rows() == List.filled_by(6, i => "{5 + i} rooms 8 of 8 Roughly 2,000°/s")
+  expect tab.texts(css(".prompt p"))
+    == ["48 of 48 right, turning burrows at 2,000 degrees a second."]
+  tab.click("Copy my result")
+  expect tab.texts(css(".prompt button")) == ["Copied", "Play again"]
 }
 
 test "a game that ends with too few matches says what a speed needs" {

@@ -6,6 +6,67 @@ import ./playing { Player }
 
 with test_tabs
 
+const round_a_as_saved = `{"kind":"same","degrees":20,"ms":1400,"is_correct":true},`
+  + `{"kind":"mirror","degrees":40,"ms":3000,"is_correct":true},`
+  + `{"kind":"same","degrees":60,"ms":2200,"is_correct":true},`
+  + `{"kind":"mirror","degrees":80,"ms":3000,"is_correct":true},`
+  + `{"kind":"same","degrees":100,"ms":3000,"is_correct":true},`
+  + `{"kind":"mirror","degrees":120,"ms":3000,"is_correct":true},`
+  + `{"kind":"same","degrees":140,"ms":3800,"is_correct":true},`
+  + `{"kind":"mirror","degrees":160,"ms":3000,"is_correct":true}`
+
+// The text is written out, so that a field that's renamed in the code can't change it unnoticed.
+test "a game is saved and backed up in the form that players' browsers already hold" {
+  player = Player()
+  tab = player.tab
+  start = `{"seed":12,"answers":[` + round_a_as_saved + "," + round_a_as_saved + "],"
+  tab.store(:local, "family", start + `"pairs_dealt":16}`)
+  tab.reload()
+  tab.click("More with 5 rooms")
+  for _ in 0..3 {
+    player.call_pair()
+    wait(1s)
+    tab.click("Same")
+  }
+
+  wait(2s)
+  ms = player.saved().later.map(it => "{it.answer.ms}")
+  expected = start
+    + `"pairs_dealt":19,"later":[`
+    + (
+      `{"generation":1,"answer":{"kind":"same","degrees":100,"ms":` + ms[0]
+        + `,"is_correct":true}},`
+    )
+    + (
+      `{"generation":1,"answer":{"kind":"mirror","degrees":60,"ms":` + ms[1]
+        + `,"is_correct":false}},`
+    )
+    + (
+      `{"generation":1,"answer":{"kind":"mirror","degrees":40,"ms":` + ms[2]
+        + `,"is_correct":false}}`
+    )
+    + `],"visiting":1}`
+  expect tab.stored(:local, "family") == expected
+  stamp = tab.stored(:local, "backup.stamp") else panic("the backup's stamp is noted")
+  expect tab.stored_file("backup")?.text() == "\{\"stamp\":{stamp},\"family\":{expected}}"
+}
+
+test "a save that's cut short opens as a new game, and its text is kept" {
+  cut_short = `{"seed":12,"answers":[`
+  player = Player()
+  tab = player.tab
+  tab.store(:local, "family", cut_short)
+  tab.reload()
+  expect player.heading() == "How fast can your mind turn a burrow?"
+  expect tab.is_disabled("Pause") and tab.is_disabled("New family")
+  tab.click("Start")
+  wait(1s)
+  expect tab.is_enabled("Pause") and tab.is_disabled("New family")
+  tab.click("Same")
+  expect tab.is_disabled("Pause") and tab.is_enabled("New family")
+  expect tab.stored(:local, "family.unread") == cut_short
+}
+
 test "the game can be played when its save is damaged, or there's no room to save" {
   player = Player()
   if each(true, false) {

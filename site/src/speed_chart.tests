@@ -141,3 +141,12 @@ test "an empty chart says why it's empty" {
   player = Player(answers: answers)
   expect player.dots().is_empty() and player.tab.texts(css(".speed-chart p")) == [reason]
 }
+
+test "the whole game can have a speed while the chart has all three reasons to be empty" {
+  player =
+    Player(answers: mixed_answers([20, 140]) + flat(round_a()) + missing_mirrors(2, round_a()))
+  expect player.speed() == "76°/s" and player.range() == "59 to 108°/s."
+  expect player.tab.texts(css(".speed-chart p")) == [
+    "There's nothing to chart, since each home that you've played through has too few matches or no clear slope or a score near chance.",
+  ]
+}
