@@ -1,9 +1,9 @@
 import test_tabs { css, wait }
 
+import ./answer { Answer }
 import ./layout { expect_nothing_cut_off, is_in_window }
 import ./made_up { back_in, mixed_answers, round_a, six_times, steady_answers }
 import ./playing { Player, question_heading }
-import ./speed { Answer }
 
 with test_tabs
 

@@ -3,11 +3,12 @@
 import json { Json }
 import random
 
+import ./answer { Answer, Milliseconds }
 import ./burrow { Burrow, Generation, generation_count }
 import ./chance
-import ./lapse
+import ./lapse { JudgedAnswer }
 import ./pair { Degrees, Kind, Pair }
-import ./speed { Answer, JudgedAnswer, Milliseconds, Reading }
+import ./speed { Reading }
 
 part proofs/family
 

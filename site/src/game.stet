@@ -2,11 +2,11 @@
 import storage
 import widgets/dialog
 
+import ./answer { Answer, Milliseconds, longest_answer_ms }
 import ./backup
 import ./burrow { Generation }
 import ./family { Family, Question, Round }
 import ./pair { Kind }
-import ./speed { Answer, Milliseconds }
 
 // The stage is empty for this long before each pair, so that both casts appear at once.
 const empty_time = 500ms
@@ -105,7 +105,7 @@ action ask() {
   @phase = :asking(asked, shown_at)
 
   // Someone who takes this long has probably walked away.
-  await sleep(speed.longest_answer_ms * 1ms)
+  await sleep(longest_answer_ms * 1ms)
   @phase = :resting(:timed_out)
 }
 

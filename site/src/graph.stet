@@ -1,7 +1,8 @@
 // The graph of answer time against turning angle.
 import ./burrow { Generation }
 import ./family { Family }
-import ./speed { JudgedAnswer, Reading }
+import ./lapse { JudgedAnswer }
+import ./speed { Reading }
 
 // The edges of the plot, in a drawing that's 360 by 250.
 const left = 36.0

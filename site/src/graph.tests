@@ -1,9 +1,9 @@
 import test_tabs { css }
 
+import ./answer { Answer }
 import ./made_up { retimed, round_a }
 import ./playing { Player }
 import ./slow_models { lapses_by_hand }
-import ./speed { Answer }
 
 with test_tabs
 

@@ -1,10 +1,17 @@
 // Finds the answers that took so long that the player must have looked away.
-import ./speed { Answer, JudgedAnswer }
+import ./answer { Answer }
+import ./speed
 
 part proofs/lapse
 
 const floor_ms = 10_000
 const usual_times = 3
+
+// Whether an answer is a lapse depends on its home's other answers, so this is never saved.
+pub data JudgedAnswer { answer: Answer, is_lapse: Bool }
+
+// Speeds and lines come from just these answers.
+pub fn JudgedAnswer.is_fitted(self) -> Bool { @answer.is_correct_match() and not @is_lapse }
 
 // Judges all of one home's answers against that home's usual time.
 pub fn judge(home: [Answer]) -> List<JudgedAnswer> {

@@ -1,7 +1,7 @@
+import ./answer { Milliseconds }
 import ./made_up { retimed, round_a }
 import ./pair { Kind }
 import ./slow_models { lapses_by_hand }
-import ./speed { Milliseconds }
 
 fn matches_taking(times: [Milliseconds]) -> List<Answer> {
   times.map(ms => Answer { kind: :same, degrees: 60, ms, is_correct: true })

@@ -1,10 +1,11 @@
 // Made-up answers, and the games that hold them, for any test to use.
 import json
 
+import ./answer { Answer, Milliseconds }
 import ./burrow { Generation }
 import ./family { Family, LaterAnswer }
 import ./lapse
-import ./speed { Answer, Milliseconds, Reading }
+import ./speed { Reading }
 
 // Answers from someone who needs a second to see and press, and turns 50 degrees a second.
 pub fn steady_answers(count: Size) -> List<Answer> {

@@ -5,7 +5,8 @@ import extra/data_table
 import ./burrow { Generation }
 import ./family { Family }
 import ./graph { Graph }
-import ./speed { JudgedAnswer, Reading, headline }
+import ./lapse { JudgedAnswer }
+import ./speed { Reading, headline }
 import ./speed_chart { SpeedChart }
 import ./speed_range
 

@@ -1,11 +1,11 @@
 import test_tabs { BrowserTab, css }
 
+import ./answer { Answer }
 import ./made_up {
   back_in, flat, game_with, missing_mirrors, mixed_answers, reading_of, retimed, retimed_matches,
   round_a, round_a_without_kinds, scattered_answers, six_times, steady_answers,
 }
 import ./playing { Player }
-import ./speed { Answer }
 
 with test_tabs
 

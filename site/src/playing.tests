@@ -2,10 +2,10 @@
 import json
 import test_tabs { BrowserTab, css, open_blank_tab, wait }
 
+import ./answer { Answer }
 import ./family { Family, LaterAnswer }
 import ./made_up { family_with }
 import ./pair { Kind, Pair }
-import ./speed { Answer }
 
 pub const question_heading = "Same burrow, or mirror image?"
 

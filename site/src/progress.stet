@@ -1,9 +1,9 @@
 // The strip that says which round this is, and how its pairs have gone.
 import icons { Icon }
 
+import ./answer { Answer }
 import ./burrow
 import ./family { Round }
-import ./speed { Answer }
 
 pub view Progress(round: Round, answers: [Answer]) {
   live rooms = burrow.room_count(round.generation)

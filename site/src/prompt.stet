@@ -1,11 +1,12 @@
 // The words and buttons under the stage.
 import widgets/shortcuts { KeyCaps }
 
+import ./answer { Answer, longest_answer_ms }
 import ./burrow
 import ./family { Family }
 import ./game
 import ./pair { Pair }
-import ./speed { Answer }
+import ./speed
 
 pub view Prompt() {
   <div class="prompt">
@@ -15,7 +16,7 @@ pub view Prompt() {
         :resting(:timed_out) => {
           <h2>"Time ran out"</h2>
           <p>
-            "That pair was put away after {speed.longest_answer_ms / 1000} seconds, and doesn't count. "
+            "That pair was put away after {longest_answer_ms / 1000} seconds, and doesn't count. "
             "You'll get a fresh one when you carry on."
           </p>
         }

@@ -2,7 +2,7 @@
 // that one slip can't change both.
 import vectors { Vec2, vec2 }
 
-import ./speed { Answer }
+import ./answer { Answer }
 
 // A slow model of which of a home's answers are lapses. It finds the median without sorting, by
 // dropping the quickest and the slowest time until just one or two are left.

@@ -3,10 +3,8 @@
 // Seeing and pressing take about as long at any angle, and the rest of an answer's time goes on
 // turning. So the speed is the inverse of the slope of time against angle. No turn makes a mirror
 // pair match, so its time is left out, and so is a lapse's.
-import json { Json }
-
 import ./chance { could_be_guessing, is_near_chance }
-import ./pair { Degrees, Kind }
+import ./lapse { JudgedAnswer }
 import ./trend { Point, Trend }
 
 part proofs/speed
@@ -14,24 +12,6 @@ part proofs/speed
 pub const fewest_answers = 8
 const fewest_matches = 3
 const fewest_firm_matches = 7
-pub const longest_answer_ms = 45_000
-
-pub type Milliseconds = Int where 0 <= it <= longest_answer_ms
-
-// `kind` is what the pair was, and not what the player said. Answers in older saves have none.
-pub data Answer { kind: Kind?, degrees: Degrees, ms: Milliseconds, is_correct: Bool }
-pub Answer is Json
-
-pub fn Answer.seconds(self) -> F64 { F64(@ms) / 1000.0 }
-
-// An answer with no kind counts as a matching pair.
-pub fn Answer.is_correct_match(self) -> Bool { @is_correct and @kind != :mirror }
-
-// Whether an answer is a lapse depends on its home's other answers, so this is never saved.
-pub data JudgedAnswer { answer: Answer, is_lapse: Bool }
-
-// Speeds and lines come from just these answers.
-pub fn JudgedAnswer.is_fitted(self) -> Bool { @answer.is_correct_match() and not @is_lapse }
 
 // With `no_rise`, the times don't clearly grow with the angle, so there's no slope to invert.
 pub type Reading = too_few | near_chance | too_few_matches | no_rise | measured(Trend)

@@ -1,5 +1,6 @@
-import ./lapse
+import ./answer { Answer, Milliseconds }
 import ./made_up { flat, mixed_answers, reading_of, round_a, scattered_answers, steady_answers }
+import ./pair { Degrees }
 import ./speed_range
 
 fn speed_of(answers: [Answer]) -> Int? {

@@ -1,11 +1,12 @@
 import test_tabs { BrowserTab, css, role, wait }
 
+import ./answer { Answer }
 import ./made_up {
   back_in, family_with, flat, game_with, missing_mirrors, mixed_answers, round_a, round_b,
   steady_answers,
 }
 import ./playing { Player }
-import ./speed { Answer }
+import ./speed
 
 with test_tabs
 

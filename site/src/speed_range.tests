@@ -1,7 +1,8 @@
+import ./answer { Answer, longest_answer_ms }
 import ./lapse
 import ./made_up { reading_of, round_a, scattered_answers, steady_answers }
 import ./pair { Degrees }
-import ./speed { Answer }
+import ./speed
 
 fn range_of(answers: [Answer]) -> Text {
   :measured(found) = reading_of(answers) else panic("these answers have a speed")
@@ -41,7 +42,7 @@ test "a range holds its speed, and agrees with the error that the line leaves ov
     + drawn.map(it => Answer {
       kind: :same,
       degrees: it.degrees,
-      ms: min(rise * it.degrees + 20 * Int(it.scatter), speed.longest_answer_ms),
+      ms: min(rise * it.degrees + 20 * Int(it.scatter), longest_answer_ms),
       is_correct: true,
     })
 
