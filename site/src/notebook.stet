@@ -5,10 +5,10 @@ import extra/data_table
 import ./burrow { Generation }
 import ./family { Family }
 import ./graph { Graph }
-import ./lapse { JudgedAnswer }
-import ./speed { Reading, headline }
+import ./speed { Reading }
 import ./speed_chart { SpeedChart }
 import ./speed_range
+import ./wording { headline }
 
 pub view Notebook(badgers: Family) {
   var chosen: Generation? = none
@@ -22,13 +22,13 @@ pub view Notebook(badgers: Family) {
       <Summary
         title="Your speed with {burrow.room_count(chosen)} rooms"
         reading={badgers.reading_in(chosen)}
-        reason={explain_generation(badgers, chosen)}
+        reason={wording.home_reason(badgers, chosen)}
       />
     } else {
       <Summary
         title="Your speed of mental rotation"
         reading={badgers.reading()}
-        reason={explain(badgers.reading(), badgers.all_judged())}
+        reason={wording.game_reason(badgers)}
       />
     }
     <Graph badgers={badgers} chosen={@chosen}/>
@@ -50,49 +50,13 @@ view Summary(title: Str, reading: Reading, reason: Str) {
   </div>
 }
 
-fn explain(reading: Reading, answers: [JudgedAnswer]) -> Text {
-  aside = lapse_note(answers)
-  match reading {
-    :too_few => {
-      missing = (speed.fewest_answers - answers.size).with_noun("more answer", "more answers")
-      "Wider turns take longer, and the slope gives your speed. The first reading needs {missing}.{aside}"
-    }
-    :near_chance =>
-      "With {score(answers)} right, you could be guessing, so there's no speed to report.{aside}"
-    :too_few_matches => "You have {score(answers)} right, but a speed needs three matching pairs answered correctly.{aside}"
-    :no_rise =>
-      "You have {score(answers)} right, but the wider turns haven't clearly taken longer.{aside}"
-    :measured(found) =>
-      "Each degree adds {found.line.slope.to_fixed(1)} ms, going by {found.count} matching pairs. "
-        + "You have {score(answers)} right.{aside} "
-        + "One standard error either way gives {speed_range.of(found).describe()}."
-  }
-}
-
-fn explain_generation(badgers: Family, generation: Generation) -> Text {
-  if badgers.reading() is :near_chance {
-    "With {score(badgers.all_judged())} right in the whole game, there's no speed to report for any home."
-      + lapse_note(badgers.judged_in(generation))
-  } else {
-    explain(badgers.reading_in(generation), badgers.judged_in(generation))
-  }
-}
-
-// This follows another sentence, so it brings its own space.
-fn lapse_note(answers: [JudgedAnswer]) -> Text {
-  count = answers.count(it => it.is_lapse)
-  if count == 0 { "" } else { " {count.with_noun("lapse is", "lapses are")} set aside." }
-}
-
-fn score(answers: [JudgedAnswer]) -> Text { "{speed.correct_count(answers)} of {answers.size}" }
-
 pub data Row { generation: Generation, score: Text = "–", speed: Text = "–" }
 pub Row is fields.Fields
 
 fn row_for(badgers: Family, generation: Generation) -> Row {
   answers = badgers.judged_in(generation)
   if answers.is_empty() { return Row { generation } }
-  Row { generation, score: score(answers), speed: headline(badgers.reading_in(generation)) }
+  Row { generation, score: wording.score(answers), speed: headline(badgers.reading_in(generation)) }
 }
 
 // A row's button singles out its generation, and a second press brings the others back.

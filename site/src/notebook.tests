@@ -2,8 +2,8 @@ import test_tabs { BrowserTab, css }
 
 import ./answer { Answer }
 import ./made_up {
-  back_in, flat, game_with, missing_mirrors, mixed_answers, reading_of, retimed, retimed_matches,
-  round_a, round_a_without_kinds, scattered_answers, six_times, steady_answers,
+  back_in, flat, game_with, missing_mirrors, mixed_answers, retimed, retimed_matches, round_a,
+  round_a_without_kinds, scattered_answers, six_times, steady_answers,
 }
 import ./playing { Player }
 
@@ -194,14 +194,6 @@ test "a score near chance gets no speed and no line, however neat its times" {
     == "With 5 of 8 right, you could be guessing, so there's no speed to report."
   expect tab.count(css(".graph circle")) == 5 and tab.count(css(".graph .miss")) == 3
   expect tab.count(css(".graph .trend")) == 0 and not tab.has_text(css("main"), "°/s")
-}
-
-test "flat times get no speed, and scattered ones get a rough one" {
-  expect headline(reading_of(flat(steady_answers(8)))) == "No clear slope"
-  var scattered = steady_answers(8)
-  scattered[3].ms += 3000
-  scattered[4].ms += 3000
-  expect headline(reading_of(scattered)) == "Roughly 50°/s"
 }
 
 test "one lucky generation gets no speed while the whole game is near chance" {

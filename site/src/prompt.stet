@@ -3,10 +3,10 @@ import widgets/shortcuts { KeyCaps }
 
 import ./answer { Answer, longest_answer_ms }
 import ./burrow
-import ./family { Family }
+import ./family
 import ./game
 import ./pair { Pair }
-import ./speed
+import ./wording
 
 pub view Prompt() {
   <div class="prompt">
@@ -60,7 +60,7 @@ view RestingWords() {
     </p>
   } else if game.badgers.is_finished() {
     <h2>"The family has finished digging"</h2>
-    <p>{final_result(game.badgers)}</p>
+    <p>{wording.closing_sentence(game.badgers)}</p>
   } else if game.badgers.is_between_rounds() {
     <h2>"Generation {game.generation} has dug a new room"</h2>
     <p>
@@ -84,25 +84,11 @@ view RestingButtons() {
   }
 }
 
-fn final_result(badgers: Family) -> Text {
-  answers = badgers.all_judged()
-  score = "{speed.correct_count(answers)} of {answers.size} right"
-  match badgers.reading() {
-    :measured(found) => {
-      hedge = if speed.is_rough(found) { "roughly " } else { "" }
-      "{score}, turning burrows at {hedge}{speed.degrees_per_second(found).with_commas()} degrees a second."
-    }
-    :near_chance => "{score}, which is too near chance to give a speed."
-    :too_few_matches => "{score}, but a speed needs three matching pairs answered correctly."
-    :no_rise | :too_few => "{score}, but with no clear slope to give a speed."
-  }
-}
-
 view CopyResult() {
   var label = "Copy my result"
 
   fn copy_result() {
-    text = "Same Burrow or Mirror: {final_result(game.badgers)}"
+    text = "Same Burrow or Mirror: {wording.closing_sentence(game.badgers)}"
     @label = if await Clipboard.write(text) { "Copied" } else { "Couldn't copy" }
   }
 

@@ -177,16 +177,3 @@ pub proof fn a_rough_slope_has_few_dots_or_is_under_three_errors(
   require found.is_of(points)
   claim is_rough(found) == (trend.count(points) < 7 or trend.lead_over(3, points) < 0)
 }
-
-pub fn headline(reading: Reading) -> Text {
-  match reading {
-    :too_few => "Not yet"
-    :near_chance => "Near chance"
-    :too_few_matches => "Too few matches"
-    :no_rise => "No clear slope"
-    :measured(found) => {
-      hedge = if is_rough(found) { "Roughly " } else { "" }
-      "{hedge}{degrees_per_second(found).with_commas()}°/s"
-    }
-  }
-}

@@ -2,6 +2,7 @@ import ./answer { Answer, Milliseconds }
 import ./made_up { flat, mixed_answers, reading_of, round_a, scattered_answers, steady_answers }
 import ./pair { Degrees }
 import ./speed_range
+import ./wording { headline }
 
 fn speed_of(answers: [Answer]) -> Int? {
   :measured(found) = reading_of(answers) else return none

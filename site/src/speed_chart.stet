@@ -6,6 +6,7 @@ import ./family { Family }
 import ./speed
 import ./speed_range
 import ./trend { Trend }
+import ./wording
 
 // The edges of the plot, in a drawing that's 360 by 270. Its left edge depends on its labels.
 const right = 354.0
@@ -17,7 +18,7 @@ const speed_steps = 4
 data Dot { key generation: Generation, found: Trend }
 
 fn Dot.describe(self) -> Text {
-  reading = speed.headline(:measured(@found))
+  reading = wording.headline(:measured(@found))
   "{burrow.room_count(@generation)} rooms: {reading}, {speed_range.of(@found).describe()}"
 }
 
