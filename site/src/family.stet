@@ -219,7 +219,7 @@ pub proof fn mirrors_and_misses_move_nothing(family: Family, other: Family) {
   }
 
   prove every generation: Generation {
-    speed.count_and_fit_alike(family.judged_in(generation), other.judged_in(generation))
+    lapse.same_score_and_fitted_answers(family.judged_in(generation), other.judged_in(generation))
   } by {
     lapse.mirrors_and_misses_change_no_fit(
       family.answers_in(generation),

@@ -1,6 +1,5 @@
 // Finds the answers that took so long that the player must have looked away.
 import ./answer { Answer }
-import ./speed
 
 part proofs/lapse
 
@@ -46,24 +45,6 @@ spec fn is_over_three_medians(ms: Int, in_order: [Int]) -> Bool {
     ms > 3 * in_order[half]
   } else {
     half > 0 and 2 * ms > 3 * (in_order[half - 1] + in_order[half])
-  }
-}
-
-// However long a mirror pair or a miss took, the same correct matching pairs are lapses.
-pub proof fn mirrors_and_misses_change_no_fit(home: [Answer], other: [Answer]) {
-  require differ_only_in_mirrors_and_misses(home, other)
-  claim speed.count_and_fit_alike(judge(home), judge(other))
-
-  have_the_same_matches(home, other)
-}
-
-pub spec fn differ_only_in_mirrors_and_misses(answers: [Answer], others: [Answer]) -> Bool {
-  answers.size == others.size and every i, answer in answers {
-    if answer.kind == :mirror or not answer.is_correct {
-      others[i].kind == answer.kind and others[i].is_correct == answer.is_correct
-    } else {
-      others[i] == answer
-    }
   }
 }
 

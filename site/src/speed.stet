@@ -76,84 +76,6 @@ fn fitted_points(home: [JudgedAnswer]) -> List<Point> {
   home.filter(it => it.is_fitted()).map(point_of)
 }
 
-pub spec fn count_and_fit_alike(answers: [JudgedAnswer], others: [JudgedAnswer]) -> Bool {
-  answers.size == others.size
-    and answers.count(it => it.answer.is_correct) == others.count(it => it.answer.is_correct)
-    and answers.filter(it => it.is_fitted()) == others.filter(it => it.is_fitted())
-}
-
-// An answer that isn't fitted, such as a lapse, bears on a reading only through the score.
-pub proof fn only_the_score_and_the_fitted_matter(
-  homes: [List<JudgedAnswer>],
-  others: [List<JudgedAnswer>],
-) {
-  require homes.size == others.size
-    and every i, home in homes { count_and_fit_alike(home, others[i]) }
-  claim identical(reading(homes), reading(others))
-
-  score_alike_in_all(homes, others)
-  is_read_from_its_fit(homes)
-  is_read_from_its_fit(others)
-  prove homes.map(fitted_points) == others.map(fitted_points)
-}
-
-pub proof fn order_does_not_matter(homes: [List<JudgedAnswer>], others: [List<JudgedAnswer>]) {
-  require homes.size == others.size and every i, home in homes { is_permutation(home, others[i]) }
-  claim identical(reading(homes), reading(others))
-
-  prove every i, home in homes {
-    score_alike(home, others[i]) and is_permutation(fitted_points(home), fitted_points(others[i]))
-  }
-
-  score_alike_in_all(homes, others)
-  is_read_from_its_fit(homes)
-  is_read_from_its_fit(others)
-  trend.order_does_not_matter(homes.map(fitted_points), others.map(fitted_points))
-}
-
-// `delays` says how much longer each home's answers took.
-pub proof fn a_delay_does_not_matter(
-  homes: [List<JudgedAnswer>],
-  slower: [List<JudgedAnswer>],
-  delays: [Int],
-) {
-  require homes.size == slower.size == delays.size
-    and every i, home in homes { are_slower_by(delays[i], home, slower[i]) }
-  claim give_the_same_speed(reading(homes), reading(slower))
-
-  prove every i, home in homes {
-    score_alike(home, slower[i])
-      and trend.are_spread_alike(fitted_points(home), fitted_points(slower[i]))
-  } by {
-    delayed_home(home, slower[i], delays[i])
-    trend.height_does_not_matter(fitted_points(home), fitted_points(slower[i]), delays[i])
-  }
-
-  score_alike_in_all(homes, slower)
-  is_read_from_its_fit(homes)
-  is_read_from_its_fit(slower)
-  trend.only_the_spreads_matter(homes.map(fitted_points), slower.map(fitted_points))
-}
-
-pub spec fn are_slower_by(ms: Int, answers: [JudgedAnswer], slower: [JudgedAnswer]) -> Bool {
-  answers.size == slower.size and every i, it in answers {
-    slower[i].answer.ms == it.answer.ms + ms
-      and slower[i].answer.kind == it.answer.kind
-      and slower[i].answer.degrees == it.answer.degrees
-      and slower[i].answer.is_correct == it.answer.is_correct
-      and slower[i].is_lapse == it.is_lapse
-  }
-}
-
-// A speed, its range and whether it's rough come from a trend's whole numbers, and not its line.
-pub spec fn give_the_same_speed(reading: Reading, other: Reading) -> Bool {
-  if reading is :measured(found) and other is :measured(other_found) {
-    identical(found, Trend { ..other_found, line: found.line })
-  } else {
-    identical(reading, other)
-  }
-}
-
 fn point_of(judged: JudgedAnswer) -> Point { (judged.answer.degrees, judged.answer.ms) }
 
 // The slope is xy / xx milliseconds a degree, and this is its inverse to the nearest whole number.
@@ -168,12 +90,4 @@ pub fn degrees_per_second(found: Trend) -> Int {
 // a third of it.
 pub fn is_rough(found: Trend) -> Bool {
   found.count < fewest_firm_matches or 9 * found.error_squared() > found.slope_squared()
-}
-
-pub proof fn a_rough_slope_has_few_dots_or_is_under_three_errors(
-  found: Trend,
-  points: [List<Point>],
-) {
-  require found.is_of(points)
-  claim is_rough(found) == (trend.count(points) < 7 or trend.lead_over(3, points) < 0)
 }

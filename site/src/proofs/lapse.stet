@@ -1,5 +1,30 @@
-// Lemmas for the claims in lapse.stet.
+// A rule that compares two homes' lapses, and then the lemmas that proofs use.
 part of lapse
+
+// However long a mirror pair or a miss took, the same correct matching pairs are lapses.
+pub proof fn mirrors_and_misses_change_no_fit(home: [Answer], other: [Answer]) {
+  require differ_only_in_mirrors_and_misses(home, other)
+  claim same_score_and_fitted_answers(judge(home), judge(other))
+
+  have_the_same_matches(home, other)
+}
+
+pub spec fn differ_only_in_mirrors_and_misses(answers: [Answer], others: [Answer]) -> Bool {
+  answers.size == others.size and every i, answer in answers {
+    if answer.kind == :mirror or not answer.is_correct {
+      others[i].kind == answer.kind and others[i].is_correct == answer.is_correct
+    } else {
+      others[i] == answer
+    }
+  }
+}
+
+// The score is the same, and the fitted answers are the very same ones, in the same order.
+pub spec fn same_score_and_fitted_answers(answers: [JudgedAnswer], others: [JudgedAnswer]) -> Bool {
+  answers.size == others.size
+    and answers.count(it => it.answer.is_correct) == others.count(it => it.answer.is_correct)
+    and answers.filter(it => it.is_fitted()) == others.filter(it => it.is_fitted())
+}
 
 proof fn most_are_kept(times: [Int], twice_usual: Int?) {
   require twice_usual == twice_median(times) and every ms in times { ms >= 0 }
