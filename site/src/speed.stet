@@ -5,7 +5,7 @@
 // pair match, so its time is left out, and so is a lapse's.
 import ./chance { could_be_guessing, is_near_chance }
 import ./lapse { JudgedAnswer }
-import ./trend { Point, Trend }
+import ./trend { DataPoint, Trend }
 
 part proofs/speed
 
@@ -57,7 +57,7 @@ pub fn reading(homes: [List<JudgedAnswer>]) -> Reading {
   if is_near_chance(correct_count(all), all.size) { return :near_chance }
   if all.count(it => it.is_fitted()) < fewest_matches { return :too_few_matches }
   found = trend.fit(homes.map(fitted_points)) else return :no_rise
-  if found.xy > 0 and found.slope_squared() > found.error_squared() {
+  if found.xy > 0 and found.scaled_slope_squared() > found.scaled_error_squared() {
     :measured(found)
   } else {
     :no_rise
@@ -70,13 +70,13 @@ spec fn matches_among(answers: [JudgedAnswer]) -> [JudgedAnswer] {
   )
 }
 
-fn fitted_points(home: [JudgedAnswer]) -> List<Point> {
+fn fitted_points(home: [JudgedAnswer]) -> List<DataPoint> {
   claim result == matches_among(home).map(it => (Int(it.answer.degrees), Int(it.answer.ms)))
 
   home.filter(it => it.is_fitted()).map(point_of)
 }
 
-fn point_of(judged: JudgedAnswer) -> Point { (judged.answer.degrees, judged.answer.ms) }
+fn point_of(judged: JudgedAnswer) -> DataPoint { (judged.answer.degrees, judged.answer.ms) }
 
 // The slope is xy / xx milliseconds a degree, and this is its inverse to the nearest whole number.
 pub fn degrees_per_second(found: Trend) -> Int {
@@ -89,5 +89,6 @@ pub fn degrees_per_second(found: Trend) -> Int {
 // A speed is rough if its dots are few enough to line up by luck, or if its standard error is over
 // a third of it.
 pub fn is_rough(found: Trend) -> Bool {
-  found.count < fewest_firm_matches or 9 * found.error_squared() > found.slope_squared()
+  found.count < fewest_firm_matches
+    or 9 * found.scaled_error_squared() > found.scaled_slope_squared()
 }

@@ -9,7 +9,7 @@ pub data SpeedRange { low: i128, high: i128 }
 pub fn of(found: Trend) -> SpeedRange {
   // Otherwise the slope less its error isn't a rise, and has no speed.
   require found.freedom >= 1 and found.xx > 0 and found.xy > 0
-  require found.slope_squared() > found.error_squared()
+  require found.scaled_slope_squared() > found.scaled_error_squared()
   claim is_nearest(found, 1, result.low) and is_nearest(found, -1, result.high)
 
   SpeedRange { low: nearest_speed(found, 1), high: nearest_speed(found, -1) }
@@ -67,8 +67,9 @@ fn rounds_to_at_least(found: Trend, errors: Int, speed: i128) -> Bool {
   halves = Integer.from_i128(2 * speed - 1)
   gap = Integer.from_int(2000 * found.xx).sub(halves.mul_int(found.xy))
   lead = gap.mul_int(found.freedom).mul(gap.abs())
-  margin =
-    halves.mul_int(errors * errors.abs()).mul(halves).mul(Integer.from_i128(found.error_squared()))
+  margin = halves.mul_int(errors * errors.abs())
+    .mul(halves)
+    .mul(Integer.from_i128(found.scaled_error_squared()))
   prove gap.value() == 2000 * found.xx - (2 * speed - 1) * found.xy
   prove lead.value() == found.freedom * gap.value() * gap.value().abs()
   prove margin.value()

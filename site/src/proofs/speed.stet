@@ -77,7 +77,7 @@ pub spec fn give_the_same_speed(reading: Reading, other: Reading) -> Bool {
 
 pub proof fn a_rough_slope_has_few_dots_or_is_under_three_errors(
   found: Trend,
-  points: [List<Point>],
+  points: [List<DataPoint>],
 ) {
   require found.is_of(points)
   claim is_rough(found) == (trend.count(points) < 7 or trend.lead_over(3, points) < 0)
