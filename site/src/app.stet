@@ -96,7 +96,7 @@ view Game() {
           if example.is_playing { {example.caption} } else { {@caption} }
         </p>
       </Stage>
-      <Progress round={game.round} answers={game.badgers.answers_of(game.round)}/>
+      <Progress round={game.round} answers={game.badgers.answers_in_round(game.round)}/>
       <Prompt/>
       <GoingBack/>
     </section>
@@ -119,7 +119,7 @@ view Header() {
     <button
       class="ghost"
       aria-label="New family"
-      disabled={game.badgers.answers.is_empty()}
+      disabled={game.badgers.first_round_answers.is_empty()}
       on.click={game.start_over()}
     >
       <Icon name={icons.rotate_ccw}/><span class="wide-only">"New family"</span>

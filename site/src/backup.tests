@@ -77,7 +77,8 @@ test "a save that has moved on isn't put back, whether its backup is behind or c
   newer = family_with(each(round_a() + round_a(), []), seed: 7)
   player.tab.store(:local, "family", json.encode(newer), is_heard: false)
   player.tab.reload()
-  expect player.saved() == newer and player.tab.count(css(".graph circle")) == newer.answers.size
+  expect player.saved() == newer
+    and player.tab.count(css(".graph circle")) == newer.first_round_answers.size
 }
 
 test "an answer outlasts a killed browser whose clock has been set back" {
@@ -86,5 +87,5 @@ test "an answer outlasts a killed browser whose clock has been set back" {
   stored_before = player.local_storage()
   player.answer(:same)
   wait(2s)
-  expect player.reopened_with(stored_before).saved().answers.size == 9
+  expect player.reopened_with(stored_before).saved().first_round_answers.size == 9
 }

@@ -12,6 +12,9 @@ const widest_span = 3
 
 pub type Generation = Int where 1 <= it <= generation_count
 
+// Every generation, and so every home, oldest first.
+pub const generations: List<Generation> = [1, 2, 3, 4, 5, 6]
+
 pub fn room_count(generation: Generation) -> Int { first_room_count + generation - 1 }
 
 // The rooms are in the order that they were dug, and a tunnel joins every two that touch.

@@ -4,7 +4,7 @@ import json { Json }
 import random
 
 import ./answer { Answer, Milliseconds }
-import ./burrow { Burrow, Generation, generation_count }
+import ./burrow { Burrow, Generation, generation_count, generations }
 import ./chance
 import ./lapse { JudgedAnswer }
 import ./pair { Degrees, Kind, Pair }
@@ -16,8 +16,6 @@ part proofs/family
 // another's.
 const angles: List<Degrees> = [20, 40, 60, 80, 100, 120, 140, 160]
 
-pub const generations: List<Generation> = [1, 2, 3, 4, 5, 6]
-
 pub const pairs_per_round = angles.size
 pub const pair_count = generation_count * pairs_per_round
 pub const rounds_per_home = 4
@@ -28,28 +26,27 @@ pub data Round { generation: Generation, number: Int } where 1 <= number <= roun
 pub data LaterAnswer { generation: Generation, answer: Answer }
 pub LaterAnswer is Json
 
-// `answers` has just the first rounds, and `later` has the answers from going back. `visiting` is
-// the home that the player has gone back to. `pairs_dealt` also counts the pairs that were put away
-// unanswered.
+// `later` has the answers from going back, and `visiting` is the home that the player has gone back
+// to. `pairs_dealt` also counts the pairs that were put away unanswered.
 pub type Family {
   pub readonly seed: u32,
-  pub readonly answers: List<Answer> = [],
+  pub readonly first_round_answers: List<Answer> = [],
   pairs_dealt: u32 = 0,
   pub readonly later: List<LaterAnswer> = [],
   pub readonly visiting: Generation? = none,
 }
-  claim @answers.size <= pair_count
+  claim @first_round_answers.size <= pair_count
   // A home has three more rounds at most, and none until its first is done.
   claim every generation in 1..=6 { @later.count(it => it.generation == generation) <= 24 }
-  claim every it in @later { 8 * it.generation <= @answers.size }
+  claim every it in @later { 8 * it.generation <= @first_round_answers.size }
   // A visit never interrupts a first round, and is to a home that has room for another answer.
   claim if @visiting is some(visited) {
-    @answers.size % 8 == 0
-      and 8 * visited <= @answers.size
+    @first_round_answers.size % 8 == 0
+      and 8 * visited <= @first_round_answers.size
       and @later.count(it => it.generation == visited) < 24
   }
 
-pub Family is Json
+pub Family is Json { first_round_answers as "answers" }
 
 // A reload, or another tab, finds each answer as it was kept, with its kind or its lack of one.
 pub proof fn a_save_reads_back(family: Family) {
@@ -58,32 +55,36 @@ pub proof fn a_save_reads_back(family: Family) {
 
 pub fn Family.new(seed: u32) -> Family { Family { seed } }
 
-// A finished game is taken up again for as long as a visit lasts.
-pub fn Family.is_finished(self) -> Bool { @answers.size == pair_count and @visiting is none }
+// Those are the family's own pairs, or the rest of a visit's round.
+pub fn Family.has_pairs_left(self) -> Bool {
+  @first_round_answers.size < pair_count or @visiting is not none
+}
 
 // The youngest generation, which a visit to an older home doesn't change.
 pub fn Family.generation(self) -> Generation {
-  claim if @answers.size < 48 {
-    8 * (result - 1) <= @answers.size < 8 * result
+  claim if @first_round_answers.size < 48 {
+    8 * (result - 1) <= @first_round_answers.size < 8 * result
   } else {
     result == 6
   }
 
-  min(@answers.size / pairs_per_round + 1, generation_count)
+  min(@first_round_answers.size / pairs_per_round + 1, generation_count)
 }
 
 // The round that the next pair belongs to, or the last generation's first if there are no more.
 pub fn Family.round(self) -> Round {
   claim result.generation == (@visiting else @generation())
   claim (result.number > 1) == (@visiting is not none)
-  claim if not @is_finished() { result.number == @answers_in(result.generation).size / 8 + 1 }
+  claim if @has_pairs_left() {
+    result.number == @answers_in_home(result.generation).size / 8 + 1
+  }
 
   generation = @visiting else return Round { generation: @generation(), number: 1 }
-  Round { generation, number: @answers_in(generation).size / pairs_per_round + 1 }
+  Round { generation, number: @answers_in_home(generation).size / pairs_per_round + 1 }
 }
 
 pub fn Family.is_between_rounds(self) -> Bool {
-  @answers.size % pairs_per_round == 0 and @visiting is none
+  @first_round_answers.size % pairs_per_round == 0 and @visiting is none
 }
 
 pub fn Family.home(self, generation: Generation) -> Burrow {
@@ -93,22 +94,24 @@ pub fn Family.home(self, generation: Generation) -> Burrow {
 }
 
 // What the whole game is judged by.
-pub fn Family.all_answers(self) -> List<Answer> { @answers + @later.map(it => it.answer) }
+pub fn Family.all_answers(self) -> List<Answer> {
+  @first_round_answers + @later.map(it => it.answer)
+}
 
 // What one home is judged by, in the order that they were given.
-pub fn Family.answers_in(self, generation: Generation) -> List<Answer> {
+pub fn Family.answers_in_home(self, generation: Generation) -> List<Answer> {
   spec earlier = 8 * (generation - 1)
-  spec first = min(max(@answers.size - earlier, 0), 8)
+  spec first = min(max(@first_round_answers.size - earlier, 0), 8)
   claim result.size == first + @later.count(it => it.generation == generation) and result.size <= 32
-  claim every i in 0..first { result[i] == @answers[earlier + i] }
+  claim every i in 0..first { result[i] == @first_round_answers[earlier + i] }
   claim result[first..] == @later.filter(it => it.generation == generation).map(it => it.answer)
 
-  eight_of(@answers, generation)
+  eight_of(@first_round_answers, generation)
     + @later.filter(it => it.generation == generation).map(it => it.answer)
 }
 
-pub fn Family.answers_of(self, round: Round) -> List<Answer> {
-  eight_of(@answers_in(round.generation), round.number)
+pub fn Family.answers_in_round(self, round: Round) -> List<Answer> {
+  eight_of(@answers_in_home(round.generation), round.number)
 }
 
 // The first eight answers, or the second eight, and so on, as far as they've been given.
@@ -121,16 +124,17 @@ fn eight_of(answers: [Answer], nth: Int) -> List<Answer> {
 // never longer than the table of odds in chance.stet.
 pub proof fn the_homes_make_up_the_game(family: Family, answer: Answer) {
   claim copies(family.all_answers(), answer)
-    == generations.sum(generation => copies(family.answers_in(generation), answer))
+    == generations.sum(generation => copies(family.answers_in_home(generation), answer))
   claim family.all_answers().size <= 192
 
   later_answers_split(family.later, answer)
-  first_answers_split(family.answers, answer)
+  first_answers_split(family.first_round_answers, answer)
   prove copies(family.all_answers(), answer)
-    == copies(family.answers, answer) + copies(family.later.map(it => it.answer), answer)
+    == copies(family.first_round_answers, answer)
+      + copies(family.later.map(it => it.answer), answer)
   prove every generation in generations {
-    copies(family.answers_in(generation), answer)
-      == copies(eight_of(family.answers, generation), answer)
+    copies(family.answers_in_home(generation), answer)
+      == copies(eight_of(family.first_round_answers, generation), answer)
         + later_copies(family.later, generation, answer)
   }
 }
@@ -156,9 +160,9 @@ proof fn later_answers_split(later: [LaterAnswer], answer: Answer) {
 }
 
 pub fn Family.judged_in(self, generation: Generation) -> List<JudgedAnswer> {
-  claim answers_among(result) == @answers_in(generation)
+  claim answers_among(result) == @answers_in_home(generation)
 
-  lapse.judge(@answers_in(generation))
+  lapse.judge(@answers_in_home(generation))
 }
 
 // Larger homes take longer, so even in the whole game each answer is judged within its own home.
@@ -208,8 +212,8 @@ pub fn Family.reading(self) -> Reading {
 pub proof fn mirrors_and_misses_move_nothing(family: Family, other: Family) {
   require every generation: Generation {
     lapse.differ_only_in_mirrors_and_misses(
-      family.answers_in(generation),
-      other.answers_in(generation),
+      family.answers_in_home(generation),
+      other.answers_in_home(generation),
     )
   }
 
@@ -222,8 +226,8 @@ pub proof fn mirrors_and_misses_move_nothing(family: Family, other: Family) {
     lapse.same_score_and_fitted_answers(family.judged_in(generation), other.judged_in(generation))
   } by {
     lapse.mirrors_and_misses_change_no_fit(
-      family.answers_in(generation),
-      other.answers_in(generation),
+      family.answers_in_home(generation),
+      other.answers_in_home(generation),
     )
   }
 
@@ -269,10 +273,10 @@ pub proof fn no_lapse_means_no_change(family: Family) {
   require family.all_judged().all(it => not it.is_lapse)
   claim identical(
     family.reading(),
-    speed.reading(generations.map(generation => family.answers_in(generation).map(unjudged))),
+    speed.reading(generations.map(generation => family.answers_in_home(generation).map(unjudged))),
   )
   claim every generation: Generation {
-    family.judged_in(generation) == family.answers_in(generation).map(unjudged)
+    family.judged_in(generation) == family.answers_in_home(generation).map(unjudged)
   }
 }
 
@@ -295,15 +299,17 @@ pub fn Family.reading_in(self, generation: Generation) -> Reading {
 }
 
 fn Family.is_full(self, generation: Generation) -> Bool {
-  @answers_in(generation).size == rounds_per_home * pairs_per_round
+  @answers_in_home(generation).size == rounds_per_home * pairs_per_round
 }
 
 pub fn Family.can_go_back(self, generation: Generation) -> Bool {
   claim result
-    == (@visiting is none and @answers.size % 8 == 0 and 8 <= @answers_in(generation).size < 32)
+    == (@visiting is none
+      and @first_round_answers.size % 8 == 0
+      and 8 <= @answers_in_home(generation).size < 32)
 
   @is_between_rounds()
-    and generation * pairs_per_round <= @answers.size
+    and generation * pairs_per_round <= @first_round_answers.size
     and not @is_full(generation)
 }
 
@@ -324,17 +330,18 @@ pub fn Family.matches_in(self, generation: Generation) -> Int {
 // The home that a finished game knows least about, of those that can take another round.
 pub fn Family.suggested_home(self) -> Generation? {
   claim (result is not none)
-    == (@is_finished() and any generation: Generation { @answers_in(generation).size < 32 })
+    == (not @has_pairs_left()
+      and any generation: Generation { @answers_in_home(generation).size < 32 })
   claim if result is some(home) {
     @can_go_back(home) and every other: Generation {
-      if other != home and @answers_in(other).size < 32 {
+      if other != home and @answers_in_home(other).size < 32 {
         @matches_in(home) < @matches_in(other)
           or (@matches_in(home) == @matches_in(other) and home < other)
       }
     }
   }
 
-  if not @is_finished() { return none }
+  if @has_pairs_left() { return none }
   @homes_to_go_back_to().min_by(generation => (@matches_in(generation), generation))
 }
 
@@ -357,19 +364,19 @@ pub fn Family.leave(edit self) {
 
 // A pair that waits for its answer, and the game as it stood once that pair had been dealt.
 pub type Question { pub readonly pair: Pair, pub readonly game: Family }
-  claim @game.answers.size < 48 or @game.visiting is not none
+  claim @game.first_round_answers.size < 48 or @game.visiting is not none
   claim @pair.left.burrow == @game.home(@game.round().generation)
   claim @pair.left.burrow.rooms.size == 4 + (@game.visiting else @game.generation())
 
 // Every call deals a fresh pair, so there's nothing to gain by pausing or reloading to think. A
 // coin picks its kind, since with equal shares of each the last few could be known by counting.
 pub fn Family.deal(edit self) -> Question? {
-  claim (result is none) == (@answers.size == 48 and @visiting is none)
-  claim @seed == old @seed and @answers == old @answers
+  claim (result is none) == (@first_round_answers.size == 48 and @visiting is none)
+  claim @seed == old @seed and @first_round_answers == old @first_round_answers
   claim @later == old @later and @visiting == old @visiting
   claim if result is some(asked) { asked.game == self and @pairs_dealt != old @pairs_dealt }
 
-  if @is_finished() { return none }
+  if not @has_pairs_left() { return none }
   var rng = random.stream(@seed, generation_count + 1 + Int(@pairs_dealt))
   @pairs_dealt = @pairs_dealt +% 1
   kind = if rng.chance(0.5) { Kind.same } else { Kind.mirror }
@@ -382,7 +389,7 @@ pub fn Family.deal(edit self) -> Question? {
 fn Family.next_angle(self) -> Degrees {
   round = @round()
   var rng = random.stream(@seed, round.generation - (generation_count + 1) * (round.number - 1))
-  rng.sample(angles, angles.size)[@answers_of(round).size]
+  rng.sample(angles, angles.size)[@answers_in_round(round).size]
 }
 
 // Marks an answer and keeps it, unless the game has moved on since the question was asked, as it
@@ -402,16 +409,18 @@ pub fn Family.record(edit self, asked: Question, said: Kind, ms: Milliseconds) -
   // pairs.
   claim if result is some(given) {
     if old @visiting is some(generation) {
-      @answers == old @answers
+      @first_round_answers == old @first_round_answers
         and @later == old @later + [LaterAnswer { generation, answer: given }]
     } else {
-      @answers == old @answers + [given] and @later == old @later and @visiting is none
+      @first_round_answers == old @first_round_answers + [given]
+        and @later == old @later
+        and @visiting is none
     }
   }
 
   // A visit lasts to the end of its round, and no longer.
   claim if result is not none and old @visiting is some(generation) {
-    @visiting == if @answers_in(generation).size % 8 == 0 { none } else { some(generation) }
+    @visiting == if @answers_in_home(generation).size % 8 == 0 { none } else { some(generation) }
   }
 
   // An answer counts once, for the home whose casts were shown and for no other.
@@ -420,9 +429,9 @@ pub fn Family.record(edit self, asked: Question, said: Kind, ms: Milliseconds) -
   claim if result is some(given) {
     every generation: Generation {
       if asked.pair.left.burrow.rooms.size == 4 + generation {
-        @answers_in(generation) == (old self).answers_in(generation) + [given]
+        @answers_in_home(generation) == (old self).answers_in_home(generation) + [given]
       } else {
-        @answers_in(generation) == (old self).answers_in(generation)
+        @answers_in_home(generation) == (old self).answers_in_home(generation)
       }
     }
   }
@@ -435,14 +444,14 @@ pub fn Family.record(edit self, asked: Question, said: Kind, ms: Milliseconds) -
 }
 
 fn Family.keep(edit self, given: Answer) {
-  require not @is_finished()
+  require @has_pairs_left()
   spec home = old (@visiting else @generation())
-  claim @answers_in(home) == (old self).answers_in(home) + [given]
+  claim @answers_in_home(home) == (old self).answers_in_home(home) + [given]
   claim every other: Generation {
-    other == home or @answers_in(other) == (old self).answers_in(other)
+    other == home or @answers_in_home(other) == (old self).answers_in_home(other)
   }
 
-  generation = @visiting else return @answers.push(given)
-  if @answers_of(@round()).size == pairs_per_round - 1 { @visiting = none }
+  generation = @visiting else return @first_round_answers.push(given)
+  if @answers_in_round(@round()).size == pairs_per_round - 1 { @visiting = none }
   @later.push(LaterAnswer { generation, answer: given })
 }

@@ -17,25 +17,27 @@ fn Family.answer(edit self) {
 test "every eighth answer brings a generation with one more room" {
   var family = Family(5)
   for number in 0..48 {
-    expect not family.is_finished()
+    expect family.has_pairs_left()
     asked = family.ask()
     expect asked.pair.left.burrow.rooms.size == 5 + number / 8
     expect family.record(asked, :same, 1000) is not none
     expect family.record(asked, :same, 1000) is none
   }
 
-  expect family.is_finished() and family.generation() == 6
-  expect family.deal() is none and family.answers.size == 48
+  expect not family.has_pairs_left() and family.generation() == 6
+  expect family.deal() is none and family.first_round_answers.size == 48
 }
 
 test "each generation asks about every angle, in an order of its own" {
   var family = Family(5)
   for _ in 0..19 { family.answer() }
-  (first, second) =
-    (family.answers_in(1).map(it => it.degrees), family.answers_in(2).map(it => it.degrees))
+  (first, second) = (
+    family.answers_in_home(1).map(it => it.degrees),
+    family.answers_in_home(2).map(it => it.degrees),
+  )
   expect first.sorted() == angles and second.sorted() == angles and first != second
-  expect family.answers_in(3).map(it => it.ms) == [1016, 1017, 1018]
-  expect family.answers_in(4).is_empty()
+  expect family.answers_in_home(3).map(it => it.ms) == [1016, 1017, 1018]
+  expect family.answers_in_home(4).is_empty()
 }
 
 test "a pair that's put away doesn't come back, and about half of all pairs are mirrors" {
@@ -73,7 +75,7 @@ test "no habit of guessing does better than a coin" {
   var kinds = List<Kind>()
   for seed in 0..50 {
     var family = Family(u32(seed))
-    while not family.is_finished() {
+    while family.has_pairs_left() {
       kinds.push(family.ask().pair.kind)
       family.answer()
     }
@@ -110,7 +112,7 @@ test "going back is offered between rounds, for the homes whose first round is d
 
 test "a home takes three more rounds, each at every angle in an order of its own, and is then full" {
   var family = after(48)
-  var orders = Set.of([family.answers_in(3).map(it => it.degrees)])
+  var orders = Set.of([family.answers_in_home(3).map(it => it.degrees)])
   for number in 2..=4 {
     round = Round { generation: 3, number }
     expect family.go_back(3)
@@ -119,13 +121,13 @@ test "a home takes three more rounds, each at every angle in an order of its own
       family.answer()
     }
 
-    order = family.answers_of(round).map(it => it.degrees)
-    expect family.is_finished() and order.sorted() == angles
+    order = family.answers_in_round(round).map(it => it.degrees)
+    expect not family.has_pairs_left() and order.sorted() == angles
     orders.add(order)
   }
 
-  expect orders.size == 4 and family.answers == after(48).answers
-  expect family.answers_in(3).size == 32 and family.homes_to_go_back_to() == [1, 2, 4, 5, 6]
+  expect orders.size == 4 and family.first_round_answers == after(48).first_round_answers
+  expect family.answers_in_home(3).size == 32 and family.homes_to_go_back_to() == [1, 2, 4, 5, 6]
 }
 
 test "a round that was left is finished by the next visit, with the angles that it lacks" {
@@ -144,7 +146,7 @@ test "a round that was left is finished by the next visit, with the angles that 
   expect family.go_back(2)
   for _ in done..8 { family.answer() }
   expect family.is_between_rounds() and family.generation() == 4
-  expect family.answers_in(2)[8..].map(it => it.degrees).sorted() == angles
+  expect family.answers_in_home(2)[8..].map(it => it.degrees).sorted() == angles
 }
 
 test "a game that was saved before going back opens as it was, with the same angles to come" {
@@ -152,7 +154,7 @@ test "a game that was saved before going back opens as it was, with the same ang
     else panic("an old save can be read")
   expect family == Family { seed: 12, pairs_dealt: 3 }
   for _ in 0..16 { family.answer() }
-  expect family.answers.map(it => it.degrees)
+  expect family.first_round_answers.map(it => it.degrees)
     == [40, 100, 120, 20, 60, 140, 80, 160, 120, 160, 140, 100, 40, 80, 60, 20]
 }
 
@@ -166,7 +168,7 @@ test "a save isn't read if it has a visit or a later answer that no game could h
     (16, 2, 0, "3", false),
     (17, 2, 0, "2", false),
   )
-  answers = after(own).answers
+  answers = after(own).first_round_answers
   later = json.encode(List.filled(count, LaterAnswer { generation, answer: answers[0] }))
   text =
     "\{\"seed\":5,\"answers\":{json.encode(answers)},\"later\":{later},\"visiting\":{visiting}}"
@@ -203,10 +205,10 @@ test "any mix of play, visits and reloads keeps each answer once, in its own hom
         family = json.try_decode<Family>(json.encode(family)) else panic("a save reads back")
     }
 
-    expect family.visiting == visited and family.answers.size == own
+    expect family.visiting == visited and family.first_round_answers.size == own
     expect family.all_answers().map(it => Int(it.ms)).sorted() == homes.flat_map(it => it).sorted()
     for i, times in homes {
-      expect family.answers_in(i + 1).map(it => Int(it.ms)) == times
+      expect family.answers_in_home(i + 1).map(it => Int(it.ms)) == times
     }
   }
 }
@@ -219,7 +221,7 @@ test "a whole game's lapses, speeds and counts agree with a model that takes eac
   var rng = random.new(seed), homes = List.filled(6, List<Answer>()), family = Family(5)
   for _ in 0..count {
     _ = family.go_back(rng.below(6) + 1)
-    if family.is_finished() { continue }
+    if not family.has_pairs_left() { continue }
     home = family.round().generation
     degrees = rng.below(181)
     given = Answer {
@@ -263,7 +265,7 @@ test "the whole game's speed is the slope that parallel lines through its homes 
   shares = List.filled_by(6, _ => rng.float().powi(2))
   for _ in 0..8 + Int(count) {
     _ = family.go_back(rng.below(6) + 1)
-    if family.is_finished() { continue }
+    if not family.has_pairs_left() { continue }
     (home, degrees) = (family.round().generation - 1, rng.below(181))
     kind = if rng.chance(shares[home]) { Kind.same } else { Kind.mirror }
     ms = starts[home] + 15 * degrees + rng.below(3000)

@@ -87,7 +87,7 @@ task back_up {
 pub fn go_on() {
   if @phase is :hanging_up | :asking(_, _) { return }
   has_ended_round = @phase is :settling(_, _) and @badgers.is_between_rounds()
-  if has_ended_round or @badgers.is_finished() { rest() } else { ask() }
+  if has_ended_round or not @badgers.has_pairs_left() { rest() } else { ask() }
 }
 
 pub fn go_back(generation: Generation) {

@@ -23,9 +23,10 @@ test "each button and key is judged against the pair, and timed from when it app
       player.tab.press(if said == :same { "s" } else { "m" })
     }
 
-    given = player.saved().answers[round]
+    given = player.saved().first_round_answers[round]
     expect given.is_correct == (said == dealt.kind) and given.degrees == dealt.degrees()
-    expect player.saved().answers.map(answer => answer.kind) == kinds.map(kind => some(kind))
+    expect player.saved().first_round_answers.map(answer => answer.kind)
+      == kinds.map(kind => some(kind))
 
     // The clock starts at the next frame, and these tests have one every 100 ms.
     expect 0 <= 1000 + 300 * round - given.ms <= 100
@@ -79,10 +80,10 @@ test "presses that are early, held down or repeated don't count" {
   player.tab.key_repeat("s")
   player.tab.key_up("s")
   player.tab.press("space")
-  expect player.heading() == question_heading and player.saved().answers.is_empty()
+  expect player.heading() == question_heading and player.saved().first_round_answers.is_empty()
   player.tab.press("m")
   player.tab.press("s")
-  expect player.saved().answers.size == 1
+  expect player.saved().first_round_answers.size == 1
 }
 
 test "an answer counts from a fifth of a second up to 45 seconds" {
@@ -93,7 +94,7 @@ test "an answer counts from a fifth of a second up to 45 seconds" {
   player.call_pair()
   wait(1ms * ms)
   player.tab.press("s")
-  times = player.saved().answers[1..].map(answer => answer.ms)
+  times = player.saved().first_round_answers[1..].map(answer => answer.ms)
   if counts { expect times is [time] and 0 <= ms - time <= 10 } else { expect times.is_empty() }
   expect (player.words() == time_ran_out) == (ms > 45_000)
 }
@@ -108,7 +109,7 @@ test "a slow answer gets its usual verdict, is saved, and fills its place in its
   expect player.rows()[0] == "5 rooms 8 of 8 Roughly 50°/s"
   player.tab.click("Next")
   expect player.heading() == "Generation 2 has dug a new room"
-  expect player.saved().answers[7].ms == 30_000
+  expect player.saved().first_round_answers[7].ms == 30_000
 }
 
 test "a press just as a later pair appears is ignored too" {
@@ -119,7 +120,7 @@ test "a press just as a later pair appears is ignored too" {
   player.call_pair()
   expect player.heading() == question_heading and not player.tab.is_disabled("Same")
   player.tab.press("s")
-  expect player.saved().answers.size == 1
+  expect player.saved().first_round_answers.size == 1
 }
 
 test "where a shortcut changes a pair's angle, the true one is what's recorded" {
@@ -136,7 +137,8 @@ test "where a shortcut changes a pair's angle, the true one is what's recorded" 
 
   wait(1s)
   player.tab.press("s")
-  expect dealt.degrees() % 20 != 0 and player.saved().answers[7].degrees == dealt.degrees()
+  expect dealt.degrees() % 20 != 0
+    and player.saved().first_round_answers[7].degrees == dealt.degrees()
 }
 
 test "two tabs that play at once take turns, and no answer is lost or counted twice" {
@@ -148,13 +150,13 @@ test "two tabs that play at once take turns, and no answer is lost or counted tw
   wait(2s)
   player.tab.press("s")
   other.tab.press("s")
-  expect player.saved().answers.size == 2 and other.heading() == "Paused"
+  expect player.saved().first_round_answers.size == 2 and other.heading() == "Paused"
 
   other.call_pair()
   wait(1s)
   player.tab.press("s")
   other.tab.press("s")
-  expect player.saved().answers.size == 3 and player.heading() == "Paused"
+  expect player.saved().first_round_answers.size == 3 and player.heading() == "Paused"
   expect player.rows() == other.rows()
 }
 
@@ -178,7 +180,7 @@ test "each pair's kind outlasts reloads and another tab's saves, and an old answ
   }
 
   expect kinds.has(some(:same)) and kinds.has(some(:mirror))
-  expect players[0].saved().answers.map(answer => answer.kind) == kinds
+  expect players[0].saved().first_round_answers.map(answer => answer.kind) == kinds
 }
 
 test "an answer doesn't go into a family that another tab has just started" {
@@ -226,11 +228,11 @@ test "an interrupted pair is put away, and the next is timed afresh" {
 
   player.tab.press("s")
   expect player.heading() == if interruption == :walked_away { "Time ran out" } else { "Paused" }
-  expect player.saved().answers.size == 1
+  expect player.saved().first_round_answers.size == 1
   player.call_pair()
   wait(2s)
   player.tab.press("s")
-  expect 1900 <= player.saved().answers[1].ms <= 2000
+  expect 1900 <= player.saved().first_round_answers[1].ms <= 2000
 }
 
 const time_ran_out: List<Text> = [

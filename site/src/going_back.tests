@@ -79,7 +79,7 @@ test "a visit from a new room comes back to it, and leaves that generation all o
   player.call_pair()
   tab.press("escape")
   expect player.heading() == "Paused" and player.offers().is_empty() and not tab.is_visible("Leave")
-  expect player.saved().answers.size == 17
+  expect player.saved().first_round_answers.size == 17
 }
 
 test "a visit outlasts a reload, and one that's left is finished with the angles that it lacks" {
@@ -218,7 +218,8 @@ test "another tab follows a visit, and answers from both at once count once, for
   wait(2s)
   player.tab.press("s")
   other.tab.press("s")
-  expect player.saved().later.map(it => it.generation) == [1] and player.saved().answers.size == 16
+  expect player.saved().later.map(it => it.generation) == [1]
+    and player.saved().first_round_answers.size == 16
   expect player.rows() == other.rows() and other.strip().1 == 1
 
   // The pair that's up in one tab is put away when the other leaves.

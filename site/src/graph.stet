@@ -38,7 +38,7 @@ pub view Graph(badgers: Family, chosen: Generation?) {
     <clipPath id="plot">
       <rect x={left} y={top} width={right - left} height={bottom - top}/>
     </clipPath>
-    for generation in 1..=burrow.generation_count {
+    for generation in burrow.generations {
       if chosen is none or chosen == generation {
         answers = badgers.judged_in(generation)
         <g class="generation-{generation}" class.among-all={chosen is none}>

@@ -66,7 +66,7 @@ view Generations(badgers: Family, edit chosen: Generation?) {
     data_table.column("score", "Right", sortable: false, numeric: true),
     data_table.column("speed", "Speed", sortable: false, numeric: true),
   ]
-  live rows = List.filled_by(burrow.generation_count, i => row_for(badgers, i + 1))
+  live rows = burrow.generations.map(generation => row_for(badgers, generation))
   live table = data_table.table(@rows, row => "{row.generation}", @columns)
 
   <data_table.Table table={@table} label="Generations" cards={false}>
@@ -76,7 +76,7 @@ view Generations(badgers: Family, edit chosen: Generation?) {
         <button
           class="small"
           aria-pressed={is_chosen}
-          disabled={badgers.answers_in(row.generation).is_empty()}
+          disabled={badgers.answers_in_home(row.generation).is_empty()}
           on.click={@chosen = if is_chosen { none } else { row.generation }}
         >
           <span class="swatch generation-{row.generation}"></span>

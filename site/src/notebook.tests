@@ -290,7 +290,7 @@ test "one answer of 30 s doesn't spoil a game, before a reload or after it" {
     tab.click("6 rooms")
     expect not player.reason().contains("lapse")
     expect player.axis_end() == "4 s" and player.triangles().is_empty()
-    expect player.saved().answers == answers
+    expect player.saved().first_round_answers == answers
     tab.reload()
   }
 }

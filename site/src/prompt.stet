@@ -52,13 +52,13 @@ view Unsaved() {
 }
 
 view RestingWords() {
-  if game.badgers.answers.is_empty() {
+  if game.badgers.first_round_answers.is_empty() {
     <h2>"How fast can your mind turn a burrow?"</h2>
     <p>
       "Say whether two plaster casts are the same burrow turned around, or mirror images. "
       "There are {family.pair_count} pairs, and your place is kept."
     </p>
-  } else if game.badgers.is_finished() {
+  } else if not game.badgers.has_pairs_left() {
     <h2>"The family has finished digging"</h2>
     <p>{wording.closing_sentence(game.badgers)}</p>
   } else if game.badgers.is_between_rounds() {
@@ -73,9 +73,9 @@ view RestingWords() {
 }
 
 view RestingButtons() {
-  if game.badgers.answers.is_empty() {
+  if game.badgers.first_round_answers.is_empty() {
     <GoOn label="Start"/>
-  } else if game.badgers.is_finished() {
+  } else if not game.badgers.has_pairs_left() {
     <CopyResult/>
     <button on.click={game.start_over()}>"Play again"</button>
   } else {

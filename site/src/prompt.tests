@@ -105,10 +105,10 @@ test "starting over stops the clock, and asks before it forgets anything" {
   tab.click("New family")
   tab.click("Cancel")
   before = player.saved()
-  expect player.heading() == "Paused" and before.answers.size == 9
+  expect player.heading() == "Paused" and before.first_round_answers.size == 9
   tab.click("New family")
   tab.click("Forget and start over")
-  expect player.saved().answers.is_empty() and player.saved().seed != before.seed
+  expect player.saved().first_round_answers.is_empty() and player.saved().seed != before.seed
   expect tab.is_visible("Start") and tab.count(css("[aria-pressed=true]")) == 0
 }
 
@@ -118,5 +118,5 @@ test "a double click on an answer doesn't skip the settling" {
   wait(1s)
   player.tab.point_at("Mirror", 20.0, 20.0)
   player.tab.double_click("Mirror")
-  expect player.tab.is_visible("Next") and player.saved().answers.size == 1
+  expect player.tab.is_visible("Next") and player.saved().first_round_answers.size == 1
 }

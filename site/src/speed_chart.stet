@@ -24,7 +24,7 @@ fn Dot.describe(self) -> Text {
 
 fn dots_of(badgers: Family) -> List<Dot> {
   var dots = List<Dot>()
-  for generation in family.generations {
+  for generation in burrow.generations {
     if badgers.reading_in(generation) is :measured(found) { dots.push(Dot { generation, found }) }
   }
 
@@ -103,7 +103,7 @@ view Axes(scale: Scale, has_speeds: Bool) {
     if has_speeds {
       <text x={scale.left() - 7.0} y={top - 16.0} text-anchor="end">"°/s"</text>
     }
-    for generation in family.generations {
+    for generation in burrow.generations {
       <text class="rooms" x={scale.x_of(generation)} y={bottom + 17.0} text-anchor="middle">
         "{burrow.room_count(generation)}"
       </text>
@@ -149,7 +149,7 @@ fn why_empty(badgers: Family) -> Text {
     :too_few => "There's nothing to chart yet, since a home's speed takes at least eight answers."
     :near_chance => "There's nothing to chart while the whole game is near chance."
     else => {
-      readings = family.generations.map(generation => badgers.reading_in(generation))
+      readings = burrow.generations.map(generation => badgers.reading_in(generation))
       var reasons = List<Text>()
       if readings.any(it => it is :too_few_matches) { reasons.push("too few matches") }
       if readings.any(it => it is :no_rise) { reasons.push("no clear slope") }

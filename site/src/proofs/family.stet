@@ -2,12 +2,12 @@
 part of family
 
 spec fn home_by_home(family: Family) -> [Answer] {
-  family.answers_in(1)
-    + family.answers_in(2)
-    + family.answers_in(3)
-    + family.answers_in(4)
-    + family.answers_in(5)
-    + family.answers_in(6)
+  family.answers_in_home(1)
+    + family.answers_in_home(2)
+    + family.answers_in_home(3)
+    + family.answers_in_home(4)
+    + family.answers_in_home(5)
+    + family.answers_in_home(6)
 }
 
 proof fn the_homes_reorder_the_game(family: Family) {
