@@ -5,10 +5,7 @@ import random
 
 import ./answer { Answer, Milliseconds }
 import ./burrow { Burrow, Generation, generation_count, generations }
-import ./chance
-import ./lapse { JudgedAnswer }
 import ./pair { Degrees, Kind, Pair }
-import ./speed { Reading }
 
 part proofs/family
 
@@ -120,184 +117,6 @@ fn eight_of(answers: [Answer], nth: Int) -> List<Answer> {
   answers[min(end - pairs_per_round, answers.size)..min(end, answers.size)]
 }
 
-// The whole game is just its six homes together, so no answer is left out or counted twice. It's
-// never longer than the table of odds in chance.stet.
-pub proof fn the_homes_make_up_the_game(family: Family, answer: Answer) {
-  claim copies(family.all_answers(), answer)
-    == generations.sum(generation => copies(family.answers_in_home(generation), answer))
-  claim family.all_answers().size <= 192
-
-  later_answers_split(family.later, answer)
-  first_answers_split(family.first_round_answers, answer)
-  prove copies(family.all_answers(), answer)
-    == copies(family.first_round_answers, answer)
-      + copies(family.later.map(it => it.answer), answer)
-  prove every generation in generations {
-    copies(family.answers_in_home(generation), answer)
-      == copies(eight_of(family.first_round_answers, generation), answer)
-        + later_copies(family.later, generation, answer)
-  }
-}
-
-spec fn copies(answers: [Answer], answer: Answer) -> Int { answers.count(it => it == answer) }
-
-spec fn later_copies(later: [LaterAnswer], generation: Int, answer: Answer) -> Int {
-  copies(later.filter(it => it.generation == generation).map(it => it.answer), answer)
-}
-
-proof fn first_answers_split(answers: [Answer], answer: Answer) {
-  require answers.size <= 48
-  claim copies(answers, answer)
-    == generations.sum(generation => copies(eight_of(answers, generation), answer))
-}
-
-proof fn later_answers_split(later: [LaterAnswer], answer: Answer) {
-  claim later.size == generations.sum(generation => later.count(it => it.generation == generation))
-  claim copies(later.map(it => it.answer), answer)
-    == generations.sum(generation => later_copies(later, generation, answer))
-
-  if later.size > 0 { later_answers_split(later[..later.size - 1], answer) }
-}
-
-pub fn Family.judged_in(self, generation: Generation) -> List<JudgedAnswer> {
-  claim answers_among(result) == @answers_in_home(generation)
-
-  lapse.judge(@answers_in_home(generation))
-}
-
-// Larger homes take longer, so even in the whole game each answer is judged within its own home.
-fn Family.judged_homes(self) -> List<List<JudgedAnswer>> {
-  claim result.size == 6 and every i, home in result { home == @judged_in(i + 1) }
-
-  generations.map(generation => @judged_in(generation))
-}
-
-pub fn Family.all_judged(self) -> List<JudgedAnswer> {
-  claim result
-    == @judged_in(1) + @judged_in(2) + @judged_in(3) + @judged_in(4) + @judged_in(5) + @judged_in(6)
-
-  // A lapse is still an answer.
-  claim is_permutation(answers_among(result), @all_answers())
-
-  judged = @judged_homes().flat_map(home => home)
-  proof six_homes_join(@judged_homes())
-  prove judged
-    == @judged_in(1) + @judged_in(2) + @judged_in(3) + @judged_in(4) + @judged_in(5) + @judged_in(6)
-  prove answers_among(judged) == home_by_home(self)
-  proof the_homes_reorder_the_game(self)
-  judged
-}
-
-spec fn answers_among(judged: [JudgedAnswer]) -> [Answer] { judged.map(it => it.answer) }
-
-pub fn Family.reading(self) -> Reading {
-  spec all = @all_answers()
-  claim identical(result, speed.reading(@judged_homes()))
-
-  // Every answer counts in the test of chance, even a lapse.
-  claim (result is :too_few) == (all.size < 8)
-  claim (result is :near_chance)
-    == (all.size >= 8 and chance.could_be_guessing(all.count(it => it.is_correct), all.size))
-
-  homes = @judged_homes()
-  proof six_homes_join(homes)
-  proof the_homes_reorder_the_game(self)
-  prove answers_among(homes.flat_map(home => home)) == home_by_home(self)
-  proof judging_keeps_the_score(homes.flat_map(home => home), all)
-  speed.reading(homes)
-}
-
-// A player is never told another speed, or shown another line, for having lingered over a mirror
-// pair or a miss, or for the angle that it came at.
-pub proof fn mirrors_and_misses_move_nothing(family: Family, other: Family) {
-  require every generation: Generation {
-    lapse.differ_only_in_mirrors_and_misses(
-      family.answers_in_home(generation),
-      other.answers_in_home(generation),
-    )
-  }
-
-  claim identical(family.reading(), other.reading())
-  claim every generation: Generation {
-    identical(family.reading_in(generation), other.reading_in(generation))
-  }
-
-  prove every generation: Generation {
-    lapse.same_score_and_fitted_answers(family.judged_in(generation), other.judged_in(generation))
-  } by {
-    lapse.mirrors_and_misses_change_no_fit(
-      family.answers_in_home(generation),
-      other.answers_in_home(generation),
-    )
-  }
-
-  // So both games have the same score and the same fitted answers, and a reading uses nothing else.
-  speed.only_the_score_and_the_fitted_matter(family.judged_homes(), other.judged_homes())
-  prove every generation: Generation {
-    identical(
-      speed.reading([family.judged_in(generation)]),
-      speed.reading([other.judged_in(generation)]),
-    )
-  } by {
-    speed.only_the_score_and_the_fitted_matter(
-      [family.judged_in(generation)],
-      [other.judged_in(generation)],
-    )
-  }
-}
-
-// Larger homes take longer, and that's never taken for turning. Adding the same time to all of one
-// home's answers leaves the whole game's speed as it was, so long as the same ones are lapses.
-pub proof fn a_slower_home_moves_no_speed(
-  family: Family,
-  other: Family,
-  home: Generation,
-  ms: Int,
-) {
-  require every generation: Generation {
-    speed.are_slower_by(
-      if generation == home { ms } else { 0 },
-      family.judged_in(generation),
-      other.judged_in(generation),
-    )
-  }
-
-  claim speed.give_the_same_speed(family.reading(), other.reading())
-
-  spec delays = generations.map(generation => if generation == home { ms } else { 0 })
-  speed.a_delay_does_not_matter(family.judged_homes(), other.judged_homes(), delays)
-}
-
-// A game with no lapses reads just as it would if nobody looked for them.
-pub proof fn no_lapse_means_no_change(family: Family) {
-  require family.all_judged().all(it => not it.is_lapse)
-  claim identical(
-    family.reading(),
-    speed.reading(generations.map(generation => family.answers_in_home(generation).map(unjudged))),
-  )
-  claim every generation: Generation {
-    family.judged_in(generation) == family.answers_in_home(generation).map(unjudged)
-  }
-}
-
-fn unjudged(answer: Answer) -> JudgedAnswer { JudgedAnswer { answer, is_lapse: false } }
-
-// Someone who only guesses will have one lucky generation in about one game in five. So no
-// generation has a speed while the game as a whole is near chance.
-pub fn Family.reading_in(self, generation: Generation) -> Reading {
-  claim if @reading() is :near_chance { result is not :measured(_) }
-  claim if result is :measured(_) {
-    not chance.could_be_guessing(@all_answers().count(it => it.is_correct), @all_answers().size)
-  }
-
-  claim if @reading() is not :near_chance {
-    identical(result, speed.reading([@judged_in(generation)]))
-  }
-
-  own = speed.reading([@judged_in(generation)])
-  if own is not :too_few and @reading() is :near_chance { :near_chance } else { own }
-}
-
 fn Family.is_full(self, generation: Generation) -> Bool {
   @answers_in_home(generation).size == rounds_per_home * pairs_per_round
 }
@@ -317,32 +136,6 @@ pub fn Family.homes_to_go_back_to(self) -> List<Generation> {
   claim every generation: Generation { result.has(generation) == @can_go_back(generation) }
 
   generations.filter(generation => @can_go_back(generation))
-}
-
-// How many of a home's answers its speed can be fitted to.
-pub fn Family.matches_in(self, generation: Generation) -> Int {
-  claim result == @judged_in(generation)
-    .count(it => it.answer.is_correct and it.answer.kind != :mirror and not it.is_lapse)
-
-  @judged_in(generation).count(it => it.is_fitted())
-}
-
-// The home that a finished game knows least about, of those that can take another round.
-pub fn Family.suggested_home(self) -> Generation? {
-  claim (result is not none)
-    == (not @has_pairs_left()
-      and any generation: Generation { @answers_in_home(generation).size < 32 })
-  claim if result is some(home) {
-    @can_go_back(home) and every other: Generation {
-      if other != home and @answers_in_home(other).size < 32 {
-        @matches_in(home) < @matches_in(other)
-          or (@matches_in(home) == @matches_in(other) and home < other)
-      }
-    }
-  }
-
-  if @has_pairs_left() { return none }
-  @homes_to_go_back_to().min_by(generation => (@matches_in(generation), generation))
 }
 
 // Starts a visit, unless the game has moved on since it was offered.

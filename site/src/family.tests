@@ -1,7 +1,3 @@
-import ./slow_models { lapses_by_hand, mean_of, parallel_lines }
-import ./speed_range
-import ./trend { Trend }
-
 fn Family.ask(edit self) -> Question { @deal() else panic("the game has pairs left") }
 
 // Moves the game on without the work of dealing a pair.
@@ -13,6 +9,9 @@ fn Family.answer(edit self) {
     is_correct: true,
   })
 }
+
+// Lets other modules' tests give any answer at all, with no pair dealt.
+pub fn give(edit family: Family, given: Answer) { family.keep(given) }
 
 test "every eighth answer brings a generation with one more room" {
   var family = Family(5)
@@ -210,81 +209,5 @@ test "any mix of play, visits and reloads keeps each answer once, in its own hom
     for i, times in homes {
       expect family.answers_in_home(i + 1).map(it => Int(it.ms)) == times
     }
-  }
-}
-
-// Each home is slower than the last, and one answer in eight or so is far slower than the rest.
-test "a whole game's lapses, speeds and counts agree with a model that takes each home alone" (
-  seed: u32,
-  count: u8,
-) {
-  var rng = random.new(seed), homes = List.filled(6, List<Answer>()), family = Family(5)
-  for _ in 0..count {
-    _ = family.go_back(rng.below(6) + 1)
-    if not family.has_pairs_left() { continue }
-    home = family.round().generation
-    degrees = rng.below(181)
-    given = Answer {
-      kind: if rng.chance(0.1) { none } else if rng.chance(0.5) { :same } else { :mirror },
-      degrees,
-      ms: if rng.chance(0.12) { rng.below(45_001) } else { home * (500 + 15 * degrees) },
-      is_correct: rng.chance(0.9),
-    }
-
-    homes[home - 1].push(given)
-    family.keep(given)
-  }
-
-  var fitted = List.filled(6, List<Answer>())
-  for i, home in homes {
-    lapses = lapses_by_hand(home)
-    expect family.judged_in(i + 1).map(it => it.is_lapse) == lapses
-    for at, answer in home {
-      if answer.is_correct and answer.kind != :mirror and not lapses[at] { fitted[i].push(answer) }
-    }
-
-    expect family.matches_in(i + 1) == fitted[i].size
-    if family.reading_in(i + 1) is :measured(found) { expect found == fit_of([fitted[i]]) }
-  }
-
-  if family.reading() is :measured(found) { expect found == fit_of(fitted) }
-}
-
-fn fit_of(homes: [List<Answer>]) -> Trend? {
-  trend.fit(homes.map(home => home.map(it => (Int(it.degrees), Int(it.ms)))))
-}
-
-// Each home has its own time to see and press, and its own share of matching pairs. No answer is a
-// lapse, since none takes over 10 s.
-test "the whole game's speed is the slope that parallel lines through its homes share" (
-  seed: u32,
-  count: u8,
-) {
-  var rng = random.new(seed), fitted = List.filled(6, List<Answer>()), family = Family(5)
-  starts = List.filled_by(6, _ => rng.below(4000))
-  shares = List.filled_by(6, _ => rng.float().powi(2))
-  for _ in 0..8 + Int(count) {
-    _ = family.go_back(rng.below(6) + 1)
-    if not family.has_pairs_left() { continue }
-    (home, degrees) = (family.round().generation - 1, rng.below(181))
-    kind = if rng.chance(shares[home]) { Kind.same } else { Kind.mirror }
-    ms = starts[home] + 15 * degrees + rng.below(3000)
-    given = Answer { kind, degrees, ms, is_correct: true }
-    family.keep(given)
-    if kind == :same { fitted[home].push(given) }
-  }
-
-  all = fitted.flat_map(it => it)
-  if parallel_lines(fitted) is some(lines) and lines.slope > lines.error {
-    :measured(found) = family.reading() else panic("this slope is greater than its error")
-    expect found.line.slope.is_near(lines.slope, 1e-6) and found.count == all.size
-    expect found.line.at(mean_of(all).x).is_near(mean_of(all).y, 1e-6)
-    expect F64(speed.degrees_per_second(found)).is_near(1000.0 / lines.slope, 0.5001)
-    expect speed.is_rough(found) == (all.size < 7 or 3.0 * lines.error > lines.slope)
-    range = speed_range.of(found)
-    expect F64(range.low).is_near(1000.0 / (lines.slope + lines.error), 0.5001)
-    expect F64(range.high).is_near(1000.0 / (lines.slope - lines.error), 0.5001)
-  } else {
-    expect family.reading() == if all.size < 3 { Reading.too_few_matches } else { Reading.no_rise }
   }
 }

@@ -1,10 +1,11 @@
 // The buttons that take the player back to a home for another round.
 import ./burrow { Generation }
 import ./game
+import ./results
 
 pub view GoingBack() {
   live homes = game.badgers.homes_to_go_back_to()
-  live suggested = game.badgers.suggested_home()
+  live suggested = results.suggested_home(game.badgers)
 
   if game.phase is :resting(_) and not @homes.is_empty() {
     <div class="going-back" role="group" aria-label="Go back to a home">
@@ -23,8 +24,8 @@ pub view GoingBack() {
 }
 
 view Suggestion(generation: Generation) {
-  live matches =
-    game.badgers.matches_in(generation).with_noun("correct matching pair", "correct matching pairs")
+  live matches = results.matches_in(game.badgers, generation)
+    .with_noun("correct matching pair", "correct matching pairs")
 
   <div class="suggestion">
     <p>"Try {burrow.room_count(generation)} rooms next. That home has {@matches} to go by."</p>

@@ -2,6 +2,7 @@
 import ./burrow { Generation }
 import ./family { Family }
 import ./lapse { JudgedAnswer }
+import ./results
 import ./speed { Reading }
 
 // The edges of the plot, in a drawing that's 360 by 250.
@@ -25,7 +26,7 @@ fn y_of(ms: F64, step: Int) -> F64 { bottom - (bottom - top) * ms / F64(1000 * s
 
 // Shows the `chosen` generation, or all of them with a line at the slope that they share.
 pub view Graph(badgers: Family, chosen: Generation?) {
-  live all = badgers.all_judged()
+  live all = results.all_judged(badgers)
   live step = seconds_per_step(@all)
 
   <svg
@@ -40,16 +41,20 @@ pub view Graph(badgers: Family, chosen: Generation?) {
     </clipPath>
     for generation in burrow.generations {
       if chosen is none or chosen == generation {
-        answers = badgers.judged_in(generation)
+        answers = results.judged_in(badgers, generation)
         <g class="generation-{generation}" class.among-all={chosen is none}>
-          <TrendLine reading={badgers.reading_in(generation)} answers={answers} step={@step}/>
+          <TrendLine
+            reading={results.reading_in(badgers, generation)}
+            answers={answers}
+            step={@step}
+          />
           for i, judged in answers key i { <Mark judged={judged} step={@step}/> }
         </g>
       }
     }
     if chosen is none {
       <g class="overall">
-        <TrendLine reading={badgers.reading()} answers={@all} step={@step}/>
+        <TrendLine reading={results.reading(badgers)} answers={@all} step={@step}/>
       </g>
     }
   </svg>

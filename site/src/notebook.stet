@@ -5,6 +5,7 @@ import extra/data_table
 import ./burrow { Generation }
 import ./family { Family }
 import ./graph { Graph }
+import ./results
 import ./speed { Reading }
 import ./speed_chart { SpeedChart }
 import ./speed_range
@@ -15,19 +16,19 @@ pub view Notebook(badgers: Family) {
 
   <section
     class="notebook"
-    class.has-lapses={badgers.all_judged().any(it => it.is_lapse)}
+    class.has-lapses={results.all_judged(badgers).any(it => it.is_lapse)}
     aria-label="Your results"
   >
     if @chosen is some(chosen) {
       <Summary
         title="Your speed with {burrow.room_count(chosen)} rooms"
-        reading={badgers.reading_in(chosen)}
+        reading={results.reading_in(badgers, chosen)}
         reason={wording.home_reason(badgers, chosen)}
       />
     } else {
       <Summary
         title="Your speed of mental rotation"
-        reading={badgers.reading()}
+        reading={results.reading(badgers)}
         reason={wording.game_reason(badgers)}
       />
     }
@@ -35,7 +36,9 @@ pub view Notebook(badgers: Family) {
     <Generations badgers={badgers} chosen={edit @chosen}/>
     if @chosen is some(chosen) {
       <ol aria-label="Your answers with {burrow.room_count(chosen)} rooms">
-        for i, judged in badgers.judged_in(chosen) key i { <li>{graph.describe(judged)}</li> }
+        for i, judged in results.judged_in(badgers, chosen) key i {
+          <li>{graph.describe(judged)}</li>
+        }
       </ol>
     }
     <SpeedChart badgers={badgers}/>
@@ -54,9 +57,13 @@ pub data Row { generation: Generation, score: Text = "–", speed: Text = "–" 
 pub Row is fields.Fields
 
 fn row_for(badgers: Family, generation: Generation) -> Row {
-  answers = badgers.judged_in(generation)
+  answers = results.judged_in(badgers, generation)
   if answers.is_empty() { return Row { generation } }
-  Row { generation, score: wording.score(answers), speed: headline(badgers.reading_in(generation)) }
+  Row {
+    generation,
+    score: wording.score(answers),
+    speed: headline(results.reading_in(badgers, generation)),
+  }
 }
 
 // A row's button singles out its generation, and a second press brings the others back.

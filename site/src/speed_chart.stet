@@ -3,6 +3,7 @@ import widgets/tooltips
 
 import ./burrow { Generation }
 import ./family { Family }
+import ./results
 import ./speed
 import ./speed_range
 import ./trend { Trend }
@@ -25,7 +26,9 @@ fn Dot.describe(self) -> Text {
 fn dots_of(badgers: Family) -> List<Dot> {
   var dots = List<Dot>()
   for generation in burrow.generations {
-    if badgers.reading_in(generation) is :measured(found) { dots.push(Dot { generation, found }) }
+    if results.reading_in(badgers, generation) is :measured(found) {
+      dots.push(Dot { generation, found })
+    }
   }
 
   dots
@@ -145,11 +148,11 @@ view HomeSpeed(dot: Dot, scale: Scale, ...circle) {
 }
 
 fn why_empty(badgers: Family) -> Text {
-  match badgers.reading() {
+  match results.reading(badgers) {
     :too_few => "There's nothing to chart yet, since a home's speed takes at least eight answers."
     :near_chance => "There's nothing to chart while the whole game is near chance."
     else => {
-      readings = burrow.generations.map(generation => badgers.reading_in(generation))
+      readings = burrow.generations.map(generation => results.reading_in(badgers, generation))
       var reasons = List<Text>()
       if readings.any(it => it is :too_few_matches) { reasons.push("too few matches") }
       if readings.any(it => it is :no_rise) { reasons.push("no clear slope") }

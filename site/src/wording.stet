@@ -2,6 +2,7 @@
 import ./burrow { Generation }
 import ./family { Family }
 import ./lapse { JudgedAnswer }
+import ./results
 import ./speed { Reading }
 import ./speed_range
 import ./trend { Trend }
@@ -20,14 +21,16 @@ pub fn headline(reading: Reading) -> Text {
   }
 }
 
-pub fn game_reason(badgers: Family) -> Text { reason(badgers.reading(), badgers.all_judged()) }
+pub fn game_reason(badgers: Family) -> Text {
+  reason(results.reading(badgers), results.all_judged(badgers))
+}
 
 pub fn home_reason(badgers: Family, generation: Generation) -> Text {
-  if badgers.reading() is :near_chance {
-    "With {score(badgers.all_judged())} right in the whole game, there's no speed to report for any home."
-      + lapse_note(badgers.judged_in(generation))
+  if results.reading(badgers) is :near_chance {
+    "With {score(results.all_judged(badgers))} right in the whole game, there's no speed to report for any home."
+      + lapse_note(results.judged_in(badgers, generation))
   } else {
-    reason(badgers.reading_in(generation), badgers.judged_in(generation))
+    reason(results.reading_in(badgers, generation), results.judged_in(badgers, generation))
   }
 }
 
@@ -51,8 +54,8 @@ fn reason(reading: Reading, answers: [JudgedAnswer]) -> Text {
 }
 
 pub fn closing_sentence(badgers: Family) -> Text {
-  right = "{score(badgers.all_judged())} right"
-  match badgers.reading() {
+  right = "{score(results.all_judged(badgers))} right"
+  match results.reading(badgers) {
     :measured(found) =>
       "{right}, turning burrows at {hedged_speed(found, "roughly")} degrees a second."
     :near_chance => "{right}, which is too near chance to give a speed."
