@@ -3,30 +3,28 @@ import icons { Icon }
 import widgets/dialog
 import widgets/shortcuts { Command }
 
-import ./backup
 import ./example
 import ./game
 import ./going_back { GoingBack }
 import ./notebook { Notebook }
 import ./progress { Progress }
 import ./prompt { Prompt }
+import ./save
 import ./scenery { Scenery }
 import ./stage { Stage }
 import ./staging { Scene }
 
-// Answers are forgotten only once the player has agreed. The other four ways to write the save go
-// through Family's methods, which are proved to keep every answer. The backup only ever puts back a
-// later save.
-claim before game.forget_answers() { dialog.confirm returned true }
+// The whole page keeps to the ways of saving that save.stet gives, and explains.
+claim before save.forget_answers() { dialog.confirm returned true }
 
 claim never uses Storage.set except [
-  game.deal,
-  game.record,
-  game.start_visit,
-  game.leave,
-  game.forget_answers,
-  game.recover,
-  backup.keep,
+  save.deal,
+  save.record,
+  save.start_visit,
+  save.leave,
+  save.forget_answers,
+  save.recover,
+  save.write_backup,
 ]
 
 type Shortcut = same | mirror | pause | go_on
@@ -83,7 +81,7 @@ task bring_question_into_view {
 }
 
 view Page() {
-  if game.is_open { <Game/> }
+  if save.is_open { <Game/> }
 }
 
 view Game() {

@@ -1,12 +1,11 @@
 // The state of play: which pair is up, and how long the player has been looking at it.
-import storage
 import widgets/dialog
 
 import ./answer { Answer, Milliseconds, longest_answer_ms }
-import ./backup
 import ./burrow { Generation }
 import ./family { Family, Question, Round }
 import ./pair { Kind }
+import ./save
 
 // The stage is empty for this long before each pair, so that both casts appear at once.
 const empty_time = 500ms
@@ -26,21 +25,7 @@ pub type Phase =
 
 pub var phase = Phase.resting(:paused)
 
-var first_family = new_family()
-
-// If another tab plays on, the pair that's up here may belong to a generation that has passed.
-live saved = storage.slot("family", @first_family, shows_notice: false, on.outside_change: rest())
-
-pub live badgers = @saved.value
-
-// Until its backup has been read, the save may lack answers, or be of a family that was forgotten.
-pub var is_open = false
-
-var backed_up = @badgers
-var is_backup_kept = true
-
-// The prompt tells of this, since Stet's own notice would float over the casts and the answers.
-pub live has_failed_to_save = @saved.has_failed or not @is_backup_kept
+pub live badgers = save.badgers
 
 // While a round's last pair is settled, the family has already moved on, and the page hasn't.
 live shown: Family = if @phase is :settling(asked, _) { asked.game } else { @badgers }
@@ -48,40 +33,9 @@ live shown: Family = if @phase is :settling(asked, _) { asked.game } else { @bad
 pub live generation: Generation = @shown.generation()
 pub live round: Round = @shown.round()
 
-fn new_family() -> Family { Family(u32(Random.below(1 << 32))) }
-
-// A claim in app.stet keeps all other code from writing the save.
-fn deal() -> Question? { @saved.change(it => it.deal()) }
-
-fn record(asked: Question, said: Kind, ms: Milliseconds) -> Answer? {
-  @saved.change(it => it.record(asked, said, ms))
-}
-
-fn start_visit(generation: Generation) -> Bool { @saved.change(it => it.go_back(generation)) }
-
 pub fn leave() {
   rest()
-  @saved.change(it => it.leave())
-}
-
-fn forget_answers() { @saved.set(new_family()) }
-
-fn recover() {
-  if await backup.lost_family() is some(lost) { @saved.set(lost) }
-}
-
-task open {
-  await recover()
-  @is_open = true
-}
-
-// This follows the save itself, so it misses no change, whatever made it.
-task back_up {
-  restart on @badgers
-
-  if @badgers == @backed_up { return }
-  @backed_up = @badgers
-  @is_backup_kept = await backup.keep(@badgers, not @saved.has_failed)
+  save.leave()
 }
 
 pub fn go_on() {
@@ -91,7 +45,7 @@ pub fn go_on() {
 }
 
 pub fn go_back(generation: Generation) {
-  if start_visit(generation) { ask() }
+  if save.start_visit(generation) { ask() }
 }
 
 action ask() {
@@ -99,7 +53,7 @@ action ask() {
 
   @phase = :hanging_up
   await sleep(empty_time)
-  asked = deal() else return rest()
+  asked = save.deal() else return rest()
   @phase = :asking(asked, none)
   shown_at = await Window.next_frame()
   @phase = :asking(asked, shown_at)
@@ -116,7 +70,7 @@ pub fn answer(said: Kind, time: F64) {
   if elapsed < quickest_answer_ms { return }
   ms = Milliseconds.of(elapsed) else return rest(why: :timed_out)
 
-  given = record(asked, said, ms) else return rest()
+  given = save.record(asked, said, ms) else return rest()
   ask.stop()
   @phase = :settling(asked, given)
 }
@@ -138,11 +92,11 @@ pub action start_over() {
   )
   if is_sure {
     rest()
-    forget_answers()
+    save.forget_answers()
   }
 }
 
-fn rest(why: Rest = :paused) {
+pub fn rest(why: Rest = :paused) {
   ask.stop()
   @phase = :resting(why)
 }

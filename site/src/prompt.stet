@@ -6,6 +6,7 @@ import ./burrow
 import ./family
 import ./game
 import ./pair { Pair }
+import ./save
 import ./wording
 
 pub view Prompt() {
@@ -33,7 +34,7 @@ pub view Prompt() {
         :hanging_up | :asking(_, _) => <AnswerButtons/>
         :settling(_, _) => <GoOn label="Next"/>
       }
-      if game.has_failed_to_save and game.phase is :resting(_) | :settling(_, _) { <Unsaved/> }
+      if save.has_failed and game.phase is :resting(_) | :settling(_, _) { <Unsaved/> }
     </div>
   </div>
 }
