@@ -59,9 +59,12 @@ fn press_key(event: KeyEvent) {
 live scene: Scene = match game.phase {
   :asking(asked, _) => :question(asked.pair)
   :settling(asked, _) => :settling(asked.pair)
-  :resting(_) if example.is_playing => example.scene
-  :resting(_) if game.badgers.is_between_rounds() => :showcase(game.badgers.home(game.generation))
-  :resting(_) | :hanging_up => :empty
+  :hanging_up => :empty
+  :resting(_) => match game.resting_screen {
+    :opening => example.scene
+    :new_room | :closing => :showcase(game.badgers.home(game.generation))
+    :paused => :empty
+  }
 }
 
 live caption: Text = match @scene {

@@ -8,7 +8,7 @@ import ./staging { Scene }
 
 pub var scene = Scene.empty
 
-pub live is_playing = game.phase is :resting(_) and game.badgers.first_round_answers.is_empty()
+pub live is_playing = game.phase is :resting(_) and game.resting_screen == :opening
 
 pub live caption: Text = match @scene {
   :settling(shown) if shown.kind == :same => "Example: the same burrow. Every room lines up."

@@ -6,6 +6,7 @@ import ./burrow { Generation }
 import ./family { Family, Question, Round }
 import ./pair { Kind }
 import ./save
+import ./screen { Screen }
 
 // The stage is empty for this long before each pair, so that both casts appear at once.
 const empty_time = 500ms
@@ -26,6 +27,9 @@ pub type Phase =
 pub var phase = Phase.resting(:paused)
 
 pub live badgers = save.badgers
+
+// The screen that's shown while the phase is `resting`.
+pub live resting_screen: Screen = screen.of(@badgers)
 
 // While a round's last pair is settled, the family has already moved on, and the page hasn't.
 live shown: Family = if @phase is :settling(asked, _) { asked.game } else { @badgers }

@@ -53,35 +53,42 @@ view Unsaved() {
 }
 
 view RestingWords() {
-  if game.badgers.first_round_answers.is_empty() {
-    <h2>"How fast can your mind turn a burrow?"</h2>
-    <p>
-      "Say whether two plaster casts are the same burrow turned around, or mirror images. "
-      "There are {family.pair_count} pairs, and your place is kept."
-    </p>
-  } else if not game.badgers.has_pairs_left() {
-    <h2>"The family has finished digging"</h2>
-    <p>{wording.closing_sentence(game.badgers)}</p>
-  } else if game.badgers.is_between_rounds() {
-    <h2>"Generation {game.generation} has dug a new room"</h2>
-    <p>
-      "It's the golden one, and it brings the home to {burrow.room_count(game.generation)} rooms."
-    </p>
-  } else {
-    <h2>"Paused"</h2>
-    <p>"The clock has stopped. You'll get a fresh pair when you carry on."</p>
+  match game.resting_screen {
+    :opening => {
+      <h2>"How fast can your mind turn a burrow?"</h2>
+      <p>
+        "Say whether two plaster casts are the same burrow turned around, or mirror images. "
+        "There are {family.pair_count} pairs, and your place is kept."
+      </p>
+    }
+    :new_room => {
+      <h2>"Generation {game.generation} has dug a new room"</h2>
+      <p>
+        "It's the golden one, and it brings the home to {burrow.room_count(game.generation)} rooms."
+      </p>
+    }
+    :paused => {
+      <h2>"Paused"</h2>
+      <p>"The clock has stopped. You'll get a fresh pair when you carry on."</p>
+    }
+    :closing => {
+      <h2>"The family has finished digging"</h2>
+      <p>{wording.closing_sentence(game.badgers)}</p>
+    }
   }
 }
 
 view RestingButtons() {
-  if game.badgers.first_round_answers.is_empty() {
-    <GoOn label="Start"/>
-  } else if not game.badgers.has_pairs_left() {
-    <CopyResult/>
-    <button on.click={game.start_over()}>"Play again"</button>
-  } else {
-    <GoOn label="Carry on"/>
-    if game.badgers.visiting is not none { <button on.click={game.leave()}>"Leave"</button> }
+  match game.resting_screen {
+    :opening => <GoOn label="Start"/>
+    :new_room | :paused => {
+      <GoOn label="Carry on"/>
+      if game.badgers.visiting is not none { <button on.click={game.leave()}>"Leave"</button> }
+    }
+    :closing => {
+      <CopyResult/>
+      <button on.click={game.start_over()}>"Play again"</button>
+    }
   }
 }
 
