@@ -72,6 +72,14 @@ pub fn reading(family: Family) -> Reading {
 pub fn reading_in(family: Family, generation: Generation) -> Reading {
   spec all = family.all_answers()
   claim if reading(family) is :near_chance { result is not :measured(_) }
+  claim if reading(family) is :near_chance {
+    if family.answers_in_home(generation).size < 8 {
+      result is :too_few
+    } else {
+      result is :near_chance
+    }
+  }
+
   claim if result is :measured(_) {
     not chance.could_be_guessing(all.count(it => it.is_correct), all.size)
   }
