@@ -50,23 +50,21 @@ table verdict(said: Kind, truth: Kind) -> Str {
   :same   | :mirror => "No, they're mirror images"
 }
 
-test "a seed deals the same first round every time, if no pair is put away" {
+test "a seed deals the same first round every time, which plays as README.md's example says" {
   set_time_limit(120s)
   player = Player(seed: 12)
-  for _ in 0..8 {
-    player.call_pair()
-    wait(1s)
-    player.tab.press("s")
+  for key in ["s", "s", "m", "s", "s", "m", "s", "s"] {
+    wait(1s + 20ms * player.call_pair().degrees())
+    player.tab.press(key)
   }
 
-  expect player.pairs_answered() == [
+  expect player.saved().all_answers().map(it => "{it.kind?.name else "none"} at {it.degrees}°") == [
     "same at 40°", "same at 100°", "mirror at 120°", "same at 20°", "same at 60°", "mirror at 120°",
     "same at 80°", "same at 160°",
   ]
-}
-
-fn Player.pairs_answered(self) -> List<Text> {
-  @saved().all_answers().map(it => "{it.kind?.name else "no kind"} at {it.degrees}°")
+  expect player.rows()[0] == "5 rooms 8 of 8 Roughly 50°/s" and player.speed() == "Roughly 50°/s"
+  player.tab.click("Next")
+  expect player.heading() == "Generation 2 has dug a new room"
 }
 
 test "presses that are early, held down or repeated don't count" {
